@@ -1,0 +1,16 @@
+# Notes
+
+## Open questions about the spec
+- **Does a mass fusion count as one splice in a tray?** It does here, since it's one sleeve in one position. A tray that's rated in fibers ("144 mass-fused") has to be declared by its positions (12).
+- **How many single-fusion splices does a mass fusion save?** Here it's all those that it replaces, so 12 for a ribbon of 12. The one mass splice isn't subtracted, as it isn't a single fusion.
+- **What is a "matching ribbonized tube"?** Here it's a tube with exactly the ribbon's fiber count, which the splicer ribbonizes unless the planner says that it can't be. So two ribbons of 12 that fill a tube of 24 are broken out.
+- **May a live fiber in a loose tube be cut?** The spec only protects ribbons. Cutting one would drop a circuit too, so here its route is unplannable. The tube's dark fibers can still be spliced.
+
+## Rules that must always hold
+1. A ribbon with any live fiber is never cut or broken out, and no live tube fiber is cut. A route that needs it is reported as unplannable.
+2. Every route that I ask for is on the sheet exactly once.
+3. No tray holds more splices than its capacity, and no two splices share a position.
+4. A ribbon is mass-fused only when all of its positions land in order on one tube of its size.
+5. No fiber is spliced twice.
+6. The colors on the sheet are those of the fibers that I routed.
+7. A route is only called unplannable for a reason that's true.

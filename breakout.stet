@@ -1,0 +1,5 @@
+// Plans the splice from a ribbon cable to loose-tube cables.
+
+pub module
+
+must be proved
