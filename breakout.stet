@@ -3,3 +3,8 @@
 pub module
 
 must be proved
+
+import ./color
+
+pub type Hue = color.Hue
+pub type Color = color.Color
