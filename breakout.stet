@@ -5,6 +5,16 @@ pub module
 must be proved
 
 import ./color
+import ./job
 
 pub type Hue = color.Hue
 pub type Color = color.Color
+
+pub type Job = job.Job
+pub type Ribbon = job.Ribbon
+pub type Tube = job.Tube
+pub type Tray = job.Tray
+pub type RibbonFiber = job.RibbonFiber
+pub type TubeFiber = job.TubeFiber
+pub type Fiber = job.Fiber
+pub type Route = job.Route

@@ -1,0 +1,70 @@
+// What a planner describes: the cables, the trays and the wanted routes.
+//
+// Ribbons, tubes, trays, routes and positions are all numbered from 1, as splicers count them.
+
+import ./color { Color }
+
+pub data Job {
+  ribbons: List<Ribbon>,
+  cables: Map<Text, List<Tube>>,  // Each loose-tube cable's buffer tubes, by the cable's name.
+  trays: List<Tray>,
+  routes: List<Route>,
+}
+
+// The color of the fiber at each position.
+pub data Ribbon { fibers: List<Color> }
+
+// A tube's fibers have the standard colors.
+pub data Tube { fiber_count: Size, can_be_ribbonized: Bool = true }
+
+// The capacity counts splices. A mass fusion is one splice, however many fibers it joins.
+pub data Tray { capacity: Size }
+
+// These may name a fiber that doesn't exist, which makes the route unplannable.
+pub data RibbonFiber { ribbon: Int, position: Int }
+pub data TubeFiber { cable: Text, tube: Int, position: Int }
+
+pub type Fiber = in_ribbon(RibbonFiber) | in_tube(TubeFiber)
+
+pub data Route { from: RibbonFiber, to: TubeFiber }
+
+// Returns a ribbon whose fibers have the standard colors.
+pub fn Ribbon.standard(fiber_count: Size) -> Ribbon {
+  Ribbon { fibers: List.filled_by(fiber_count, at => Color.standard(at + 1)) }
+}
+
+internal fn Job.tube_of(self, fiber: TubeFiber) -> Tube? {
+  tubes = try @cables.get(fiber.cable)
+  if 1 <= fiber.tube <= tubes.size { tubes[fiber.tube - 1] } else { none }
+}
+
+// Returns none if the job has no such fiber.
+pub fn Job.color_of(self, fiber: Fiber) -> Color? {
+  claim (result is not none) == @has(fiber)
+
+  match fiber {
+    :in_ribbon(RibbonFiber { ribbon, position }) => {
+      if not (1 <= ribbon <= @ribbons.size) { return none }
+      colors = @ribbons[ribbon - 1].fibers
+      if 1 <= position <= colors.size { colors[position - 1] } else { none }
+    }
+    :in_tube(end) => {
+      tube = try @tube_of(end)
+      if 1 <= end.position <= tube.fiber_count { Color.standard(end.position) } else { none }
+    }
+  }
+}
+
+pub spec fn Job.has(self, fiber: Fiber) -> Bool {
+  match fiber {
+    :in_ribbon(end) => 1 <= end.position <= @ribbon_size(end.ribbon)
+    :in_tube(end) => @cables.get(end.cable) is some(tubes)
+      and 1 <= end.tube <= tubes.size
+      and 1 <= end.position <= tubes[end.tube - 1].fiber_count
+  }
+}
+
+// A ribbon that doesn't exist has no fibers.
+pub spec fn Job.ribbon_size(self, ribbon: Int) -> Int {
+  if 1 <= ribbon <= @ribbons.size { @ribbons[ribbon - 1].fibers.size } else { 0 }
+}

@@ -1,0 +1,21 @@
+// Short ways for the tests to write jobs.
+
+import ./job { Job, Ribbon, RibbonFiber, Route, Tray, Tube, TubeFiber }
+
+// Returns a job with standard ribbons, and one loose-tube cable that's called East.
+pub fn job_of(ribbons: [Size], tubes: [Size], trays: [Size], routes: [Route]) -> Job {
+  Job {
+    ribbons: ribbons.map(size => Ribbon.standard(size)),
+    cables: Map.of_pairs([("East", tubes.map(fiber_count => Tube { fiber_count }))]),
+    trays: trays.map(capacity => Tray { capacity }),
+    routes,
+  }
+}
+
+// Each end is a ribbon's or a tube's number, and a position in it.
+pub fn route(from: (Int, Int), to: (Int, Int)) -> Route {
+  Route {
+    from: RibbonFiber { ribbon: from.0, position: from.1 },
+    to: TubeFiber { cable: "East", tube: to.0, position: to.1 },
+  }
+}
