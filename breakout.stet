@@ -6,6 +6,7 @@ must be proved
 
 import ./color
 import ./job
+import ./survey
 
 pub type Hue = color.Hue
 pub type Color = color.Color
@@ -18,3 +19,6 @@ pub type RibbonFiber = job.RibbonFiber
 pub type TubeFiber = job.TubeFiber
 pub type Fiber = job.Fiber
 pub type Route = job.Route
+
+pub type Status = survey.Status
+pub type LiveFiber = survey.LiveFiber

@@ -1,0 +1,115 @@
+// Asks the planner's lookup which fibers carry traffic. The rest of the plan is made from these
+// answers, so it's consistent even if the records change meanwhile.
+
+import ./job { Fiber, Job, RibbonFiber }
+
+// A live fiber has the name of its circuit.
+pub type Status = dark | live(Text)
+
+pub data LiveFiber { fiber: Fiber, circuit: Text }
+
+pub data Survey {
+  ribbons: List<LiveFiber?>,    // For each ribbon, its first live fiber.
+  tube_ends: List<LiveFiber?>,  // For each route, its tube fiber if that's live.
+}
+
+// Asks about every ribbon, whether or not it has a route, and about the tube fibers that have one.
+// It never asks about a fiber that doesn't exist.
+pub fn of<E>(job: Job, lookup: readonly fn(Fiber) -> Status fails E) -> Survey fails E {
+  claim if succeeds { result.covers(job) }
+
+  // What it calls live is what the lookup said, and the rest is dark.
+  claim if succeeds {
+    every found in result.ribbons {
+      if found is some(live) { lookup(live.fiber) == :live(live.circuit) }
+    }
+  }
+
+  claim if succeeds {
+    every found in result.tube_ends {
+      if found is some(live) { lookup(live.fiber) == :live(live.circuit) }
+    }
+  }
+
+  claim if succeeds {
+    every end: RibbonFiber {
+      if job.has(:in_ribbon(end)) and result.ribbons[end.ribbon - 1] is none {
+        lookup(:in_ribbon(end)) returns :dark
+      }
+    }
+  }
+
+  claim if succeeds {
+    every at, route in job.routes {
+      if job.has(:in_tube(route.to)) and result.tube_ends[at] is none {
+        lookup(:in_tube(route.to)) returns :dark
+      }
+    }
+  }
+
+  var ribbons = List<LiveFiber?>(), tube_ends = List<LiveFiber?>()
+  for at, ribbon in job.ribbons {
+    invariant ribbons.size == at
+    invariant every end: RibbonFiber {
+      if job.has(:in_ribbon(end)) and end.ribbon <= at and ribbons[end.ribbon - 1] is none {
+        lookup(:in_ribbon(end)) returns :dark
+      }
+    }
+
+    ribbons.push(first_live(at + 1, ribbon.fibers.size, lookup))
+  }
+
+  for route in job.routes {
+    fiber = Fiber.in_tube(route.to)
+    tube_ends.push(if job.color_of(fiber) is none { none } else { if_live(fiber, lookup) })
+  }
+
+  Survey { ribbons, tube_ends }
+}
+
+fn first_live<E>(
+  ribbon: Int,
+  size: Size,
+  lookup: readonly fn(Fiber) -> Status fails E,
+) -> LiveFiber? fails E {
+  claim if succeeds and result is none {
+    every end: RibbonFiber {
+      if end.ribbon == ribbon and 1 <= end.position <= size {
+        lookup(:in_ribbon(end)) returns :dark
+      }
+    }
+  }
+
+  for position in 1..size + 1 {
+    invariant every end: RibbonFiber {
+      if end.ribbon == ribbon and 1 <= end.position < position {
+        lookup(:in_ribbon(end)) returns :dark
+      }
+    }
+
+    if if_live(:in_ribbon(RibbonFiber { ribbon, position }), lookup) is some(live) { return live }
+  }
+
+  none
+}
+
+fn if_live<E>(fiber: Fiber, lookup: readonly fn(Fiber) -> Status fails E) -> LiveFiber? fails E {
+  match lookup(fiber) {
+    :dark => none
+    :live(circuit) => LiveFiber { fiber, circuit }
+  }
+}
+
+// Whether there's an entry for each ribbon and route, and each names a fiber of its own.
+pub spec fn Survey.covers(self, job: Job) -> Bool {
+  @ribbons.size == job.ribbons.size
+    and @tube_ends.size == job.routes.size
+    and (every at, found in @ribbons {
+      if found is some(live) {
+        job.has(live.fiber) and live.fiber is :in_ribbon(end) and end.ribbon == at + 1
+      }
+    })
+    and every at, found in @tube_ends {
+      if found is some(live) { live.fiber == :in_tube(job.routes[at].to) }
+    }
+}

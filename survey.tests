@@ -1,0 +1,24 @@
+import ./samples { job_of, route }
+
+data RecordsDown {}
+
+test "it finds each ribbon's first live fiber, and each route's live tube fiber" {
+  job = job_of([4, 4], [4], [], [route((1, 1), (1, 1)), route((1, 2), (1, 3))])
+  third = Fiber.in_ribbon(RibbonFiber { ribbon: 2, position: 3 })
+  last = Fiber.in_ribbon(RibbonFiber { ribbon: 2, position: 4 })
+  in_tube = Fiber.in_tube(job.routes[1].to)
+
+  found = of(job, fiber => if [third, last, in_tube].has(fiber) { :live("C-1") } else { :dark })
+  expect found.ribbons == [none, LiveFiber { fiber: third, circuit: "C-1" }]
+  expect found.tube_ends == [none, LiveFiber { fiber: in_tube, circuit: "C-1" }]
+}
+
+test "it never asks about a fiber that doesn't exist" {
+  job = job_of([2], [2], [], [route((1, 3), (1, 3)), route((2, 1), (2, 1))])
+  found = of(job, fiber => if job.color_of(fiber) is none { fail RecordsDown {} } else { :dark })
+  expect found.tube_ends == [none, none]
+}
+
+test "a lookup that fails isn't taken to mean dark" {
+  expect of(job_of([2], [], [], []), _ => fail RecordsDown {}) fails RecordsDown {}
+}
