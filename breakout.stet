@@ -6,6 +6,7 @@ must be proved
 
 import ./color
 import ./job
+import ./screening
 import ./survey
 
 pub type Hue = color.Hue
@@ -22,3 +23,4 @@ pub type Route = job.Route
 
 pub type Status = survey.Status
 pub type LiveFiber = survey.LiveFiber
+pub type Reason = screening.Reason

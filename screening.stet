@@ -1,0 +1,118 @@
+// Decides which routes can't be planned, whatever room there is in the trays.
+
+import ./job { Fiber, Job, Route }
+import ./survey { LiveFiber, Survey }
+
+// Why a route is unplannable.
+pub type Reason =
+  | no_such_fiber(Fiber)
+  | live(LiveFiber)      // Any fiber in the route's ribbon, or the tube fiber that it goes to.
+  | conflicts_with(Int)  // The route with this number takes one of its fibers somewhere else.
+  | repeats(Int)         // The earlier route with this number is the same.
+
+// Returns the reason for each route that's refused, and none for each that's cleared.
+pub fn screen(job: Job, survey: Survey) -> List<Reason?> {
+  proved require survey.covers(job)
+  claim result.size == job.routes.size
+
+  claim every at, route in job.routes {
+    match result[at] {
+      none => job.has(:in_ribbon(route.from))
+        and job.has(:in_tube(route.to))
+        and survey.ribbons[route.from.ribbon - 1] is none
+        and survey.tube_ends[at] is none
+      some(reason) => reason.applies_to(job, at)
+    }
+  }
+
+  claim every refusal in result {
+    if refusal is some(:live(live)) { survey.ribbons.has(live) or survey.tube_ends.has(live) }
+  }
+
+  // No two routes that are cleared have a fiber in common.
+  claim every a, one in job.routes {
+    every b, other in job.routes {
+      if a != b and result[a] is none and result[b] is none { not share_a_fiber(one, other) }
+    }
+  }
+
+  ribbon_clashes = find_clashes(job.routes, job.routes.map(route => Fiber.in_ribbon(route.from)))
+  tube_clashes = find_clashes(job.routes, job.routes.map(route => Fiber.in_tube(route.to)))
+  List.filled_by(job.routes.size, at => {
+    find_obstacle(job, survey, at) else ribbon_clashes[at] else tube_clashes[at]
+  })
+}
+
+// Returns what would stop a route even if it were the only one.
+fn find_obstacle(job: Job, survey: Survey, at: Size) -> Reason? {
+  route = job.routes[at]
+  from = Fiber.in_ribbon(route.from)
+  to = Fiber.in_tube(route.to)
+  if job.color_of(from) is none { return :no_such_fiber(from) }
+  if job.color_of(to) is none { return :no_such_fiber(to) }
+
+  // A mass fusion cuts the ribbon too, so one live fiber stops every route from it.
+  if survey.ribbons[route.from.ribbon - 1] is some(live) { return :live(live) }
+  if survey.tube_ends[at] is some(live) { return :live(live) }
+  none
+}
+
+// Finds the routes that want the same fiber at one end, where fibers[at] is that end of routes[at].
+// If they differ, they're all refused, since to guess which was meant could splice the wrong one.
+fn find_clashes(routes: [Route], fibers: [Fiber]) -> List<Reason?> {
+  require fibers.size == routes.size
+  claim result.size == routes.size
+
+  claim every at, clash in result {
+    match clash {
+      none => every earlier in 0..at { fibers[earlier] != fibers[at] }
+      some(:conflicts_with(number)) => 1 <= number <= routes.size
+        and fibers[number - 1] == fibers[at]
+        and routes[number - 1] != routes[at]
+      some(:repeats(number)) => 1 <= number <= at and routes[number - 1] == routes[at]
+      else => false
+    }
+  }
+
+  var clashes = List<Reason?>(), first_users = Map<Fiber, Size>()
+  for at, fiber in fibers {
+    invariant clashes.size == at
+    invariant every key, first in first_users { first < at and fibers[first] == key }
+    invariant every earlier in 0..at { first_users.has(fibers[earlier]) }
+
+    if first_users.get(fiber) is some(first) {
+      if routes[first] == routes[at] {
+        clashes.push(:repeats(first + 1))
+      } else {
+        clashes.push(:conflicts_with(first + 1))
+        clashes[first] = :conflicts_with(at + 1)
+      }
+    } else {
+      first_users[fiber] = at
+      clashes.push(none)
+    }
+  }
+
+  clashes
+}
+
+// Whether this is a true reason to refuse the route at an index, if the live fiber really is live.
+pub spec fn Reason.applies_to(self, job: Job, at: Int) -> Bool {
+  route = job.routes.get(at) else return false
+  match self {
+    :no_such_fiber(fiber) =>
+      not job.has(fiber) and (fiber == :in_ribbon(route.from) or fiber == :in_tube(route.to))
+    :live(live) => job.has(live.fiber) and match live.fiber {
+      :in_ribbon(end) => end.ribbon == route.from.ribbon
+      :in_tube(end) => end == route.to
+    }
+    :conflicts_with(number) => 1 <= number <= job.routes.size
+      and job.routes[number - 1] != route
+      and share_a_fiber(job.routes[number - 1], route)
+    :repeats(number) => 1 <= number <= at and job.routes[number - 1] == route
+  }
+}
+
+pub spec fn share_a_fiber(one: Route, other: Route) -> Bool {
+  one.from == other.from or one.to == other.to
+}
