@@ -19,3 +19,8 @@ pub fn route(from: (Int, Int), to: (Int, Int)) -> Route {
     to: TubeFiber { cable: "East", tube: to.0, position: to.1 },
   }
 }
+
+// Returns the routes that take a ribbon's first positions to the same positions of a tube.
+pub fn straight(ribbon: Int, tube: Int, count: Size) -> List<Route> {
+  List.filled_by(count, at => route((ribbon, at + 1), (tube, at + 1)))
+}
