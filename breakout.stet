@@ -6,6 +6,7 @@ must be proved
 
 import ./color
 import ./job
+import ./rack
 import ./screening
 import ./survey
 
@@ -24,3 +25,4 @@ pub type Route = job.Route
 pub type Status = survey.Status
 pub type LiveFiber = survey.LiveFiber
 pub type Reason = screening.Reason
+pub type Place = rack.Place

@@ -1,0 +1,30 @@
+fn singles(ribbon: Int, count: Size) -> List<Splice> {
+  List.filled_by(count, at => Splice.single(RibbonFiber { ribbon, position: at + 1 }))
+}
+
+// Returns each splice's place as "tray.position", or "-" if it has none.
+fn layout(capacities: [Size], splices: [Splice]) -> Text {
+  places = place_all(capacities.map(capacity => Tray { capacity }), Set.of(splices))
+  splices
+    .map(splice => places.get(splice).map(place => "{place.tray}.{place.position}") else "-")
+    .join(" ")
+}
+
+test "mass fusions come first, and then fibers in order" {
+  expect layout([9], singles(1, 2).reversed() + [Splice.mass(3), Splice.mass(2)])
+    == "1.4 1.3 1.2 1.1"
+}
+
+test "a ribbon's fibers move to the next tray together, and a later ribbon may fill the gap" {
+  expect layout([4, 4], singles(1, 2) + singles(2, 3) + singles(3, 2))
+    == "1.1 1.2 2.1 2.2 2.3 1.3 1.4"
+}
+
+test "a ribbon that fits no tray starts in the one with most room" {
+  expect layout([1, 3, 2], singles(1, 5)) == "2.1 2.2 2.3 3.1 3.2"
+}
+
+test "splices are only left out when every tray is full" {
+  expect layout([1, 0, 2], singles(1, 3) + [Splice.mass(2)]) == "3.1 3.2 - 1.1"
+  expect layout([], singles(1, 1)) == "-"
+}
