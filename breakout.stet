@@ -8,6 +8,7 @@ import ./color
 import ./job
 import ./rack
 import ./screening
+import ./sheet
 import ./survey
 
 pub type Hue = color.Hue
@@ -26,3 +27,8 @@ pub type Status = survey.Status
 pub type LiveFiber = survey.LiveFiber
 pub type Reason = screening.Reason
 pub type Place = rack.Place
+pub type Sheet = sheet.Sheet
+pub type Row = sheet.Row
+pub type Outcome = sheet.Outcome
+pub type Joint = sheet.Joint
+pub type Fusion = sheet.Fusion

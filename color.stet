@@ -21,10 +21,12 @@ pub data Color { hue: Hue, stripes: Size = 0 }
 // Returns the color of the fiber at a position, counted from 1, in a standard ribbon or tube.
 pub fn Color.standard(position: Size) -> Color {
   require position >= 1
-  claim result.stripes * 12 + Int(result.hue) + 1 == position
+  claim result.standard_position() == position
 
   Color { hue: Hue.all[(position - 1) % 12], stripes: (position - 1) / 12 }
 }
+
+pub spec fn Color.standard_position(self) -> Int { @stripes * 12 + Int(@hue) + 1 }
 
 Color is Shown {
   fn text(self) -> Text {

@@ -2,6 +2,7 @@
 // file passes one that stands for any records at all, and that fails where they have no answer.
 
 import ./job { Fiber, Job }
+import ./planner
 import ./survey { Status, Survey }
 
 pub data NoRecord {}

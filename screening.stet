@@ -9,6 +9,7 @@ pub type Reason =
   | live(LiveFiber)      // Any fiber in the route's ribbon, or the tube fiber that it goes to.
   | conflicts_with(Int)  // The route with this number takes one of its fibers somewhere else.
   | repeats(Int)         // The earlier route with this number is the same.
+  | no_tray_room         // Every tray is full. This is only found after screening.
 
 // Returns the reason for each route that's refused, and none for each that's cleared.
 pub fn screen(job: Job, survey: Survey) -> List<Reason?> {
@@ -110,6 +111,7 @@ pub spec fn Reason.applies_to(self, job: Job, at: Int) -> Bool {
       and job.routes[number - 1] != route
       and share_a_fiber(job.routes[number - 1], route)
     :repeats(number) => 1 <= number <= at and job.routes[number - 1] == route
+    :no_tray_room => false
   }
 }
 

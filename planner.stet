@@ -1,0 +1,98 @@
+// Makes the sheet's rows from a job and its survey.
+
+part proofs/planner
+
+import ./fusion
+import ./job { Job, Route }
+import ./rack { Place, Splice }
+import ./rules
+import ./screening { Reason }
+import ./sheet { Joint, Outcome, Row }
+import ./survey { Survey }
+
+// Returns a row for each route, in the order of the job's routes.
+pub fn draft_rows(job: Job, survey: Survey) -> List<Row> {
+  proved require survey.covers(job)
+  claim rules.lists_each_route_once(job, result)
+  claim rules.fits_the_trays(job, result)
+  claim rules.mass_fuses_only_whole_ribbons(job, result)
+  claim rules.splices_no_fiber_twice(result)
+  claim rules.has_true_colors(job, result)
+  claim rules.has_true_reasons(job, result)
+
+  refusals = screening.screen(job, survey)
+  cleared = cleared_routes(job.routes, refusals)
+  whole = fusion.whole_ribbons(job, cleared)
+  places = rack.place_all(job.trays, Set.of(cleared.map(route => splice_of(route, whole))))
+
+  rows = List.filled_by(job.routes.size, at => {
+    route = job.routes[at]
+    outcome = match refusals[at] {
+      some(reason) => Outcome.unplannable(reason)
+      none => outcome_of(job, route, splice_of(route, whole), places)
+    }
+
+    Row { number: at + 1, route, outcome }
+  })
+
+  prove follows(rows, cleared, whole, places)
+  prove every route in cleared {
+    any row in rows { row.route == route and was_cleared(row) }
+  } by {
+    prove every at, other in job.routes {
+      if refusals[at] is none { rows[at].route == other and was_cleared(rows[at]) }
+    }
+  }
+
+  proof mass_rows_are_whole(job, rows, cleared, whole, places)
+  prove every splice, _ in places {
+    any route in cleared { splice_of(route, whole) == splice }
+  }
+
+  proof full_trays_show(job, rows, cleared, whole, places)
+  prove every row in rows {
+    if row.outcome is :unplannable(:no_tray_room) { rack.fills(places, job.trays) }
+  }
+
+  rows
+}
+
+fn cleared_routes(routes: [Route], refusals: [Reason?]) -> Set<Route> {
+  require refusals.size == routes.size
+  claim every at, route in routes {
+    if refusals[at] is none { result.has(route) }
+  }
+
+  claim every route in result {
+    any at, other in routes { other == route and refusals[at] is none }
+  }
+
+  var cleared = Set<Route>()
+  for at, route in routes {
+    invariant every done in 0..at {
+      if refusals[done] is none { cleared.has(routes[done]) }
+    }
+
+    invariant every kept in cleared {
+      any done, other in routes { other == kept and refusals[done] is none }
+    }
+
+    if refusals[at] is none { cleared.add(route) }
+  }
+
+  cleared
+}
+
+fn splice_of(route: Route, whole_ribbons: Set<Int>) -> Splice {
+  if whole_ribbons.has(route.from.ribbon) { :mass(route.from.ribbon) } else { :single(route.from) }
+}
+
+fn outcome_of(job: Job, route: Route, splice: Splice, places: Map<Splice, Place>) -> Outcome {
+  place = places.get(splice) else return :unplannable(:no_tray_room)
+  :spliced(Joint {
+    place,
+    fusion: if splice is :mass(_) { :mass } else { :single },
+    ribbon_color: job.color_of(:in_ribbon(route.from)) else panic("a cleared route has its fibers"),
+    tube_color: job.color_of(:in_tube(route.to)) else panic("a cleared route has its fibers"),
+  })
+}

@@ -1,0 +1,95 @@
+// The rules that a sheet has to follow, in terms of its rows alone. They're only used by claims.
+
+import ./fusion { at_position, has_matching_tube }
+import ./job { Job }
+import ./rack { Place }
+import ./screening { share_a_fiber }
+import ./sheet { Row }
+
+pub spec fn lists_each_route_once(job: Job, rows: [Row]) -> Bool {
+  rows.size == job.routes.size
+    and rows.all_distinct(row => row.number)
+    and (every row in rows {
+      1 <= row.number <= job.routes.size and row.route == job.routes[row.number - 1]
+    })
+    and every number in 1..=job.routes.size {
+      any row in rows { row.number == number }
+    }
+}
+
+// Every splice is at a position that its tray has, and only one mass fusion's rows share one.
+pub spec fn fits_the_trays(job: Job, rows: [Row]) -> Bool {
+  (every row in rows {
+    if row.outcome is :spliced(joint) { joint.place.is_in(job.trays) }
+  })
+    and every one in rows {
+      every other in rows {
+        if one.number != other.number
+            and one.outcome is :spliced(a)
+            and other.outcome is :spliced(b)
+            and a.place == b.place {
+          a.fusion is :mass and one.route.from.ribbon == other.route.from.ribbon
+        }
+      }
+    }
+}
+
+// If one fiber of a ribbon is mass-fused then all are, in one place and in order, to one tube.
+pub spec fn mass_fuses_only_whole_ribbons(job: Job, rows: [Row]) -> Bool {
+  every row in rows {
+    if row.outcome is :spliced(joint) and joint.fusion is :mass {
+      has_matching_tube(job, row.route)
+        and row.route.from.position == row.route.to.position
+        and every position in 1..=job.ribbon_size(row.route.from.ribbon) {
+          any other in rows {
+            other.route == at_position(row.route, position)
+              and other.outcome is :spliced(same)
+              and same.fusion is :mass
+              and same.place == joint.place
+          }
+        }
+    }
+  }
+}
+
+pub spec fn splices_no_fiber_twice(rows: [Row]) -> Bool {
+  every one in rows {
+    every other in rows {
+      if one.number != other.number
+          and one.outcome is :spliced(_)
+          and other.outcome is :spliced(_) {
+        not share_a_fiber(one.route, other.route)
+      }
+    }
+  }
+}
+
+pub spec fn has_true_colors(job: Job, rows: [Row]) -> Bool {
+  every row in rows {
+    if row.outcome is :spliced(joint) {
+      job.has(:in_ribbon(row.route.from))
+        and job.has(:in_tube(row.route.to))
+        and joint.ribbon_color
+          == job.ribbons[row.route.from.ribbon - 1].fibers[row.route.from.position - 1]
+        and joint.tube_color.standard_position() == row.route.to.position
+    }
+  }
+}
+
+pub spec fn has_true_reasons(job: Job, rows: [Row]) -> Bool {
+  every row in rows {
+    match row.outcome {
+      :spliced(_) => true
+      :unplannable(:no_tray_room) => fills_the_trays(job, rows)
+      :unplannable(reason) => reason.applies_to(job, row.number - 1)
+    }
+  }
+}
+
+pub spec fn fills_the_trays(job: Job, rows: [Row]) -> Bool {
+  every place: Place {
+    if place.is_in(job.trays) {
+      any row in rows { row.outcome is :spliced(joint) and joint.place == place }
+    }
+  }
+}
