@@ -1,4 +1,5 @@
-// Plans the splice from a ribbon cable to loose-tube cables.
+// Plans the splice from a ribbon cable to loose-tube cables: which ribbons to mass-fuse whole,
+// which to break out into single fibers, and where each splice goes in the trays.
 
 pub module
 
@@ -6,29 +7,72 @@ must be proved
 
 import ./color
 import ./job
+import ./planner
 import ./rack
+import ./rules
 import ./screening
 import ./sheet
 import ./survey
 
-pub type Hue = color.Hue
-pub type Color = color.Color
-
+// What a planner describes.
 pub type Job = job.Job
 pub type Ribbon = job.Ribbon
 pub type Tube = job.Tube
 pub type Tray = job.Tray
+pub type Route = job.Route
 pub type RibbonFiber = job.RibbonFiber
 pub type TubeFiber = job.TubeFiber
-pub type Fiber = job.Fiber
-pub type Route = job.Route
+pub type Color = color.Color
+pub type Hue = color.Hue
 
+// What the lookup is asked, and what it answers.
+pub type Fiber = job.Fiber
 pub type Status = survey.Status
-pub type LiveFiber = survey.LiveFiber
-pub type Reason = screening.Reason
-pub type Place = rack.Place
+
+// What a plan says.
 pub type Sheet = sheet.Sheet
 pub type Row = sheet.Row
 pub type Outcome = sheet.Outcome
 pub type Joint = sheet.Joint
+pub type Place = rack.Place
 pub type Fusion = sheet.Fusion
+pub type Reason = screening.Reason
+pub type LiveFiber = survey.LiveFiber
+
+// Returns the splice sheet for a job. A route that can't be made is on it too, with the reason.
+//
+// `status_of` says whether a fiber carries traffic. It's only asked about fibers that the job has.
+// If it can't tell, have it fail, and the plan fails in the same way.
+pub fn plan<E>(job: Job, status_of: readonly fn(Fiber) -> Status fails E) -> Sheet fails E {
+  // Every fiber of a ribbon that's cut is dark, and so is each tube fiber that's cut.
+  claim if succeeds {
+    every row in result.rows {
+      if row.outcome is :spliced(_) {
+        status_of(:in_tube(row.route.to)) returns :dark and every end: RibbonFiber {
+          if end.ribbon == row.route.from.ribbon and job.has(:in_ribbon(end)) {
+            status_of(:in_ribbon(end)) returns :dark
+          }
+        }
+      }
+    }
+  }
+
+  // A fiber that's given as a reason really is live, on that circuit.
+  claim if succeeds {
+    every row in result.rows {
+      if row.outcome is :unplannable(:live(live)) {
+        status_of(live.fiber) returns :live(circuit) and circuit == live.circuit
+      }
+    }
+  }
+
+  claim if succeeds { rules.lists_each_route_once(job, result.rows) }
+  claim if succeeds { rules.fits_the_trays(job, result.rows) }
+  claim if succeeds { rules.mass_fuses_only_whole_ribbons(job, result.rows) }
+  claim if succeeds { rules.splices_no_fiber_twice(result.rows) }
+  claim if succeeds { rules.has_true_colors(job, result.rows) }
+  claim if succeeds { rules.has_true_reasons(job, result.rows) }
+  claim if succeeds { rules.is_in_tray_order(result.rows) }
+
+  Sheet { rows: planner.plan_rows(job, survey.of(job, status_of)) }
+}

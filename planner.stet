@@ -10,9 +10,38 @@ import ./screening { Reason }
 import ./sheet { Joint, Outcome, Row }
 import ./survey { Survey }
 
-// Returns a row for each route, in the order of the job's routes.
-pub fn draft_rows(job: Job, survey: Survey) -> List<Row> {
+// Returns a row for each route, in the order of the work.
+pub fn plan_rows(job: Job, survey: Survey) -> List<Row> {
   proved require survey.covers(job)
+  claim rules.follows_the_survey(survey, result)
+  claim rules.lists_each_route_once(job, result)
+  claim rules.fits_the_trays(job, result)
+  claim rules.mass_fuses_only_whole_ribbons(job, result)
+  claim rules.splices_no_fiber_twice(result)
+  claim rules.has_true_colors(job, result)
+  claim rules.has_true_reasons(job, result)
+  claim rules.is_in_tray_order(result)
+
+  var rows = draft_rows(job, survey)
+  spec draft = rows
+
+  rows.sort_by(sheet_order)
+  proof permutation_has_same_items(rows, draft)
+  proof permutation_distinct(rows, draft, row => row.number)
+  rows
+}
+
+fn sheet_order(row: Row) -> (Int, Int, Int, Int) {
+  match row.outcome {
+    :spliced(joint) => (0, joint.place.tray, joint.place.position, row.route.from.position)
+    :unplannable(_) => (1, row.number, 0, 0)
+  }
+}
+
+// Returns a row for each route, in the order of the job's routes.
+fn draft_rows(job: Job, survey: Survey) -> List<Row> {
+  proved require survey.covers(job)
+  claim rules.follows_the_survey(survey, result)
   claim rules.lists_each_route_once(job, result)
   claim rules.fits_the_trays(job, result)
   claim rules.mass_fuses_only_whole_ribbons(job, result)

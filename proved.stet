@@ -1,12 +1,10 @@
 // A function that takes a lookup is only proved for the lookups that the package passes it. This
 // file passes one that stands for any records at all, and that fails where they have no answer.
 
-import ./job { Fiber, Job }
-import ./planner
-import ./survey { Status, Survey }
+import ./breakout { Fiber, Job, Sheet, Status }
 
 pub data NoRecord {}
 
-pub fn survey_from(job: Job, records: Map<Fiber, Status>) -> Survey {
-  survey.of(job, fiber => records.get(fiber) else fail NoRecord {})
+pub fn plan_from(job: Job, records: Map<Fiber, Status>) -> Sheet {
+  breakout.plan(job, fiber => records.get(fiber) else fail NoRecord {})
 }

@@ -5,6 +5,19 @@ import ./job { Job }
 import ./rack { Place }
 import ./screening { share_a_fiber }
 import ./sheet { Row }
+import ./survey { Survey }
+
+// Nothing that the survey found live is spliced, and nothing else is called live.
+pub spec fn follows_the_survey(survey: Survey, rows: [Row]) -> Bool {
+  every row in rows {
+    match row.outcome {
+      :spliced(_) => survey.ribbons.get(row.route.from.ribbon - 1) is some(none)
+        and survey.tube_ends.get(row.number - 1) is some(none)
+      :unplannable(:live(live)) => survey.ribbons.has(live) or survey.tube_ends.has(live)
+      :unplannable(_) => true
+    }
+  }
+}
 
 pub spec fn lists_each_route_once(job: Job, rows: [Row]) -> Bool {
   rows.size == job.routes.size
@@ -90,6 +103,18 @@ pub spec fn fills_the_trays(job: Job, rows: [Row]) -> Bool {
   every place: Place {
     if place.is_in(job.trays) {
       any row in rows { row.outcome is :spliced(joint) and joint.place == place }
+    }
+  }
+}
+
+// The splices come first, by tray and then by position.
+pub spec fn is_in_tray_order(rows: [Row]) -> Bool {
+  every at in 1..rows.size {
+    if rows[at].outcome is :spliced(next) {
+      rows[at - 1].outcome is :spliced(previous)
+        and (previous.place.tray < next.place.tray
+          or (previous.place.tray == next.place.tray
+            and previous.place.position <= next.place.position))
     }
   }
 }

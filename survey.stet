@@ -21,13 +21,17 @@ pub fn of<E>(job: Job, lookup: readonly fn(Fiber) -> Status fails E) -> Survey f
   // What it calls live is what the lookup said, and the rest is dark.
   claim if succeeds {
     every found in result.ribbons {
-      if found is some(live) { lookup(live.fiber) == :live(live.circuit) }
+      if found is some(live) {
+        lookup(live.fiber) returns :live(circuit) and circuit == live.circuit
+      }
     }
   }
 
   claim if succeeds {
     every found in result.tube_ends {
-      if found is some(live) { lookup(live.fiber) == :live(live.circuit) }
+      if found is some(live) {
+        lookup(live.fiber) returns :live(circuit) and circuit == live.circuit
+      }
     }
   }
 
