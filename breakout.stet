@@ -31,6 +31,7 @@ pub type Status = survey.Status
 
 // What a plan says.
 pub type Sheet = sheet.Sheet
+pub type Handling = sheet.Handling
 pub type Row = sheet.Row
 pub type Outcome = sheet.Outcome
 pub type Joint = sheet.Joint
@@ -57,6 +58,15 @@ pub fn plan<E>(job: Job, status_of: readonly fn(Fiber) -> Status fails E) -> She
     }
   }
 
+  // A ribbon is marked as live unless all of its fibers are dark, so it's never marked to be cut.
+  claim if succeeds {
+    result.ribbons.size == job.ribbons.size and every end: RibbonFiber {
+      if job.has(:in_ribbon(end)) and result.ribbons[end.ribbon - 1] is not :live(_) {
+        status_of(:in_ribbon(end)) returns :dark
+      }
+    }
+  }
+
   // A fiber that's given as a reason really is live, on that circuit.
   claim if succeeds {
     every row in result.rows {
@@ -73,6 +83,9 @@ pub fn plan<E>(job: Job, status_of: readonly fn(Fiber) -> Status fails E) -> She
   claim if succeeds { rules.has_true_colors(job, result.rows) }
   claim if succeeds { rules.has_true_reasons(job, result.rows) }
   claim if succeeds { rules.is_in_tray_order(result.rows) }
+  claim if succeeds { rules.sums_up_the_rows(result.ribbons, result.rows) }
 
-  Sheet { rows: planner.plan_rows(job, survey.of(job, status_of)) }
+  found = survey.of(job, status_of)
+  rows = planner.plan_rows(job, found)
+  Sheet { ribbons: planner.plan_ribbons(found, rows), rows }
 }

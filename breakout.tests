@@ -20,6 +20,23 @@ test "a live ribbon isn't cut, even for a mass fusion that would fit" {
   })
 }
 
+test "the sheet says what to do with each ribbon, and how many single fusions that saves" {
+  lit = Fiber.in_ribbon(RibbonFiber { ribbon: 5, position: 7 })
+  routes = straight(1, 1, 12) + straight(2, 2, 11) + straight(3, 3, 4)
+  job = job_of([12, 12, 4, 12, 12], [12, 12, 4], [24], routes)
+
+  planned = plan(job, fiber => if fiber == lit { :live("C-1") } else { :dark })
+  live = Handling.live(LiveFiber { fiber: lit, circuit: "C-1" })
+  expect planned.ribbons == [:mass_fuse, :break_out, :mass_fuse, :leave_whole, live]
+  expect planned.single_fusions_saved() == 16
+}
+
+test "a ribbon that the trays have no room for is left whole, and saves nothing" {
+  planned = plan(job_of([2, 2], [2, 2], [0], straight(1, 1, 2) + straight(2, 2, 1)), _ => :dark)
+  expect planned.ribbons == [:leave_whole, :leave_whole]
+  expect planned.single_fusions_saved() == 0
+}
+
 test "an empty job has an empty sheet" {
   expect plan(job_of([], [], [], []), _ => :dark).rows.is_empty()
 }

@@ -1,4 +1,4 @@
-// Makes the sheet's rows from a job and its survey.
+// Makes the parts of a sheet from a job and its survey.
 
 part proofs/planner
 
@@ -7,7 +7,7 @@ import ./job { Job, Route }
 import ./rack { Place, Splice }
 import ./rules
 import ./screening { Reason }
-import ./sheet { Joint, Outcome, Row }
+import ./sheet { Handling, Joint, Outcome, Row }
 import ./survey { Survey }
 
 // Returns a row for each route, in the order of the work.
@@ -29,6 +29,38 @@ pub fn plan_rows(job: Job, survey: Survey) -> List<Row> {
   proof permutation_has_same_items(rows, draft)
   proof permutation_distinct(rows, draft, row => row.number)
   rows
+}
+
+// Returns what the rows call for doing with each ribbon.
+pub fn plan_ribbons(survey: Survey, rows: [Row]) -> List<Handling> {
+  proved require rules.follows_the_survey(survey, rows)
+  claim result.size == survey.ribbons.size
+  claim rules.sums_up_the_rows(result, rows)
+  claim every at, handling in result {
+    if handling is :live(live) { survey.ribbons[at] == live } else { survey.ribbons[at] is none }
+  }
+
+  var ribbons = survey.ribbons.map(found => if found is some(live) {
+    Handling.live(live)
+  } else {
+    :leave_whole
+  })
+
+  for done, row in rows {
+    invariant ribbons.size == survey.ribbons.size
+    invariant rules.sums_up_the_rows(ribbons, rows[..done])
+    invariant every at, handling in ribbons {
+      if handling is :live(live) { survey.ribbons[at] == live } else { survey.ribbons[at] is none }
+    }
+
+    :spliced(joint) = row.outcome else continue
+    ribbons[row.route.from.ribbon - 1] = match joint.fusion {
+      :mass => :mass_fuse
+      :single => :break_out
+    }
+  }
+
+  ribbons
 }
 
 fn sheet_order(row: Row) -> (Int, Int, Int, Int) {

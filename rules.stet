@@ -1,10 +1,10 @@
-// The rules that a sheet has to follow, in terms of its rows alone. They're only used by claims.
+// The rules that a sheet has to follow. They're only used by claims.
 
 import ./fusion { at_position, has_matching_tube }
 import ./job { Job }
 import ./rack { Place }
 import ./screening { share_a_fiber }
-import ./sheet { Row }
+import ./sheet { Fusion, Handling, Row }
 import ./survey { Survey }
 
 // Nothing that the survey found live is spliced, and nothing else is called live.
@@ -117,4 +117,21 @@ pub spec fn is_in_tray_order(rows: [Row]) -> Bool {
             and previous.place.position <= next.place.position))
     }
   }
+}
+
+// A ribbon is only cut if a row splices it, and then in the way that the row says.
+pub spec fn sums_up_the_rows(ribbons: [Handling], rows: [Row]) -> Bool {
+  every at, handling in ribbons {
+    match handling {
+      :mass_fuse => any row in rows { splices(row, at + 1, :mass) }
+      :break_out => any row in rows { splices(row, at + 1, :single) }
+      :leave_whole | :live(_) => every row in rows {
+        row.outcome is :unplannable(_) or row.route.from.ribbon != at + 1
+      }
+    }
+  }
+}
+
+spec fn splices(row: Row, ribbon: Int, fusion: Fusion) -> Bool {
+  row.route.from.ribbon == ribbon and row.outcome is :spliced(joint) and joint.fusion == fusion
 }

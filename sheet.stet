@@ -4,10 +4,19 @@ import ./color { Color }
 import ./job { Route }
 import ./rack { Place }
 import ./screening { Reason }
+import ./survey { LiveFiber }
 
 pub data Sheet {
+  ribbons: List<Handling>,  // One for each of the job's ribbons, in the same order.
   rows: List<Row>,  // One for each route, by tray and position, with the unplannable ones last.
 }
+
+// What the splicer does with a ribbon.
+pub type Handling =
+  | mass_fuse
+  | break_out
+  | leave_whole      // It's dark, but none of its fibers is spliced.
+  | live(LiveFiber)  // It mustn't be cut. This is its first live fiber.
 
 // The number is the route's place in the job's list.
 pub data Row { number: Int, route: Route, outcome: Outcome }
@@ -18,3 +27,8 @@ pub type Outcome = spliced(Joint) | unplannable(Reason)
 pub data Joint { place: Place, fusion: Fusion, ribbon_color: Color, tube_color: Color }
 
 pub type Fusion = mass | single
+
+// Counts the single fusions that the mass fusions replace, so 12 for a ribbon of 12.
+pub fn Sheet.single_fusions_saved(self) -> Size {
+  @rows.count(row => row.outcome is :spliced(Joint { fusion: :mass, .. }))
+}
