@@ -28,6 +28,23 @@ pub type Fiber = in_ribbon(RibbonFiber) | in_tube(TubeFiber)
 
 pub data Route { from: RibbonFiber, to: TubeFiber }
 
+RibbonFiber is Shown {
+  fn text(self) -> Text { "ribbon {@ribbon} fiber {@position}" }
+}
+
+TubeFiber is Shown {
+  fn text(self) -> Text { "{@cable} tube {@tube} fiber {@position}" }
+}
+
+Fiber is Shown {
+  fn text(self) -> Text {
+    match self {
+      :in_ribbon(end) => "{end}"
+      :in_tube(end) => "{end}"
+    }
+  }
+}
+
 // Returns a ribbon whose fibers have the standard colors.
 pub fn Ribbon.standard(fiber_count: Size) -> Ribbon {
   Ribbon { fibers: List.filled_by(fiber_count, at => Color.standard(at + 1)) }

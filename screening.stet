@@ -11,6 +11,18 @@ pub type Reason =
   | repeats(Int)         // The earlier route with this number is the same.
   | no_tray_room         // Every tray is full. This is only found after screening.
 
+Reason is Shown {
+  fn text(self) -> Text {
+    match self {
+      :no_such_fiber(fiber) => "there's no {fiber}"
+      :live(live) => "{live}"
+      :conflicts_with(number) => "route {number} wants one of the same fibers"
+      :repeats(number) => "it repeats route {number}"
+      :no_tray_room => "every tray is full"
+    }
+  }
+}
+
 // Returns the reason for each route that's refused, and none for each that's cleared.
 pub fn screen(job: Job, survey: Survey) -> List<Reason?> {
   proved require survey.covers(job)

@@ -1,5 +1,9 @@
 // The splice sheet that a plan returns.
 
+part sheet_text
+
+import unicode
+
 import ./color { Color }
 import ./job { Route }
 import ./rack { Place }

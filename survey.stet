@@ -8,6 +8,10 @@ pub type Status = dark | live(Text)
 
 pub data LiveFiber { fiber: Fiber, circuit: Text }
 
+LiveFiber is Shown {
+  fn text(self) -> Text { "{@fiber} carries circuit {@circuit}" }
+}
+
 pub data Survey {
   ribbons: List<LiveFiber?>,    // For each ribbon, its first live fiber.
   tube_ends: List<LiveFiber?>,  // For each route, its tube fiber if that's live.

@@ -1,0 +1,55 @@
+import ./breakout { plan }
+import ./job { Fiber, RibbonFiber }
+import ./samples { job_of, route, straight }
+
+test "a printed sheet has the ribbons, each tray's work, and then what can't be done" {
+  lit = Fiber.in_ribbon(RibbonFiber { ribbon: 3, position: 2 })
+  routes = straight(1, 1, 2) + [
+    route((2, 1), (2, 13)),
+    route((2, 1), (2, 13)),
+    route((2, 2), (2, 1)),
+    route((3, 1), (2, 2)),
+    route((4, 3), (2, 3)),
+    route((4, 1), (2, 4)),
+    route((4, 2), (2, 4)),
+  ]
+
+  job = job_of([2, 2, 2, 2], [2, 24], [1, 1], routes)
+  expect "{plan(job, fiber => if fiber == lit { :live("C-1") } else { :dark })}" == """
+    Ribbons
+    Ribbon  Work
+    1       mass-fuse whole
+    2       break out
+    3       DO NOT CUT: ribbon 3 fiber 2 carries circuit C-1
+    4       leave whole
+
+    Tray 1
+    Position  Fusion  Route  From              Color   To                   Color
+    1         mass    1      ribbon 1 fiber 1  blue    East tube 1 fiber 1  blue
+    1         mass    2      ribbon 1 fiber 2  orange  East tube 1 fiber 2  orange
+
+    Tray 2
+    Position  Fusion  Route  From              Color  To                    Color
+    1         single  3      ribbon 2 fiber 1  blue   East tube 2 fiber 13  blue (1 stripe)
+
+    Unplannable
+    Route  From              To                    Why
+    4      ribbon 2 fiber 1  East tube 2 fiber 13  it repeats route 3
+    5      ribbon 2 fiber 2  East tube 2 fiber 1   every tray is full
+    6      ribbon 3 fiber 1  East tube 2 fiber 2   ribbon 3 fiber 2 carries circuit C-1
+    7      ribbon 4 fiber 3  East tube 2 fiber 3   there's no ribbon 4 fiber 3
+    8      ribbon 4 fiber 1  East tube 2 fiber 4   route 9 wants one of the same fibers
+    9      ribbon 4 fiber 2  East tube 2 fiber 4   route 8 wants one of the same fibers
+
+    Single-fusion splices saved: 2
+    """
+}
+
+test "a circuit's name can't add a line to the sheet" {
+  printed = "{plan(job_of([1], [], [], []), _ => :live("C-1\n1       break out"))}"
+  expect not printed.lines().has("1       break out")
+}
+
+test "an empty sheet only has its total" {
+  expect "{plan(job_of([], [], [], []), _ => :dark)}" == "Single-fusion splices saved: 0"
+}

@@ -1,0 +1,75 @@
+// A sheet as plain text, to print and take to the cabinet.
+//
+// Cable and circuit names only appear inside tables, which replace control characters. So a name
+// with a line break in it can't pass for a line of the sheet.
+
+part of sheet
+
+Sheet is Shown {
+  fn text(self) -> Text {
+    var sections = List<Text>()
+    if not @ribbons.is_empty() { sections.push(section("Ribbons", ribbon_table(@ribbons))) }
+
+    for rows in @rows.chunks_by(tray_of) {
+      sections.push(match tray_of(rows[0]) {
+        some(tray) => section("Tray {tray}", work_table(rows))
+        none => section("Unplannable", unplannable_table(rows))
+      })
+    }
+
+    sections.push("Single-fusion splices saved: {@single_fusions_saved()}")
+    sections.join("\n\n")
+  }
+}
+
+fn tray_of(row: Row) -> Int? {
+  if row.outcome is :spliced(joint) { joint.place.tray } else { none }
+}
+
+fn section(title: Str, cells: [List<Text>]) -> Text {
+  "{title}\n{unicode.format_table(cells, []).trim_end()}"
+}
+
+fn ribbon_table(ribbons: [Handling]) -> List<List<Text>> {
+  var cells: List<List<Text>> = [["Ribbon", "Work"]]
+  for at, handling in ribbons {
+    work: Text = match handling {
+      :mass_fuse => "mass-fuse whole"
+      :break_out => "break out"
+      :leave_whole => "leave whole"
+      :live(live) => "DO NOT CUT: {live}"
+    }
+
+    cells.push(["{at + 1}", work])
+  }
+
+  cells
+}
+
+fn work_table(rows: [Row]) -> List<List<Text>> {
+  var cells: List<List<Text>> = [["Position", "Fusion", "Route", "From", "Color", "To", "Color"]]
+  for row in rows {
+    :spliced(joint) = row.outcome else panic("a row that has a tray is spliced")
+    cells.push([
+      "{joint.place.position}",
+      "{joint.fusion}",
+      "{row.number}",
+      "{row.route.from}",
+      "{joint.ribbon_color}",
+      "{row.route.to}",
+      "{joint.tube_color}",
+    ])
+  }
+
+  cells
+}
+
+fn unplannable_table(rows: [Row]) -> List<List<Text>> {
+  var cells: List<List<Text>> = [["Route", "From", "To", "Why"]]
+  for row in rows {
+    :unplannable(reason) = row.outcome else panic("a row that has no tray is unplannable")
+    cells.push(["{row.number}", "{row.route.from}", "{row.route.to}", "{reason}"])
+  }
+
+  cells
+}
