@@ -1,0 +1,169 @@
+// Compares the package, as its users see it, with a slow and plain reading of the spec.
+
+import breakout { Fiber, Job, Ribbon, RibbonFiber, Route, Sheet, Tray, Tube, TubeFiber }
+
+// The numbers are small, so that routes often meet, and 4 is sometimes out of range.
+type Small = Int where 1 <= it <= 4
+type Capacity = Int where 0 <= it <= 5
+
+// Routes at random would seldom line up, so one wish is for a whole ribbon, in order.
+type Wish = straight(Small, Small) | one(Small, Small, Small, Small)
+
+data Cabinet {
+  ribbon_sizes: [Small; 3],
+  tubes: [(Small, Bool); 3],
+  capacities: List<Capacity>,
+  wishes: List<Wish>,
+  live_in_ribbon: (Small, Small)?,
+  live_in_tube: (Small, Small)?,
+}
+
+// Tubes 1 and 2 are in one cable, and the others are tubes 1 and 2 of another.
+fn tube_fiber(tube: Int, position: Int) -> TubeFiber {
+  TubeFiber { cable: if tube <= 2 { "East" } else { "West" }, tube: (tube - 1) % 2 + 1, position }
+}
+
+fn Cabinet.job(self) -> Job {
+  var routes = List<Route>()
+  for wish in @wishes {
+    match wish {
+      :straight(ribbon, tube) => for position in 1..=(@ribbon_sizes.get(ribbon - 1) else 1) {
+        routes.push(Route {
+          from: RibbonFiber { ribbon, position },
+          to: tube_fiber(tube, position),
+        })
+      }
+      :one(ribbon, position, tube, landing) => {
+        routes.push(Route { from: RibbonFiber { ribbon, position }, to: tube_fiber(tube, landing) })
+      }
+    }
+  }
+
+  tubes = @tubes.map(((fiber_count, can_be_ribbonized)) => Tube { fiber_count, can_be_ribbonized })
+  Job {
+    ribbons: @ribbon_sizes.map(size => Ribbon.standard(size)),
+    cables: Map.of_pairs([("East", copy tubes[..2]), ("West", copy tubes[2..])]),
+    trays: @capacities.map(capacity => Tray { capacity }),
+    routes,
+  }
+}
+
+fn Cabinet.is_live(self, fiber: Fiber) -> Bool {
+  match fiber {
+    :in_ribbon(end) => @live_in_ribbon is some((ribbon, position))
+      and end == RibbonFiber { ribbon, position }
+    :in_tube(end) => @live_in_tube is some((tube, position)) and end == tube_fiber(tube, position)
+  }
+}
+
+fn Cabinet.plan(self) -> Sheet {
+  breakout.plan(@job(), fiber => if @is_live(fiber) { :live("C-1") } else { :dark })
+}
+
+fn tube_at(job: Job, end: TubeFiber) -> Tube? { job.cables[end.cable].get(end.tube - 1) }
+
+// Whether a route could be made if the trays were large enough.
+fn is_possible(cabinet: Cabinet, job: Job, at: Size) -> Bool {
+  route = job.routes[at]
+  ribbon = job.ribbons.get(route.from.ribbon - 1) else return false
+  tube = tube_at(job, route.to) else return false
+  for position in 1..=ribbon.fibers.size {
+    if cabinet.is_live(:in_ribbon(RibbonFiber { ..route.from, position })) { return false }
+  }
+
+  route.from.position <= ribbon.fibers.size
+    and route.to.position <= tube.fiber_count
+    and not cabinet.is_live(:in_tube(route.to))
+    and not job.routes[..at].has(route)
+    and job.routes.all(other => (other.from == route.from) == (other.to == route.to))
+}
+
+fn is_mass(job: Job, possible: [Route], route: Route) -> Bool {
+  size = job.ribbons[route.from.ribbon - 1].fibers.size
+  in_order = possible.count(other => {
+    other.from.ribbon == route.from.ribbon
+      and other.to == TubeFiber { ..route.to, position: other.from.position }
+  })
+
+  size > 1 and in_order == size and tube_at(job, route.to) == Tube { fiber_count: size }
+}
+
+fn agrees_with_the_model(cabinet: Cabinet) {
+  job = cabinet.job()
+  sheet = cabinet.plan()
+  numbers = List.filled_by(job.routes.size, at => at + 1)
+  possible = numbers.filter(n => is_possible(cabinet, job, n - 1)).map(n => job.routes[n - 1])
+
+  // The splices that are needed, each as its routes, in the order in which they get room.
+  var mass = List<List<Route>>(), single = List<List<Route>>()
+  in_order = possible.sorted_by(route => (route.from.ribbon, route.from.position))
+  for routes in in_order.chunks_by(route => route.from.ribbon) {
+    if is_mass(job, possible, routes[0]) {
+      mass.push(routes)
+    } else {
+      for route in routes { single.push([route]) }
+    }
+  }
+
+  needed = mass + single
+  made = needed.first_items(cabinet.capacities.sum())
+
+  expect sheet.rows.map(row => row.number).sorted() == numbers
+  for row in sheet.rows {
+    expect row.route == job.routes[row.number - 1]
+    is_wanted = is_possible(cabinet, job, row.number - 1)
+    match row.outcome {
+      :spliced(joint) => {
+        expect is_wanted and made.any(routes => routes.has(row.route))
+        expect (joint.fusion is :mass) == is_mass(job, possible, row.route)
+      }
+      :unplannable(:no_tray_room) =>
+        expect is_wanted and not made.any(routes => routes.has(row.route))
+      :unplannable(_) => expect not is_wanted
+    }
+  }
+
+  places = Set.of(sheet.rows.filter_map(row => if row.outcome is :spliced(joint) {
+    joint.place
+  } else {
+    none
+  }))
+
+  expect places.size == made.size
+  for at, tray in job.trays {
+    expect places.count(place => place.tray == at + 1) <= tray.capacity
+  }
+
+  expect sheet.single_fusions_saved() == mass.first_items(made.size).sum(routes => routes.size)
+}
+
+test "any cabinet is planned as the model says" (cabinet: Cabinet) {
+  agrees_with_the_model(cabinet)
+}
+
+// Generated cabinets have few mass fusions, so this one starts with three, and disturbs them.
+test "so is one whose ribbons nearly all line up" (
+  size: Small,
+  capacities: [Capacity; 2],
+  extra: Wish?,
+  live_in_ribbon: (Small, Small)?,
+  live_in_tube: (Small, Small)?,
+) {
+  var wishes: List<Wish> = [:straight(1, 3), :straight(2, 1), :straight(3, 2)]
+  if extra is some(wish) { wishes.push(wish) }
+
+  agrees_with_the_model(Cabinet {
+    ribbon_sizes: [size; 3],
+    tubes: [(size, true); 3],
+    capacities: copy capacities[..],
+    wishes,
+    live_in_ribbon,
+    live_in_tube,
+  })
+}
+
+test "any job at all gets a sheet that can be printed" (job: Job, live: List<Fiber>) {
+  sheet = breakout.plan(job, fiber => if live.has(fiber) { :live("C-1") } else { :dark })
+  expect sheet.rows.size == job.routes.size
+  expect "{sheet}".ends_with("saved: {sheet.single_fusions_saved()}")
+}
