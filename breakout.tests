@@ -41,6 +41,21 @@ test "an empty job has an empty sheet" {
   expect plan(job_of([], [], [], []), _ => :dark).rows.is_empty()
 }
 
+test "a cable of 6,912 fibers is planned in full" {
+  var routes = List<Route>()
+  for ribbon in 1..=288 { routes.append(straight(ribbon, ribbon, 12)) }
+  for ribbon in 289..=576 {
+    for position in 1..=12 {
+      routes.push(route((ribbon, position), (ribbon, 13 - position)))
+    }
+  }
+
+  twelves: List<Size> = List.filled(576, 12)
+  planned = plan(job_of(twelves, twelves, twelves[..312], routes), _ => :dark)
+  expect planned.rows.count(row => row.outcome is :spliced(_)) == 6912
+  expect planned.single_fusions_saved() == 3456
+}
+
 data RecordsDown {}
 
 port Records {
