@@ -17,6 +17,7 @@ pub fn plan_rows(job: Job, survey: Survey) -> List<Row> {
   claim rules.lists_each_route_once(job, result)
   claim rules.fits_the_trays(job, result)
   claim rules.mass_fuses_only_whole_ribbons(job, result)
+  claim rules.breaks_out_only_when_needed(job, result)
   claim rules.splices_no_fiber_twice(result)
   claim rules.has_true_colors(job, result)
   claim rules.has_true_reasons(job, result)
@@ -77,6 +78,7 @@ fn draft_rows(job: Job, survey: Survey) -> List<Row> {
   claim rules.lists_each_route_once(job, result)
   claim rules.fits_the_trays(job, result)
   claim rules.mass_fuses_only_whole_ribbons(job, result)
+  claim rules.breaks_out_only_when_needed(job, result)
   claim rules.splices_no_fiber_twice(result)
   claim rules.has_true_colors(job, result)
   claim rules.has_true_reasons(job, result)

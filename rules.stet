@@ -65,6 +65,22 @@ pub spec fn mass_fuses_only_whole_ribbons(job: Job, rows: [Row]) -> Bool {
   }
 }
 
+// A ribbon isn't broken out just to make the splices that one mass fusion would.
+pub spec fn breaks_out_only_when_needed(job: Job, rows: [Row]) -> Bool {
+  every row in rows {
+    if row.outcome is :spliced(joint)
+        and joint.fusion is :single
+        and has_matching_tube(job, row.route) {
+      row.route.from.position != row.route.to.position
+        or any position in 1..=job.ribbon_size(row.route.from.ribbon) {
+          every other in rows {
+            other.route != at_position(row.route, position) or other.outcome is :unplannable(_)
+          }
+        }
+    }
+  }
+}
+
 pub spec fn splices_no_fiber_twice(rows: [Row]) -> Bool {
   every one in rows {
     every other in rows {

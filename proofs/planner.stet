@@ -40,6 +40,7 @@ proof fn mass_rows_are_whole(
   }
 
   claim rules.mass_fuses_only_whole_ribbons(job, rows)
+  claim rules.breaks_out_only_when_needed(job, rows)
 }
 
 proof fn full_trays_show(
