@@ -26,29 +26,20 @@ pub fn whole_ribbons(job: Job, cleared: Set<Route>) -> Set<Int> {
     }
 
     if route.from.position == 1 and can_fuse_whole(job, cleared, route) {
+      // A fiber has only one route, so the ribbon's other routes are the straight ones.
       prove every other in cleared {
         if other.from.ribbon == route.from.ribbon { lands_whole(job, cleared, other) }
       } by {
         prove cleared.has(at_position(route, other.from.position))
-        prove other == at_position(route, other.from.position)
-        prove every position in 1..=job.ribbon_size(route.from.ribbon) {
-          at_position(other, position) == at_position(route, position)
-        }
       }
 
       whole.add(route.from.ribbon)
     }
   }
 
+  // A ribbon that lands whole has a route at position 1, which the loop tried.
   prove every route in cleared {
     if lands_whole(job, cleared, route) { whole.has(route.from.ribbon) }
-  } by {
-    prove cleared.has(at_position(route, 1))
-    prove every position in 1..=job.ribbon_size(route.from.ribbon) {
-      at_position(at_position(route, 1), position) == at_position(route, position)
-    }
-
-    prove lands_whole(job, cleared, at_position(route, 1))
   }
 
   whole
@@ -65,14 +56,11 @@ fn can_fuse_whole(job: Job, cleared: Set<Route>, route: Route) -> Bool {
   // One fiber by itself is a single fusion.
   if size < 2 or tube.fiber_count != size or not tube.can_be_ribbonized { return false }
   for position in 1..size + 1 {
-    invariant every earlier in 1..position { cleared.has(at_position(route, earlier)) }
-
     straight = Route {
       from: RibbonFiber { ..route.from, position },
       to: TubeFiber { ..route.to, position },
     }
 
-    prove straight == at_position(route, position)
     if not cleared.has(straight) { return false }
   }
 

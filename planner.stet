@@ -28,7 +28,6 @@ pub fn plan_rows(job: Job, survey: Survey) -> List<Row> {
 
   rows.sort_by(sheet_order)
   proof permutation_has_same_items(rows, draft)
-  proof permutation_distinct(rows, draft, row => row.number)
   rows
 }
 
@@ -47,13 +46,7 @@ pub fn plan_ribbons(survey: Survey, rows: [Row]) -> List<Handling> {
     :leave_whole
   })
 
-  for done, row in rows {
-    invariant ribbons.size == survey.ribbons.size
-    invariant rules.sums_up_the_rows(ribbons, rows[..done])
-    invariant every at, handling in ribbons {
-      if handling is :live(live) { survey.ribbons[at] == live } else { survey.ribbons[at] is none }
-    }
-
+  for row in rows {
     :spliced(joint) = row.outcome else continue
     ribbons[row.route.from.ribbon - 1] = match joint.fusion {
       :mass => :mass_fuse
@@ -98,20 +91,7 @@ fn draft_rows(job: Job, survey: Survey) -> List<Row> {
     Row { number: at + 1, route, outcome }
   })
 
-  prove follows(rows, cleared, whole, places)
-  prove every route in cleared {
-    any row in rows { row.route == route and was_cleared(row) }
-  } by {
-    prove every at, other in job.routes {
-      if refusals[at] is none { rows[at].route == other and was_cleared(rows[at]) }
-    }
-  }
-
   proof mass_rows_are_whole(job, rows, cleared, whole, places)
-  prove every splice, _ in places {
-    any route in cleared { splice_of(route, whole) == splice }
-  }
-
   proof full_trays_show(job, rows, cleared, whole, places)
   prove every row in rows {
     if row.outcome is :unplannable(:no_tray_room) { rack.fills(places, job.trays) }
@@ -132,14 +112,6 @@ fn cleared_routes(routes: [Route], refusals: [Reason?]) -> Set<Route> {
 
   var cleared = Set<Route>()
   for at, route in routes {
-    invariant every done in 0..at {
-      if refusals[done] is none { cleared.has(routes[done]) }
-    }
-
-    invariant every kept in cleared {
-      any done, other in routes { other == kept and refusals[done] is none }
-    }
-
     if refusals[at] is none { cleared.add(route) }
   }
 

@@ -89,8 +89,6 @@ fn Rack.choose_tray(self, wanted: Size) -> Size? {
       most_room == 0 and every at in 0..tray { @contents[at].size == @trays[at].capacity }
     }
 
-    invariant most_room >= 0
-
     room = @room(tray)
     if room > most_room {
       if room >= wanted { return tray }

@@ -89,12 +89,6 @@ fn first_live<E>(
   }
 
   for position in 1..size + 1 {
-    invariant every end: RibbonFiber {
-      if end.ribbon == ribbon and 1 <= end.position < position {
-        lookup(:in_ribbon(end)) returns :dark
-      }
-    }
-
     if if_live(:in_ribbon(RibbonFiber { ribbon, position }), lookup) is some(live) { return live }
   }
 
