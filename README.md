@@ -1,2 +1,82 @@
 # breakout
-Plans the splice from a ribbon cable to loose-tube cables. SPEC.md says what it has to do.
+A Stet package that plans the splice from a ribbon cable to loose-tube cables. It decides which ribbons to mass-fuse whole and which to break out into single fibers, and returns a splice sheet in tray order. A ribbon that carries live fiber is never cut.
+
+Add it to your project with `stet add PATH/TO/THIS/FOLDER splicing/breakout`, and then:
+
+```stet
+import splicing/breakout { Job, Ribbon, RibbonFiber, Route, Tray, Tube, TubeFiber }
+
+fn main() {
+  job = Job {
+    ribbons: [Ribbon.standard(2), Ribbon.standard(2)],
+    cables: Map.of_pairs([("East", List.filled(1, Tube { fiber_count: 2 }))]),
+    trays: [Tray { capacity: 12 }],
+    routes: List.filled_by(2, at => Route {
+      from: RibbonFiber { ribbon: 1, position: at + 1 },
+      to: TubeFiber { cable: "East", tube: 1, position: at + 1 },
+    }),
+  }
+
+  sheet = breakout.plan(job, fiber => match fiber {
+    :in_ribbon(RibbonFiber { ribbon: 2, position: 1 }) => :live("HOSP-114")
+    else => :dark
+  })
+
+  Console.print("{sheet}")
+}
+```
+```text
+Ribbons
+Ribbon  Work
+1       mass-fuse whole
+2       DO NOT CUT: ribbon 2 fiber 1 carries circuit HOSP-114
+
+Tray 1
+Position  Fusion  Route  From              Color   To                   Color
+1         mass    1      ribbon 1 fiber 1  blue    East tube 1 fiber 1  blue
+1         mass    2      ribbon 1 fiber 2  orange  East tube 1 fiber 2  orange
+
+Single-fusion splices saved: 2
+```
+demo/main.stet is a longer example, with a breakout and an unplannable route.
+
+## The job and the lookup
+Ribbons, tubes, trays, routes and positions are numbered from 1, in the order that you list them.
+
+| Type | What you give |
+|-|-|
+| `Ribbon` | The color of each fiber. `Ribbon.standard(12)` has the TIA-598 colors. |
+| `Tube` | Its `fiber_count`, and `can_be_ribbonized: false` if it can't take a mass fusion. Its colors are TIA-598's. |
+| `Tray` | Its `capacity` in splices. A mass fusion is one splice. |
+| `Route` | A ribbon fiber, and the tube fiber to join it to. |
+
+The lookup answers `:dark` or `:live(circuit)`. It may read your records, even through a port, but the compiler won't let it change them. If it can't tell, have it fail: `plan` then fails in the same way, and makes no sheet.
+
+## The sheet
+Print it as above, or read it as data. `ribbons` says what to do with each ribbon, and `single_fusions_saved()` counts the fibers that are mass-fused. `rows` has each route's outcome, which is either `:spliced`, with the tray, position, kind of fusion and both colors, or `:unplannable`, for one of these reasons:
+
+| Reason | Meaning |
+|-|-|
+| `:no_such_fiber(fiber)` | The job has no such ribbon, cable, tube or position. |
+| `:live(live)` | A fiber in the route's ribbon, or its tube fiber, carries `live.circuit`. |
+| `:conflicts_with(number)` | That route takes one of the same fibers somewhere else. |
+| `:repeats(number)` | That earlier route is the same. |
+| `:no_tray_room` | Every tray is full. |
+
+## What's proved
+These hold for every sheet that `plan` returns. The proofs take the lookup to be any table of records that doesn't change during the call.
+- A ribbon is only spliced, or marked to be fused or broken out, if the lookup says that all of its fibers are dark. No live tube fiber is spliced.
+- Every route is on the sheet exactly once, and no fiber is spliced twice.
+- Every splice has a position of its own, within its tray's capacity. The rows are in order of tray and position.
+- A ribbon is only mass-fused if all of its positions land in order on one matching tube, and it's never broken out just to make those same splices.
+- A ribbon is marked to be fused, broken out or left uncut just as its rows say.
+- Each splice has the color that you gave its ribbon fiber, and the color for its position in the tube.
+- An unplannable route's reason is true: the fiber is missing, the circuit is live, the other route does clash, or every tray position is taken.
+
+## What's only tested
+- The names and order of the standard colors, the printed text, and the count of splices saved.
+- Which tray a splice goes in, which routes get the room when it's short, and that both routes of a conflict are refused.
+- Which circuit is named beside a live ribbon in `ribbons`, and that a dark ribbon isn't marked as live there.
+- That a failed lookup fails the plan, and that `plan` doesn't panic.
+
+The tests compare generated cabinets with a plain model, and plan a cable of 6,912 fibers.
