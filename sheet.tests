@@ -45,6 +45,28 @@ test "a printed sheet has the ribbons, each tray's work, and then what can't be 
     """
 }
 
+test "a tray's heading has its number, even after a tray that's left empty" {
+  job = job_of([4], [4], [1, 2], straight(1, 1, 2))
+  expect "{plan(job, _ => :dark)}".lines()[4..8] == [
+    "Tray 2",
+    "Position  Fusion  Route  From              Color   To                   Color",
+    "1         single  1      ribbon 1 fiber 1  blue    East tube 1 fiber 1  blue",
+    "2         single  2      ribbon 1 fiber 2  orange  East tube 1 fiber 2  orange",
+  ]
+}
+
+test "a cable's name can't add a line to the sheet, whether or not its route is spliced" {
+  name = "East{each("\n", "\r\n", "\r")}Tray 9"
+  var job = job_of([2], [1], [1], straight(1, 1, 2))
+  plain = "{plan(job, _ => :dark)}"
+  job.cables[name] = job.cables["East"]
+  for edit wanted in job.routes { wanted.to.cable = name }
+
+  printed = "{plan(job, _ => :dark)}"
+  expect printed.lines().size == plain.lines().size
+  expect not printed.has('\r')
+}
+
 test "a circuit's name can't add a line to the sheet" {
   printed = "{plan(job_of([1], [], [], []), _ => :live("C-1\n1       break out"))}"
   expect not printed.lines().has("1       break out")

@@ -1,0 +1,130 @@
+// Reads printed sheets back, cell by cell, and compares them with their data. The wording is
+// written out again here, so that a slip in the package's own can't hide.
+
+import breakout {
+  Color, Fiber, Handling, Job, LiveFiber, Reason, Ribbon, RibbonFiber, Route, Row, Sheet, Tray,
+  Tube, TubeFiber,
+}
+
+import ./cabinets { Cabinet }
+
+// Returns each line's cells, which have two spaces or more between them.
+fn read_back(sheet: Sheet) -> List<List<Text>> {
+  "{sheet}".lines().filter(line => not line.is_empty()).map(line => {
+    line.split_text("  ").filter(cell => not cell.is_blank()).map(cell => "{cell.trim()}")
+  })
+}
+
+fn fiber_words(fiber: Fiber) -> Text {
+  match fiber {
+    :in_ribbon(end) => "ribbon {end.ribbon} fiber {end.position}"
+    :in_tube(end) => "{end.cable} tube {end.tube} fiber {end.position}"
+  }
+}
+
+fn color_words(color: Color) -> Text {
+  match color.stripes {
+    0 => color.hue.name
+    1 => "{color.hue.name} (1 stripe)"
+    else => "{color.hue.name} ({color.stripes} stripes)"
+  }
+}
+
+fn live_words(live: LiveFiber) -> Text {
+  "{fiber_words(live.fiber)} carries circuit {live.circuit}"
+}
+
+fn handling_words(handling: Handling) -> Text {
+  match handling {
+    :mass_fuse => "mass-fuse whole"
+    :break_out => "break out"
+    :leave_whole => "leave whole"
+    :live(live) => "DO NOT CUT: {live_words(live)}"
+  }
+}
+
+fn reason_words(reason: Reason) -> Text {
+  match reason {
+    :no_such_fiber(fiber) => "there's no {fiber_words(fiber)}"
+    :live(live) => live_words(live)
+    :conflicts_with(number) => "route {number} wants one of the same fibers"
+    :repeats(number) => "it repeats route {number}"
+    :no_tray_room => "every tray is full"
+  }
+}
+
+fn row_cells(row: Row) -> List<Text> {
+  from = fiber_words(:in_ribbon(row.route.from))
+  to = fiber_words(:in_tube(row.route.to))
+  match row.outcome {
+    :spliced(joint) => [
+      "{joint.place.position}",
+      joint.fusion.name,
+      "{row.number}",
+      from,
+      color_words(joint.ribbon_color),
+      to,
+      color_words(joint.tube_color),
+    ]
+    :unplannable(reason) => ["{row.number}", from, to, reason_words(reason)]
+  }
+}
+
+fn prints_what_it_holds(sheet: Sheet, tray_count: Size) {
+  var lines: List<List<Text>> = [["Ribbons"], ["Ribbon", "Work"]]
+  for at, handling in sheet.ribbons { lines.push(["{at + 1}", handling_words(handling)]) }
+
+  for tray in 1..=tray_count {
+    rows = sheet.rows.filter(row => row.outcome is :spliced(joint) and joint.place.tray == tray)
+    if rows.is_empty() { continue }
+    lines.push(["Tray {tray}"])
+    lines.push(["Position", "Fusion", "Route", "From", "Color", "To", "Color"])
+    lines.append(rows.map(row_cells))
+  }
+
+  refused = sheet.rows.filter(row => row.outcome is :unplannable(_))
+  if not refused.is_empty() {
+    lines.push(["Unplannable"])
+    lines.push(["Route", "From", "To", "Why"])
+    lines.append(refused.map(row_cells))
+  }
+
+  lines.push(["Single-fusion splices saved: {sheet.single_fusions_saved()}"])
+
+  printed = read_back(sheet)
+  expect printed.size == lines.size
+  for at, line in lines { expect printed[at] == line }
+}
+
+test "any cabinet's printed sheet says what its data says" (cabinet: Cabinet) {
+  prints_what_it_holds(cabinet.plan(), cabinet.capacities.size)
+}
+
+// Generated cabinets are too small to have long tables, striped colors or numbers of three digits.
+test "so does a large one's, with empty trays between the full ones" {
+  var job = Job {
+    ribbons: List.filled(120, Ribbon.standard(36)),
+    cables: Map.of_pairs([("Main St", List.filled(120, Tube { fiber_count: 36 }))]),
+    trays: List.filled_by(24, at => Tray { capacity: if at % 2 == 0 { 0 } else { 108 } }),
+    routes: [],
+  }
+
+  // The odd ribbons go straight through, and the even ones are reversed.
+  for ribbon in 1..=120 {
+    for position in 1..=36 {
+      landing = if ribbon % 2 == 1 { position } else { 37 - position }
+      job.routes.push(Route {
+        from: RibbonFiber { ribbon, position },
+        to: TubeFiber { cable: "Main St", tube: 121 - ribbon, position: landing },
+      })
+    }
+  }
+
+  sheet = breakout.plan(job, fiber => match fiber {
+    :in_ribbon(end) if end.ribbon > 100 and end.position == 25 => :live("Metro ring {end.ribbon}")
+    else => :dark
+  })
+
+  expect sheet.rows.count(row => row.outcome is :spliced(_)) == 50 * 36 + (12 * 108 - 50)
+  prints_what_it_holds(sheet, job.trays.size)
+}
