@@ -20,6 +20,42 @@ test "a live ribbon isn't cut, even for a mass fusion that would fit" {
   })
 }
 
+test "a route with several faults gets the first of them" {
+  lacks_from = each(false, true)
+  lacks_to = each(false, true)
+  wanted = route((1, if lacks_from { 9 } else { 1 }), (1, if lacks_to { 9 } else { 1 }))
+
+  in_ribbon = LiveFiber { fiber: :in_ribbon(RibbonFiber { ribbon: 1, position: 2 }), circuit: "R" }
+  in_tube = LiveFiber { fiber: :in_tube(wanted.to), circuit: "T" }
+  var lit = List<LiveFiber>()
+  if each(false, true) { lit.push(in_ribbon) }
+  if each(false, true) { lit.push(in_tube) }
+
+  // The other route is the same, shares one end or the other, or has nothing to do with this one.
+  apart = route((2, 1), (2, 1))
+  other =
+    each(wanted, Route { ..wanted, to: apart.to }, Route { ..wanted, from: apart.from }, apart)
+
+  // There are no trays, so there's never room.
+  sheet = plan(job_of([2, 2], [2, 2], [], [other, wanted]), fiber => {
+    if lit.first_where(live => live.fiber == fiber) is some(live) {
+      :live(live.circuit)
+    } else {
+      :dark
+    }
+  })
+
+  var faults = List<Reason>()
+  if lacks_from { faults.push(:no_such_fiber(:in_ribbon(wanted.from))) }
+  if lacks_to { faults.push(:no_such_fiber(:in_tube(wanted.to))) }
+  for live in lit { faults.push(:live(live)) }
+  if other == wanted { faults.push(:repeats(1)) }
+  if other != apart { faults.push(:conflicts_with(1)) }
+  faults.push(:no_tray_room)
+
+  expect sheet.rows[1] == Row { number: 2, route: wanted, outcome: :unplannable(faults[0]) }
+}
+
 test "the sheet says what to do with each ribbon, and how many single fusions that saves" {
   lit = Fiber.in_ribbon(RibbonFiber { ribbon: 5, position: 7 })
   routes = straight(1, 1, 12) + straight(2, 2, 11) + straight(3, 3, 4)
