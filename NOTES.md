@@ -20,6 +20,8 @@
 - A route with several faults gets the first of: a missing ribbon fiber, a missing tube fiber, a live ribbon, a live tube fiber, a clash with another route, and no tray room.
 - A ribbon of one fiber gets a single fusion.
 - Mass fusions get their positions first, by ribbon number, and then single fusions, by ribbon and position. When the trays run out the rest are unplannable, so a ribbon may be broken out for only some of its routes.
-- A broken-out ribbon goes in the first tray that has room for all of its splices. If none has, it fills the tray with most room, and what's left is placed in the same way.
+- A mass fusion goes in the first tray that has room. A tray's positions are used from 1 up, with no gaps.
+- A broken-out ribbon goes in the first tray that has room for all of its splices. If none has, it fills the tray with most room, or the first of those that tie, and what's left is placed in the same way.
+- A mass fusion's rows are in order of fiber, and the unplannable rows are in order of route number.
 - A tube's colors repeat after 12 fibers, with one more stripe each time around.
 - The lookup is asked about each ribbon's fibers up to its first live one, even if the ribbon has no route, and about each route's tube fiber.

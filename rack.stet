@@ -72,8 +72,8 @@ fn belong_together(one: Splice, other: Splice) -> Bool {
   }
 }
 
-// Returns the index of the first tray that has room for all the wanted splices, or else of the one
-// with most room. Returns none if every tray is full.
+// Returns the index of the first tray that has room for all the wanted splices, or else of the
+// first that has most room. Returns none if every tray is full.
 fn Rack.choose_tray(self, wanted: Size) -> Size? {
   claim if result is some(tray) {
     tray < @trays.size and @contents[tray].size < @trays[tray].capacity

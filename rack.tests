@@ -24,6 +24,11 @@ test "a ribbon that fits no tray starts in the one with most room" {
   expect layout([1, 3, 2], singles(1, 5)) == "2.1 2.2 2.3 3.1 3.2"
 }
 
+test "of the trays that tie for most room, the first is taken" {
+  expect layout([1, 2, 2, 2], singles(1, 5)) == "2.1 2.2 3.1 3.2 1.1"
+  expect layout([3, 2], [Splice.mass(2)] + singles(1, 3)) == "1.1 1.2 1.3 2.1"
+}
+
 test "splices are only left out when every tray is full" {
   expect layout([1, 0, 2], singles(1, 3) + [Splice.mass(2)]) == "3.1 3.2 - 1.1"
   expect layout([], singles(1, 1)) == "-"

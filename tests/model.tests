@@ -1,6 +1,6 @@
 // Compares the package, as its users see it, with a slow and plain reading of the spec.
 
-import breakout { Fiber, Job, Ribbon, RibbonFiber, Route, Sheet, Tray, Tube, TubeFiber }
+import breakout { Fiber, Job, Place, RibbonFiber, Route, Tray, Tube, TubeFiber }
 
 import ./cabinets { Cabinet, Capacity, Small, Wish }
 
@@ -30,6 +30,27 @@ fn is_mass(job: Job, possible: [Route], route: Route) -> Bool {
   })
 
   size > 1 and in_order == size and tube_at(job, route.to) == Tube { fiber_count: size }
+}
+
+// Returns the places of some groups of splices, in order, until the trays are full. Each group is a
+// count of splices that are best kept in one tray.
+fn places_for(groups: [Int], trays: [Tray]) -> List<Place> {
+  var places = List<Place>(), room = trays.map(tray => Int(tray.capacity))
+  for group in groups {
+    var left = group
+    while left > 0 and room.sum() > 0 {
+      enough = min(left, room.max() else 0)
+      at = room.find_where(free => free >= enough) else panic("some tray has most room")
+      for _ in 0..enough {
+        room[at] -= 1
+        places.push(Place { tray: at + 1, position: trays[at].capacity - room[at] })
+      }
+
+      left -= enough
+    }
+  }
+
+  places
 }
 
 fn agrees_with_the_model(cabinet: Cabinet) {
@@ -78,6 +99,20 @@ fn agrees_with_the_model(cabinet: Cabinet) {
     expect places.count(place => place.tray == at + 1) <= tray.capacity
   }
 
+  // The splices that are made are where the notes say, and the rows follow the order of the work.
+  loose = single.chunks_by(routes => routes[0].from.ribbon).map(group => Int(group.size))
+  var work = List<(Place, Route)>()
+  for at, place in places_for(List.filled(mass.size, 1) + loose, job.trays) {
+    for route in made[at] { work.push((place, route)) }
+  }
+
+  for at, (place, route) in work.sorted_by(((place, _)) => (place.tray, place.position)) {
+    expect sheet.rows[at].route == route
+    expect sheet.rows[at].outcome is :spliced(joint) and joint.place == place
+  }
+
+  expect sheet.rows[work.size..].map(row => row.number).is_sorted()
+
   expect sheet.single_fusions_saved() == mass.first_items(made.size).sum(routes => routes.size)
 }
 
@@ -103,6 +138,24 @@ test "so is one whose ribbons nearly all line up" (
     wishes,
     live_in_ribbon,
     live_in_tube,
+  })
+}
+
+// Generated routes often clash, which leaves the trays little to do. These never do.
+test "so is every way to fit three ribbons in three small trays" {
+  var wishes = List<Wish>()
+  for ribbon in 1..=3 {
+    // With all four of its routes, a ribbon is mass-fused.
+    for position in 1..=each(1..=4) { wishes.push(:one(ribbon, position, ribbon, position)) }
+  }
+
+  agrees_with_the_model(Cabinet {
+    ribbon_sizes: [4; 3],
+    tubes: [(4, true); 3],
+    capacities: [each(0..=3), each(0..=3), each(0..=3)],
+    wishes: wishes.reversed(),
+    live_in_ribbon: none,
+    live_in_tube: none,
   })
 }
 
