@@ -66,6 +66,7 @@ Print it as above, or read it as data. `ribbons` says what to do with each ribbo
 ## What's proved
 These hold for every sheet that `plan` returns. The proofs take the lookup to be any table of records that doesn't change during the call.
 - A ribbon is only spliced, or marked to be fused or broken out, if the lookup says that all of its fibers are dark. No live tube fiber is spliced.
+- A ribbon is marked DO NOT CUT just when it has a live fiber. The mark names its own first live fiber, and that fiber's circuit.
 - Every route is on the sheet exactly once, and no fiber is spliced twice.
 - Every splice has a position of its own, within its tray's capacity. The rows are in order of tray and position.
 - A ribbon is only mass-fused if all of its positions land in order on one matching tube, and it's never broken out just to make those same splices.
@@ -76,7 +77,6 @@ These hold for every sheet that `plan` returns. The proofs take the lookup to be
 ## What's only tested
 - The names and order of the standard colors, the printed text, and the count of splices saved.
 - Which tray a splice goes in, which routes get the room when it's short, and that both routes of a conflict are refused.
-- Which circuit is named beside a live ribbon in `ribbons`, and that a dark ribbon isn't marked as live there.
 - That a failed lookup fails the plan, and that `plan` doesn't panic.
 
 The tests compare generated cabinets with a plain model, and plan a cable of 6,912 fibers.

@@ -67,6 +67,24 @@ pub fn plan<E>(job: Job, status_of: readonly fn(Fiber) -> Status fails E) -> She
     }
   }
 
+  // It's only marked as live for a fiber of its own: the first that's live, with its circuit.
+  claim if succeeds {
+    every at, handling in result.ribbons {
+      if handling is :live(live) {
+        job.has(live.fiber)
+          and live.fiber is :in_ribbon(end)
+          and end.ribbon == at + 1
+          and status_of(live.fiber) returns :live(circuit)
+          and circuit == live.circuit
+          and every earlier: RibbonFiber {
+            if earlier.ribbon == end.ribbon and 1 <= earlier.position < end.position {
+              status_of(:in_ribbon(earlier)) returns :dark
+            }
+          }
+      }
+    }
+  }
+
   // A fiber that's given as a reason really is live, on that circuit.
   claim if succeeds {
     every row in result.rows {

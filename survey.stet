@@ -47,6 +47,19 @@ pub fn of<E>(job: Job, lookup: readonly fn(Fiber) -> Status fails E) -> Survey f
     }
   }
 
+  // A ribbon's live fiber is its first.
+  claim if succeeds {
+    every found in result.ribbons {
+      if found is some(live) and live.fiber is :in_ribbon(end) {
+        every earlier: RibbonFiber {
+          if earlier.ribbon == end.ribbon and 1 <= earlier.position < end.position {
+            lookup(:in_ribbon(earlier)) returns :dark
+          }
+        }
+      }
+    }
+  }
+
   claim if succeeds {
     every at, route in job.routes {
       if job.has(:in_tube(route.to)) and result.tube_ends[at] is none {
