@@ -14,6 +14,9 @@
 5. No fiber is spliced twice.
 6. The colors on the sheet are those of the fibers that I routed.
 7. A route is only called unplannable for a reason that's true.
+8. A ribbon is only marked DO NOT CUT for a live fiber of its own, with the right circuit.
+9. The printed sheet says what the rows say, and leaves none out.
+10. No job makes `plan` panic or run forever.
 
 ## Other rules
 - If two different routes name one fiber, both are refused, even if one of them couldn't be made anyway. A route that's only repeated is planned once.

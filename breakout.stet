@@ -4,6 +4,8 @@
 pub module
 
 must be proved
+must not panic
+must terminate
 
 import ./color
 import ./job

@@ -123,6 +123,8 @@ fn splice_of(route: Route, whole_ribbons: Set<Int>) -> Splice {
 }
 
 fn outcome_of(job: Job, route: Route, splice: Splice, places: Map<Splice, Place>) -> Outcome {
+  proved require job.has(:in_ribbon(route.from)) and job.has(:in_tube(route.to))
+
   place = places.get(splice) else return :unplannable(:no_tray_room)
   :spliced(Joint {
     place,

@@ -6,5 +6,9 @@ import ./breakout { Fiber, Job, Sheet, Status }
 pub data NoRecord {}
 
 pub fn plan_from(job: Job, records: Map<Fiber, Status>) -> Sheet {
+  // The `must` lines in breakout.stet can't cover the code that calls a lookup until it has one.
+  claim never panics
+  claim terminates
+
   breakout.plan(job, fiber => records.get(fiber) else fail NoRecord {})
 }

@@ -108,7 +108,11 @@ fn Rack.choose_tray(self, wanted: Size) -> Size? {
   roomiest
 }
 
-fn Rack.room(self, tray: Size) -> Int { @trays[tray].capacity - @contents[tray].size }
+fn Rack.room(self, tray: Size) -> Int {
+  proved require tray < @trays.size
+
+  @trays[tray].capacity - @contents[tray].size
+}
 
 fn Rack.put(edit self, splice: Splice, tray: Size) {
   proved require tray < @trays.size and @contents[tray].size < @trays[tray].capacity

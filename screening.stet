@@ -58,6 +58,8 @@ pub fn screen(job: Job, survey: Survey) -> List<Reason?> {
 
 // Returns what would stop a route even if it were the only one.
 fn find_obstacle(job: Job, survey: Survey, at: Size) -> Reason? {
+  proved require survey.covers(job) and at < job.routes.size
+
   route = job.routes[at]
   from = Fiber.in_ribbon(route.from)
   to = Fiber.in_tube(route.to)

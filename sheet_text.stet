@@ -47,6 +47,8 @@ fn ribbon_table(ribbons: [Handling]) -> List<List<Text>> {
 }
 
 fn work_table(rows: [Row]) -> List<List<Text>> {
+  proved require every row in rows { row.outcome is :spliced(_) }
+
   var cells: List<List<Text>> = [["Position", "Fusion", "Route", "From", "Color", "To", "Color"]]
   for row in rows {
     :spliced(joint) = row.outcome else panic("a row that has a tray is spliced")
@@ -65,6 +67,8 @@ fn work_table(rows: [Row]) -> List<List<Text>> {
 }
 
 fn unplannable_table(rows: [Row]) -> List<List<Text>> {
+  proved require every row in rows { row.outcome is :unplannable(_) }
+
   var cells: List<List<Text>> = [["Route", "From", "To", "Why"]]
   for row in rows {
     :unplannable(reason) = row.outcome else panic("a row that has no tray is unplannable")
