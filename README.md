@@ -74,11 +74,11 @@ These hold for every sheet that `plan` returns. The proofs take the lookup to be
 - Each splice has the color that you gave its ribbon fiber, and the color for its position in the tube.
 - An unplannable route's reason is true: the fiber is missing, the circuit is live, the other route does clash, or every tray position is taken.
 
-Planning and printing always finish, and never panic, for any job. That leaves out running out of memory, and whatever your lookup does.
+If the lookup can answer for every fiber that the job has, you get a sheet. Planning and printing always finish, and never panic, for any job. That leaves out running out of memory, and whatever your lookup does.
 
 ## What's only tested
 - The names and order of the standard colors, the printed text, and the count of splices saved.
 - Which tray a splice goes in, which routes get the room when it's short, and that both routes of a conflict are refused.
-- That a failed lookup fails the plan.
+- Just which fibers the lookup is asked about, and that `plan` fails with the lookup's own failure.
 
 The tests compare generated cabinets with a plain model, and plan a cable of 6,912 fibers.

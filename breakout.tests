@@ -117,3 +117,21 @@ test "there's no sheet if the records are down" with Records = FakeRecords { is_
   job = job_of([2], [2], [1], straight(1, 1, 2))
   expect plan(job, fiber => Records.status(fiber)) fails RecordsDown {}
 }
+
+data NoRecord { fiber: Fiber }
+
+test "one fiber that the lookup can't tell about fails the plan, with the lookup's own failure" {
+  job = job_of([2, 2], [2], [1], straight(1, 1, 2))
+  unknown = each(
+    Fiber.in_ribbon(job.routes[1].from),
+    Fiber.in_ribbon(RibbonFiber { ribbon: 2, position: 2 }),
+    Fiber.in_tube(job.routes[1].to),
+  )
+
+  _ = plan(job, fiber => if fiber == unknown { fail NoRecord { fiber } } else { :dark }) catch e {
+    expect e.fiber == unknown
+    return
+  }
+
+  panic("the plan was made without {unknown}")
+}

@@ -10,5 +10,13 @@ pub fn plan_from(job: Job, records: Map<Fiber, Status>) -> Sheet {
   claim never panics
   claim terminates
 
+  // The plan's claims are about the sheets that it returns, so they'd all hold if it always failed.
+  // This one also shows that the lookup isn't asked about a fiber that the job doesn't have.
+  claim if every fiber: Fiber {
+    if job.has(fiber) { records.has(fiber) }
+  } {
+    succeeds
+  }
+
   breakout.plan(job, fiber => records.get(fiber) else fail NoRecord {})
 }

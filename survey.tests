@@ -19,6 +19,33 @@ test "it never asks about a fiber that doesn't exist" {
   expect found.tube_ends == [none, none]
 }
 
+port Records {
+  status(fiber: Fiber) readonly -> Status
+}
+
+type FakeRecords {}
+
+FakeRecords is Records {
+  fn status(self, fiber: Fiber) -> Status {
+    if fiber == :in_ribbon(RibbonFiber { ribbon: 1, position: 2 }) { :live("C-1") } else { :dark }
+  }
+}
+
+test "it asks about each ribbon up to its first live fiber, and each route's tube fiber"
+    with Records = FakeRecords {} {
+  job = job_of([4, 2], [4], [], [route((1, 4), (1, 3)), route((9, 9), (1, 1))])
+  _ = of(job, fiber => Records.status(fiber))
+
+  expect Records.status.calls.map(call => "{call.args.fiber}") == [
+    "ribbon 1 fiber 1",
+    "ribbon 1 fiber 2",
+    "ribbon 2 fiber 1",
+    "ribbon 2 fiber 2",
+    "East tube 1 fiber 3",
+    "East tube 1 fiber 1",
+  ]
+}
+
 test "a lookup that fails isn't taken to mean dark" {
   expect of(job_of([2], [], [], []), _ => fail RecordsDown {}) fails RecordsDown {}
 }
