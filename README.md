@@ -67,7 +67,7 @@ Print it as above, or read it as data. `ribbons` says what to do with each ribbo
 These hold for every sheet that `plan` returns. The proofs take the lookup to be any table of records that doesn't change during the call.
 - A ribbon is only spliced, or marked to be fused or broken out, if the lookup says that all of its fibers are dark. No live tube fiber is spliced.
 - A ribbon is marked DO NOT CUT just when it has a live fiber. The mark names its own first live fiber, and that fiber's circuit.
-- Every route is on the sheet exactly once, and no fiber is spliced twice.
+- Every route is on the sheet exactly once, and no fiber is spliced twice. Where routes disagree about a fiber, none of them is spliced.
 - Every splice has a position of its own, within its tray's capacity. The rows are in order of tray and position.
 - A ribbon is only mass-fused if all of its positions land in order on one matching tube, and it's never broken out just to make those same splices.
 - A ribbon is marked to be fused, broken out or left uncut just as its rows say.
@@ -78,7 +78,7 @@ If the lookup can answer for every fiber that the job has, you get a sheet. Plan
 
 ## What's only tested
 - The names and order of the standard colors, the printed text, and the count of splices saved.
-- Which tray a splice goes in, which routes get the room when it's short, and that both routes of a conflict are refused.
+- Which tray a splice goes in, and which routes get the room when it's short.
 - Just which fibers the lookup is asked about, and that `plan` fails with the lookup's own failure.
 
 The tests compare generated cabinets with a plain model, and plan a cable of 6,912 fibers.

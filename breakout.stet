@@ -101,6 +101,7 @@ pub fn plan<E>(job: Job, status_of: readonly fn(Fiber) -> Status fails E) -> She
   claim if succeeds { rules.mass_fuses_only_whole_ribbons(job, result.rows) }
   claim if succeeds { rules.breaks_out_only_when_needed(job, result.rows) }
   claim if succeeds { rules.splices_no_fiber_twice(result.rows) }
+  claim if succeeds { rules.refuses_every_clash(job, result.rows) }
   claim if succeeds { rules.has_true_colors(job, result.rows) }
   claim if succeeds { rules.has_true_reasons(job, result.rows) }
   claim if succeeds { rules.is_in_tray_order(result.rows) }

@@ -19,6 +19,7 @@ pub fn plan_rows(job: Job, survey: Survey) -> List<Row> {
   claim rules.mass_fuses_only_whole_ribbons(job, result)
   claim rules.breaks_out_only_when_needed(job, result)
   claim rules.splices_no_fiber_twice(result)
+  claim rules.refuses_every_clash(job, result)
   claim rules.has_true_colors(job, result)
   claim rules.has_true_reasons(job, result)
   claim rules.is_in_tray_order(result)
@@ -73,6 +74,7 @@ fn draft_rows(job: Job, survey: Survey) -> List<Row> {
   claim rules.mass_fuses_only_whole_ribbons(job, result)
   claim rules.breaks_out_only_when_needed(job, result)
   claim rules.splices_no_fiber_twice(result)
+  claim rules.refuses_every_clash(job, result)
   claim rules.has_true_colors(job, result)
   claim rules.has_true_reasons(job, result)
 

@@ -93,6 +93,18 @@ pub spec fn splices_no_fiber_twice(rows: [Row]) -> Bool {
   }
 }
 
+// Where routes disagree about a fiber, none is spliced, or refused just for lack of room. Nor is a
+// route that repeats an earlier one.
+pub spec fn refuses_every_clash(job: Job, rows: [Row]) -> Bool {
+  every row in rows {
+    if row.outcome is :spliced(_) | :unplannable(:no_tray_room) {
+      every at, other in job.routes {
+        if share_a_fiber(row.route, other) { other == row.route and row.number <= at + 1 }
+      }
+    }
+  }
+}
+
 pub spec fn has_true_colors(job: Job, rows: [Row]) -> Bool {
   every row in rows {
     if row.outcome is :spliced(joint) {

@@ -49,6 +49,13 @@ pub fn screen(job: Job, survey: Survey) -> List<Reason?> {
     }
   }
 
+  // A route is only cleared if any other that names one of its fibers is a later repeat of it.
+  claim every a, one in job.routes {
+    every b, other in job.routes {
+      if result[a] is none and share_a_fiber(one, other) { other == one and a <= b }
+    }
+  }
+
   ribbon_clashes = find_clashes(job.routes, job.routes.map(route => Fiber.in_ribbon(route.from)))
   tube_clashes = find_clashes(job.routes, job.routes.map(route => Fiber.in_tube(route.to)))
   List.filled_by(job.routes.size, at => {
@@ -89,11 +96,28 @@ fn find_clashes(routes: [Route], fibers: [Fiber]) -> List<Reason?> {
     }
   }
 
+  claim every at, clash in result {
+    every other in 0..routes.size {
+      if clash is none and fibers[other] == fibers[at] { routes[other] == routes[at] }
+    }
+  }
+
   var clashes = List<Reason?>(), first_users = Map<Fiber, Size>()
   for at, fiber in fibers {
     invariant clashes.size == at
     invariant every key, first in first_users { first < at and fibers[first] == key }
     invariant every earlier in 0..at { first_users.has(fibers[earlier]) }
+    invariant every earlier, clash in clashes {
+      if clash is none {
+        first_users.get(fibers[earlier]) is some(first) and first == earlier
+      }
+    }
+
+    invariant every earlier, clash in clashes {
+      every other in 0..at {
+        if clash is none and fibers[other] == fibers[earlier] { routes[other] == routes[earlier] }
+      }
+    }
 
     if first_users.get(fiber) is some(first) {
       if routes[first] == routes[at] {
