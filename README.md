@@ -73,6 +73,7 @@ These hold for every sheet that `plan` returns. The proofs take the lookup to be
 - A ribbon is marked to be fused, broken out or left uncut just as its rows say.
 - Each splice has the color that you gave its ribbon fiber, and the color for its position in the tube.
 - An unplannable route's reason is true: the fiber is missing, the circuit is live, the other route does clash, or every tray position is taken.
+- A route with several faults gets the first of: a missing fiber, a live ribbon, a live tube fiber, a clash, and no tray room.
 
 If the lookup can answer for every fiber that the job has, you get a sheet. Planning and printing always finish, and never panic, for any job. That leaves out running out of memory, and whatever your lookup does.
 

@@ -96,6 +96,22 @@ pub fn plan<E>(job: Job, status_of: readonly fn(Fiber) -> Status fails E) -> She
     }
   }
 
+  // A route gets the first of its faults, so one that would cut a live fiber is never reported as a
+  // mere clash, or as short of room.
+  claim if succeeds {
+    every row in result.rows {
+      if not job.has(:in_ribbon(row.route.from)) {
+        row.outcome is :unplannable(:no_such_fiber(:in_ribbon(_)))
+      } else if not job.has(:in_tube(row.route.to)) {
+        row.outcome is :unplannable(:no_such_fiber(:in_tube(_)))
+      } else if result.ribbons[row.route.from.ribbon - 1] is :live(live) {
+        row.outcome == :unplannable(:live(live))
+      } else {
+        row.outcome is :unplannable(:live(_)) or status_of(:in_tube(row.route.to)) returns :dark
+      }
+    }
+  }
+
   claim if succeeds { rules.lists_each_route_once(job, result.rows) }
   claim if succeeds { rules.fits_the_trays(job, result.rows) }
   claim if succeeds { rules.mass_fuses_only_whole_ribbons(job, result.rows) }

@@ -14,6 +14,7 @@ import ./survey { Survey }
 pub fn plan_rows(job: Job, survey: Survey) -> List<Row> {
   proved require survey.covers(job)
   claim rules.follows_the_survey(survey, result)
+  claim rules.reports_obstacles_first(job, survey, result)
   claim rules.lists_each_route_once(job, result)
   claim rules.fits_the_trays(job, result)
   claim rules.mass_fuses_only_whole_ribbons(job, result)
@@ -69,6 +70,7 @@ fn sheet_order(row: Row) -> (Int, Int, Int, Int) {
 fn draft_rows(job: Job, survey: Survey) -> List<Row> {
   proved require survey.covers(job)
   claim rules.follows_the_survey(survey, result)
+  claim rules.reports_obstacles_first(job, survey, result)
   claim rules.lists_each_route_once(job, result)
   claim rules.fits_the_trays(job, result)
   claim rules.mass_fuses_only_whole_ribbons(job, result)

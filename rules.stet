@@ -3,7 +3,7 @@
 import ./fusion { at_position, has_matching_tube }
 import ./job { Job }
 import ./rack { Place }
-import ./screening { share_a_fiber }
+import ./screening { first_obstacle, share_a_fiber }
 import ./sheet { Fusion, Handling, Row }
 import ./survey { Survey }
 
@@ -15,6 +15,15 @@ pub spec fn follows_the_survey(survey: Survey, rows: [Row]) -> Bool {
         and survey.tube_ends.get(row.number - 1) is some(none)
       :unplannable(:live(live)) => survey.ribbons.has(live) or survey.tube_ends.has(live)
       :unplannable(_) => true
+    }
+  }
+}
+
+// A missing or live fiber is reported ahead of a clash, or a lack of room.
+pub spec fn reports_obstacles_first(job: Job, survey: Survey, rows: [Row]) -> Bool {
+  every row in rows {
+    if first_obstacle(job, survey, row.number - 1) is some(obstacle) {
+      row.outcome is :unplannable(reason) and reason == obstacle
     }
   }
 }

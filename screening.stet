@@ -42,6 +42,10 @@ pub fn screen(job: Job, survey: Survey) -> List<Reason?> {
     if refusal is some(:live(live)) { survey.ribbons.has(live) or survey.tube_ends.has(live) }
   }
 
+  claim every at, refusal in result {
+    if first_obstacle(job, survey, at) is some(obstacle) { refusal == obstacle }
+  }
+
   // No two routes that are cleared have a fiber in common.
   claim every a, one in job.routes {
     every b, other in job.routes {
@@ -66,6 +70,7 @@ pub fn screen(job: Job, survey: Survey) -> List<Reason?> {
 // Returns what would stop a route even if it were the only one.
 fn find_obstacle(job: Job, survey: Survey, at: Size) -> Reason? {
   proved require survey.covers(job) and at < job.routes.size
+  claim result == first_obstacle(job, survey, at)
 
   route = job.routes[at]
   from = Fiber.in_ribbon(route.from)
@@ -150,6 +155,22 @@ pub spec fn Reason.applies_to(self, job: Job, at: Int) -> Bool {
       and share_a_fiber(job.routes[number - 1], route)
     :repeats(number) => 1 <= number <= at and job.routes[number - 1] == route
     :no_tray_room => false
+  }
+}
+
+// Returns the first missing or live fiber that stops the route at an index.
+pub spec fn first_obstacle(job: Job, survey: Survey, at: Int) -> Reason? {
+  route = try job.routes.get(at)
+  if not job.has(:in_ribbon(route.from)) {
+    :no_such_fiber(:in_ribbon(route.from))
+  } else if not job.has(:in_tube(route.to)) {
+    :no_such_fiber(:in_tube(route.to))
+  } else if survey.ribbons.get(route.from.ribbon - 1) is some(some(live)) {
+    :live(live)
+  } else if survey.tube_ends.get(at) is some(some(live)) {
+    :live(live)
+  } else {
+    none
   }
 }
 
