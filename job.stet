@@ -47,6 +47,9 @@ Fiber is Shown {
 
 // Returns a ribbon whose fibers have the standard colors.
 pub fn Ribbon.standard(fiber_count: Size) -> Ribbon {
+  claim result.fibers.size == fiber_count
+  claim every at, color in result.fibers { color.standard_position() == at + 1 }
+
   Ribbon { fibers: List.filled_by(fiber_count, at => Color.standard(at + 1)) }
 }
 
