@@ -100,11 +100,13 @@ test "any cabinet's printed sheet says what its data says" (cabinet: Cabinet) {
   prints_what_it_holds(cabinet.plan(), cabinet.capacities.size)
 }
 
-// Generated cabinets are too small to have long tables, striped colors or numbers of three digits.
+// Generated cabinets are too small for long tables, long names, striped colors or large numbers.
 test "so does a large one's, with empty trays between the full ones" {
+  cable = "Main Street to the Zürich exchange, by the north duct, laid in 2019 (spare)"
+  circuit = "Metro ring west, protection path for the county's emergency dispatch, span"
   var job = Job {
     ribbons: List.filled(120, Ribbon.standard(36)),
-    cables: Map.of_pairs([("Main St", List.filled(120, Tube { fiber_count: 36 }))]),
+    cables: Map.of_pairs([(cable, List.filled(120, Tube { fiber_count: 36 }))]),
     trays: List.filled_by(24, at => Tray { capacity: if at % 2 == 0 { 0 } else { 108 } }),
     routes: [],
   }
@@ -115,13 +117,13 @@ test "so does a large one's, with empty trays between the full ones" {
       landing = if ribbon % 2 == 1 { position } else { 37 - position }
       job.routes.push(Route {
         from: RibbonFiber { ribbon, position },
-        to: TubeFiber { cable: "Main St", tube: 121 - ribbon, position: landing },
+        to: TubeFiber { cable: cable, tube: 121 - ribbon, position: landing },
       })
     }
   }
 
   sheet = breakout.plan(job, fiber => match fiber {
-    :in_ribbon(end) if end.ribbon > 100 and end.position == 25 => :live("Metro ring {end.ribbon}")
+    :in_ribbon(end) if end.ribbon > 100 and end.position == 25 => :live("{circuit} {end.ribbon}")
     else => :dark
   })
 
