@@ -74,11 +74,12 @@ These hold for every sheet that `plan` returns. The proofs take the lookup to be
 - Each splice has the color that you gave its ribbon fiber, and the color for its position in the tube.
 - An unplannable route's reason is true: the fiber is missing, the circuit is live, the other route does clash, or every tray position is taken.
 - A route with several faults gets the first of: a missing fiber, a live ribbon, a live tube fiber, a clash, and no tray room.
+- The count of single fusions saved is the number of fibers in the ribbons that are marked to be mass-fused.
 
 If the lookup can answer for every fiber that the job has, you get a sheet. Planning and printing always finish, and never panic, for any job. That leaves out running out of memory, and whatever your lookup does.
 
 ## What's only tested
-- The names and order of the standard colors, the printed text, and the count of splices saved.
+- The names and order of the standard colors, and the printed text.
 - Which tray a splice goes in, and which routes get the room when it's short.
 - Just which fibers the lookup is asked about, and that `plan` fails with the lookup's own failure.
 

@@ -123,7 +123,15 @@ pub fn plan<E>(job: Job, status_of: readonly fn(Fiber) -> Status fails E) -> She
   claim if succeeds { rules.is_in_tray_order(result.rows) }
   claim if succeeds { rules.sums_up_the_rows(result.ribbons, result.rows) }
 
+  // One single fusion is saved for each fiber of each ribbon that's marked to be mass-fused.
+  claim if succeeds {
+    result.single_fusions_saved()
+      == rules.fibers_to_mass_fuse(job, result.ribbons, job.ribbons.size)
+  }
+
   found = survey.of(job, status_of)
   rows = planner.plan_rows(job, found)
-  Sheet { ribbons: planner.plan_ribbons(found, rows), rows }
+  ribbons = planner.plan_ribbons(found, rows)
+  proof rules.mass_rows_add_up(job, ribbons, rows)
+  Sheet { ribbons, rows }
 }

@@ -1,10 +1,12 @@
 // The rules that a sheet has to follow. They're only used by claims.
 
+part proofs/rules
+
 import ./fusion { at_position, has_matching_tube }
 import ./job { Job }
 import ./rack { Place }
 import ./screening { first_obstacle, share_a_fiber }
-import ./sheet { Fusion, Handling, Row }
+import ./sheet { Fusion, Handling, Joint, Row }
 import ./survey { Survey }
 
 // Nothing that the survey found live is spliced, and nothing else is called live.
@@ -167,6 +169,13 @@ pub spec fn sums_up_the_rows(ribbons: [Handling], rows: [Row]) -> Bool {
       }
     }
   }
+}
+
+// Counts the fibers of those ribbons, among the first few, that are marked to be mass-fused.
+pub spec fn fibers_to_mass_fuse(job: Job, ribbons: [Handling], count: Int) -> Int {
+  if count <= 0 { return 0 }
+  fibers_to_mass_fuse(job, ribbons, count - 1)
+    + if ribbons.get(count - 1) is some(:mass_fuse) { job.ribbon_size(count) } else { 0 }
 }
 
 spec fn splices(row: Row, ribbon: Int, fusion: Fusion) -> Bool {
