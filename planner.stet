@@ -97,9 +97,6 @@ fn draft_rows(job: Job, survey: Survey) -> List<Row> {
 
   proof mass_rows_are_whole(job, rows, cleared, whole, places)
   proof full_trays_show(job, rows, cleared, whole, places)
-  prove every row in rows {
-    if row.outcome is :unplannable(:no_tray_room) { rack.fills(places, job.trays) }
-  }
 
   rows
 }

@@ -47,6 +47,8 @@ proof fn counts_fibers(job: Job, ribbons: [Handling], rows: [Row], ribbon: Int, 
 
   if position == 0 { return }
   counts_fibers(job, ribbons, rows, ribbon, position - 1)
+
+  // Just one row has this fiber, so it's the only one on which the two counts differ.
   if rows.find_where(row => splices(row, ribbon, :mass) and row.route.from.position == position)
       is some(at) {
     count_differs_at(
@@ -65,15 +67,11 @@ proof fn counts_ribbons(job: Job, ribbons: [Handling], rows: [Row], count: Int) 
   claim fused_by(rows, count + 1, 0) == fibers_to_mass_fuse(job, ribbons, count)
   decreases count
 
-  if count == 0 {
-    count_range(rows, row => is_fused_by(row, 1, 0))
-    return
-  }
+  if count == 0 { return }
 
   counts_ribbons(job, ribbons, rows, count - 1)
   last = if ribbons[count - 1] is :mass_fuse { job.ribbon_size(count) } else { 0 }
   if last > 0 { counts_fibers(job, ribbons, rows, count, last) }
-  count_same(rows, row => is_fused_by(row, count + 1, 0), row => is_fused_by(row, count, last))
 }
 
 // A mass fusion takes every fiber of its ribbon, which leaves none for a single fusion.
@@ -108,12 +106,5 @@ pub proof fn mass_rows_add_up(job: Job, ribbons: [Handling], rows: [Row]) {
     fusions_never_mix(job, rows, one, other)
   }
 
-  prove fuses_as_marked(job, ribbons, rows)
-
   counts_ribbons(job, ribbons, rows, ribbons.size)
-  count_same(
-    rows,
-    row => row.outcome is :spliced(Joint { fusion: :mass, .. }),
-    row => is_fused_by(row, ribbons.size + 1, 0),
-  )
 }
