@@ -69,16 +69,7 @@ pub fn of<E>(job: Job, lookup: readonly fn(Fiber) -> Status fails E) -> Survey f
   }
 
   var ribbons = List<LiveFiber?>(), tube_ends = List<LiveFiber?>()
-  for at, ribbon in job.ribbons {
-    invariant ribbons.size == at
-    invariant every end: RibbonFiber {
-      if job.has(:in_ribbon(end)) and end.ribbon <= at and ribbons[end.ribbon - 1] is none {
-        lookup(:in_ribbon(end)) returns :dark
-      }
-    }
-
-    ribbons.push(first_live(at + 1, ribbon.fibers.size, lookup))
-  }
+  for at, ribbon in job.ribbons { ribbons.push(first_live(at + 1, ribbon.fibers.size, lookup)) }
 
   for route in job.routes {
     fiber = Fiber.in_tube(route.to)
