@@ -21,6 +21,7 @@
 ## Other rules
 - If two different routes name one fiber, both are refused, even if one of them couldn't be made anyway. A route that's only repeated is planned once.
 - A route with several faults gets the first of: a missing ribbon fiber, a missing tube fiber, a live ribbon, a live tube fiber, a clash with another route, and no tray room.
+- A route that clashes with several others may name any one of them.
 - A ribbon of one fiber gets a single fusion.
 - Mass fusions get their positions first, by ribbon number, and then single fusions, by ribbon and position. When the trays run out the rest are unplannable, so a ribbon may be broken out for only some of its routes.
 - A mass fusion goes in the first tray that has room. A tray's positions are used from 1 up, with no gaps.
