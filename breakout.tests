@@ -135,3 +135,15 @@ test "one fiber that the lookup can't tell about fails the plan, with the lookup
 
   panic("the plan was made without {unknown}")
 }
+
+test "a repeated route isn't both spliced and called live, if its circuit is turned up meanwhile" {
+  twice = route((1, 1), (1, 1))
+
+  // The tube fiber may be dark or live each time that the lookup is asked.
+  rows = plan(job_of([1], [1], [1], [twice, twice]), fiber => {
+    if fiber is :in_tube(_) and each(false, true) { :live("911 trunk") } else { :dark }
+  }).rows
+
+  expect rows.map(row => row.outcome) is [:spliced(_), :unplannable(:repeats(1))]
+    | [:unplannable(:live(_)), :unplannable(:live(_))]
+}
