@@ -17,6 +17,7 @@
 8. A ribbon is only marked DO NOT CUT for a live fiber of its own, with the right circuit.
 9. The printed sheet says what the rows say, and leaves none out.
 10. No job makes `plan` panic or run forever.
+11. Nothing is cut that the lookup called live, even if the records change during the call.
 
 ## Other rules
 - If two different routes name one fiber, both are refused, even if one of them couldn't be made anyway. A route that's only repeated is planned once.
@@ -28,4 +29,4 @@
 - A broken-out ribbon goes in the first tray that has room for all of its splices. If none has, it fills the tray with most room, or the first of those that tie, and what's left is placed in the same way.
 - A mass fusion's rows are in order of fiber, and the unplannable rows are in order of route number.
 - A tube's colors repeat after 12 fibers, with one more stripe each time around.
-- The lookup is asked about each ribbon's fibers up to its first live one, even if the ribbon has no route, and about each route's tube fiber.
+- The lookup is asked about each ribbon's fibers up to its first live one, even if the ribbon has no route, and about each route's tube fiber. No fiber is asked about twice.

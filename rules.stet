@@ -14,8 +14,9 @@ pub spec fn follows_the_survey(survey: Survey, rows: [Row]) -> Bool {
   every row in rows {
     match row.outcome {
       :spliced(_) => survey.ribbons.get(row.route.from.ribbon - 1) is some(none)
-        and survey.tube_ends.get(row.number - 1) is some(none)
-      :unplannable(:live(live)) => survey.ribbons.has(live) or survey.tube_ends.has(live)
+        and not survey.tube_ends.has(row.route.to)
+      :unplannable(:live(live)) =>
+        survey.ribbons.has(live) or survey.tube_ends.get(row.route.to) == live
       :unplannable(_) => true
     }
   }

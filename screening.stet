@@ -33,13 +33,15 @@ pub fn screen(job: Job, survey: Survey) -> List<Reason?> {
       none => job.has(:in_ribbon(route.from))
         and job.has(:in_tube(route.to))
         and survey.ribbons[route.from.ribbon - 1] is none
-        and survey.tube_ends[at] is none
+        and not survey.tube_ends.has(route.to)
       some(reason) => reason.applies_to(job, at)
     }
   }
 
-  claim every refusal in result {
-    if refusal is some(:live(live)) { survey.ribbons.has(live) or survey.tube_ends.has(live) }
+  claim every at, route in job.routes {
+    if result[at] is some(:live(live)) {
+      survey.ribbons.has(live) or survey.tube_ends.get(route.to) == live
+    }
   }
 
   claim every at, refusal in result {
@@ -80,7 +82,7 @@ fn find_obstacle(job: Job, survey: Survey, at: Size) -> Reason? {
 
   // A mass fusion cuts the ribbon too, so one live fiber stops every route from it.
   if survey.ribbons[route.from.ribbon - 1] is some(live) { return :live(live) }
-  if survey.tube_ends[at] is some(live) { return :live(live) }
+  if survey.tube_ends.get(route.to) is some(live) { return :live(live) }
   none
 }
 
@@ -167,7 +169,7 @@ pub spec fn first_obstacle(job: Job, survey: Survey, at: Int) -> Reason? {
     :no_such_fiber(:in_tube(route.to))
   } else if survey.ribbons.get(route.from.ribbon - 1) is some(some(live)) {
     :live(live)
-  } else if survey.tube_ends.get(at) is some(some(live)) {
+  } else if survey.tube_ends.get(route.to) is some(live) {
     :live(live)
   } else {
     none

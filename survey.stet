@@ -1,7 +1,8 @@
-// Asks the planner's lookup which fibers carry traffic. The rest of the plan is made from these
-// answers, so it's consistent even if the records change meanwhile.
+// Asks the planner's lookup which fibers carry traffic. It asks about each fiber at most once, and
+// the rest of the plan is made from these answers, so it's consistent even if the records change
+// meanwhile.
 
-import ./job { Fiber, Job, RibbonFiber }
+import ./job { Fiber, Job, RibbonFiber, TubeFiber }
 
 // A live fiber has the name of its circuit.
 pub type Status = dark | live(Text)
@@ -13,8 +14,8 @@ LiveFiber is Shown {
 }
 
 pub data Survey {
-  ribbons: List<LiveFiber?>,    // For each ribbon, its first live fiber.
-  tube_ends: List<LiveFiber?>,  // For each route, its tube fiber if that's live.
+  ribbons: List<LiveFiber?>,             // For each ribbon, its first live fiber.
+  tube_ends: Map<TubeFiber, LiveFiber>,  // The routes' tube fibers that are live.
 }
 
 // Asks about every ribbon, whether or not it has a route, and about the tube fibers that have one.
@@ -32,10 +33,8 @@ pub fn of<E>(job: Job, lookup: readonly fn(Fiber) -> Status fails E) -> Survey f
   }
 
   claim if succeeds {
-    every found in result.tube_ends {
-      if found is some(live) {
-        lookup(live.fiber) returns :live(circuit) and circuit == live.circuit
-      }
+    every _, live in result.tube_ends {
+      lookup(live.fiber) returns :live(circuit) and circuit == live.circuit
     }
   }
 
@@ -61,19 +60,27 @@ pub fn of<E>(job: Job, lookup: readonly fn(Fiber) -> Status fails E) -> Survey f
   }
 
   claim if succeeds {
-    every at, route in job.routes {
-      if job.has(:in_tube(route.to)) and result.tube_ends[at] is none {
+    every route in job.routes {
+      if job.has(:in_tube(route.to)) and not result.tube_ends.has(route.to) {
         lookup(:in_tube(route.to)) returns :dark
       }
     }
   }
 
-  var ribbons = List<LiveFiber?>(), tube_ends = List<LiveFiber?>()
+  var ribbons = List<LiveFiber?>(), tube_ends = Map<TubeFiber, LiveFiber>()
   for at, ribbon in job.ribbons { ribbons.push(first_live(at + 1, ribbon.fibers.size, lookup)) }
 
-  for route in job.routes {
-    fiber = Fiber.in_tube(route.to)
-    tube_ends.push(if job.color_of(fiber) is none { none } else { if_live(fiber, lookup) })
+  ends = Set.of(job.routes.map(route => route.to))
+  for end in ends {
+    invariant every asked in ends {
+      if not _rest.has(asked) and job.has(:in_tube(asked)) and not tube_ends.has(asked) {
+        lookup(:in_tube(asked)) returns :dark
+      }
+    }
+
+    fiber = Fiber.in_tube(end)
+    if job.color_of(fiber) is none { continue }
+    if if_live(fiber, lookup) is some(live) { tube_ends[end] = live }
   }
 
   Survey { ribbons, tube_ends }
@@ -106,16 +113,13 @@ fn if_live<E>(fiber: Fiber, lookup: readonly fn(Fiber) -> Status fails E) -> Liv
   }
 }
 
-// Whether there's an entry for each ribbon and route, and each names a fiber of its own.
+// Whether there's an entry for each ribbon, and every entry names a fiber of its own.
 pub spec fn Survey.covers(self, job: Job) -> Bool {
   @ribbons.size == job.ribbons.size
-    and @tube_ends.size == job.routes.size
     and (every at, found in @ribbons {
       if found is some(live) {
         job.has(live.fiber) and live.fiber is :in_ribbon(end) and end.ribbon == at + 1
       }
     })
-    and every at, found in @tube_ends {
-      if found is some(live) { live.fiber == :in_tube(job.routes[at].to) }
-    }
+    and every end, live in @tube_ends { live.fiber == :in_tube(end) }
 }

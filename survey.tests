@@ -10,13 +10,14 @@ test "it finds each ribbon's first live fiber, and each route's live tube fiber"
 
   found = of(job, fiber => if [third, last, in_tube].has(fiber) { :live("C-1") } else { :dark })
   expect found.ribbons == [none, LiveFiber { fiber: third, circuit: "C-1" }]
-  expect found.tube_ends == [none, LiveFiber { fiber: in_tube, circuit: "C-1" }]
+  expect found.tube_ends
+    == Map.of_pairs([(job.routes[1].to, LiveFiber { fiber: in_tube, circuit: "C-1" })])
 }
 
 test "it never asks about a fiber that doesn't exist" {
   job = job_of([2], [2], [], [route((1, 3), (1, 3)), route((2, 1), (2, 1))])
   found = of(job, fiber => if job.color_of(fiber) is none { fail RecordsDown {} } else { :dark })
-  expect found.tube_ends == [none, none]
+  expect found.tube_ends.is_empty()
 }
 
 port Records {
@@ -31,9 +32,14 @@ FakeRecords is Records {
   }
 }
 
-test "it asks about each ribbon up to its first live fiber, and each route's tube fiber"
+test "it asks about each ribbon up to its first live fiber, and each route's tube fiber once"
     with Records = FakeRecords {} {
-  job = job_of([4, 2], [4], [], [route((1, 4), (1, 3)), route((9, 9), (1, 1))])
+  job = job_of(
+    [4, 2],
+    [4],
+    [],
+    [route((1, 4), (1, 3)), route((9, 9), (1, 1)), route((2, 1), (1, 3))],
+  )
   _ = of(job, fiber => Records.status(fiber))
 
   expect Records.status.calls.map(call => "{call.args.fiber}") == [
