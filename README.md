@@ -69,7 +69,7 @@ These hold for every sheet that `plan` returns. They're about the sheet as data,
 - A ribbon is marked DO NOT CUT just when it has a live fiber. The mark names its own first live fiber, and that fiber's circuit.
 - Every route is on the sheet exactly once, and no fiber is spliced twice. Where routes disagree about a fiber, none of them is spliced.
 - Every splice has a position of its own, within its tray's capacity. The rows are in order of tray and position.
-- A ribbon is only mass-fused if all of its positions land in order on one matching tube, and it's never broken out just to make those same splices.
+- A ribbon is only mass-fused if all of its positions land in order on one matching tube. Such a ribbon is never broken out, however short the trays are, unless one of its routes is refused for a live fiber or a clash.
 - A ribbon is marked to be fused, broken out or left uncut just as its rows say.
 - Each splice has the color that you gave its ribbon fiber, and the color for its position in the tube.
 - An unplannable route's reason is true: the fiber is missing, the circuit is live, the other route does clash, or every tray position is taken.

@@ -77,7 +77,8 @@ pub spec fn mass_fuses_only_whole_ribbons(job: Job, rows: [Row]) -> Bool {
   }
 }
 
-// A ribbon isn't broken out just to make the splices that one mass fusion would.
+// A ribbon is only broken out if it doesn't line up, or one of the routes that a mass fusion would
+// make is missing or refused. A lack of room is no excuse, since a mass fusion takes the least.
 pub spec fn breaks_out_only_when_needed(job: Job, rows: [Row]) -> Bool {
   every row in rows {
     if row.outcome is :spliced(joint)
@@ -86,7 +87,8 @@ pub spec fn breaks_out_only_when_needed(job: Job, rows: [Row]) -> Bool {
       row.route.from.position != row.route.to.position
         or any position in 1..=job.ribbon_size(row.route.from.ribbon) {
           every other in rows {
-            other.route != at_position(row.route, position) or other.outcome is :unplannable(_)
+            other.route != at_position(row.route, position)
+              or (other.outcome is :unplannable(reason) and reason is not :no_tray_room)
           }
         }
     }
