@@ -72,8 +72,8 @@ These hold for every sheet that `plan` returns. They're about the sheet as data,
 - A ribbon is only mass-fused if all of its positions land in order on one matching tube. Such a ribbon is never broken out, however short the trays are, unless one of its routes is refused for a live fiber or a clash.
 - A ribbon is marked to be fused, broken out or left uncut just as its rows say.
 - Each splice has the color that you gave its ribbon fiber, and the color for its position in the tube.
-- An unplannable route's reason is true: the fiber is missing, the circuit is live, the other route does clash, or every tray position is taken.
-- A route with several faults gets the first of: a missing fiber, a live ribbon, a live tube fiber, a clash, and no tray room.
+- An unplannable route's reason is true: the fiber is missing, the circuit is live, the other route does clash or is the same, or every tray position is taken.
+- A route with several faults gets the first of: a missing fiber, a live ribbon, a live tube fiber, a clash or a repeat, and no tray room.
 - The count of single fusions saved is the number of fibers in the ribbons that are marked to be mass-fused.
 
 If the lookup can answer for every fiber that the job has, you get a sheet. Planning and printing always finish, and never panic, for any job. That leaves out running out of memory, and whatever your lookup does.
