@@ -64,7 +64,7 @@ Print it as above, or read it as data. `ribbons` says what to do with each ribbo
 | `:no_tray_room` | Every tray is full. |
 
 ## What's proved
-These hold for every sheet that `plan` returns. They're about the sheet as data, and stop short of its printed text. The proofs take the lookup to be any table of records that doesn't change during the call, and can't know whether those records are right, or still will be when the closure is opened.
+These hold for every sheet that `plan` returns. They're about the sheet as data, and stop short of its printed text. The proofs take the lookup to be any table of records that doesn't change during the call, and can't know whether those records are right, or still will be on the day of the work.
 - A ribbon is only spliced, or marked to be fused or broken out, if the lookup says that all of its fibers are dark. No live tube fiber is spliced.
 - A ribbon is marked DO NOT CUT just when it has a live fiber. The mark names its own first live fiber, and that fiber's circuit.
 - Every route is on the sheet exactly once, and no fiber is spliced twice. Where routes disagree about a fiber, none of them is spliced.
@@ -82,7 +82,7 @@ If the lookup can answer for every fiber that the job has, you get a sheet. Plan
 - That the printed sheet says what its data says. Sheets of generated cabinets, and one of 4,320 routes, are read back cell by cell.
 - Which tray and position a splice gets, which routes get the room when it's short, and the order of the rows within a mass fusion and among the unplannable. These are compared with a plain model, on generated cabinets and on 4,096 ways to fit three ribbons in three trays.
 - The names and order of the standard colors.
-- That records which change during the call do no harm to those rules. No fiber is asked about twice, so the sheet is the one that a table of the answers would get.
+- That nothing is cut that the lookup called live, even if your records change during the call. No fiber is asked about twice, so the sheet is the one that a table of the answers would get.
 - Just which fibers the lookup is asked about, and that `plan` fails with the lookup's own failure.
 
 A test also plans a cable of 6,912 fibers. No rule rests on a check at run time.
