@@ -57,7 +57,7 @@ Print it as above, or read it as data. `ribbons` says what to do with each ribbo
 
 | Reason | Meaning |
 |-|-|
-| `:no_such_fiber(fiber)` | The job has no such ribbon, cable, tube or position. |
+| `:no_such_fiber(fiber)` | The job has no such ribbon, cable, tube or position. The other routes are planned as if this one weren't listed. |
 | `:live(live)` | A fiber in the route's ribbon, or its tube fiber, carries `live.circuit`. |
 | `:conflicts_with(number)` | That route takes one of the same fibers somewhere else. |
 | `:repeats(number)` | That earlier route is the same. |
@@ -67,7 +67,7 @@ Print it as above, or read it as data. `ribbons` says what to do with each ribbo
 These hold for every sheet that `plan` returns. They're about the sheet as data, and stop short of its printed text. The proofs take the lookup to be any table of records that doesn't change during the call, and can't know whether those records are right, or still will be on the day of the work.
 - A ribbon is only spliced, or marked to be fused or broken out, if the lookup says that all of its fibers are dark. No live tube fiber is spliced.
 - A ribbon is marked DO NOT CUT just when it has a live fiber. The mark names its own first live fiber, and that fiber's circuit.
-- Every route is on the sheet exactly once, and no fiber is spliced twice. Where routes disagree about a fiber, none of them is spliced.
+- Every route is on the sheet exactly once, and no fiber is spliced twice. Where routes whose fibers all exist disagree about one, none of them is spliced.
 - Every splice has a position of its own, within its tray's capacity. The rows are in order of tray and position.
 - A ribbon is only mass-fused if all of its positions land in order on one matching tube. Such a ribbon is never broken out, however short the trays are, unless one of its routes is refused for a live fiber or a clash.
 - A ribbon is marked to be fused, broken out or left uncut just as its rows say.

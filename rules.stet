@@ -5,7 +5,7 @@ part proofs/rules
 import ./fusion { at_position, has_matching_tube }
 import ./job { Job }
 import ./rack { Place }
-import ./screening { first_obstacle, share_a_fiber }
+import ./screening { first_obstacle, is_stray, share_a_fiber }
 import ./sheet { Fusion, Handling, Joint, Row }
 import ./survey { Survey }
 
@@ -107,13 +107,15 @@ pub spec fn splices_no_fiber_twice(rows: [Row]) -> Bool {
   }
 }
 
-// Where routes disagree about a fiber, none is spliced, or refused just for lack of room. Nor is a
-// route that repeats an earlier one.
+// Where routes whose fibers all exist disagree about one, none is spliced, or refused just for lack
+// of room. Nor is a route that repeats an earlier one.
 pub spec fn refuses_every_clash(job: Job, rows: [Row]) -> Bool {
   every row in rows {
     if row.outcome is :spliced(_) | :unplannable(:no_tray_room) {
       every at, other in job.routes {
-        if share_a_fiber(row.route, other) { other == row.route and row.number <= at + 1 }
+        if share_a_fiber(row.route, other) and not is_stray(job, other) {
+          other == row.route and row.number <= at + 1
+        }
       }
     }
   }

@@ -55,18 +55,23 @@ pub fn screen(job: Job, survey: Survey) -> List<Reason?> {
     }
   }
 
-  // A route is only cleared if any other that names one of its fibers is a later repeat of it.
+  // A route is only cleared if any other that names one of its fibers is a stray, or a later
+  // repeat.
   claim every a, one in job.routes {
     every b, other in job.routes {
-      if result[a] is none and share_a_fiber(one, other) { other == one and a <= b }
+      if result[a] is none and share_a_fiber(one, other) and not is_stray(job, other) {
+        other == one and a <= b
+      }
     }
   }
 
-  ribbon_clashes = find_clashes(job.routes, job.routes.map(route => Fiber.in_ribbon(route.from)))
-  tube_clashes = find_clashes(job.routes, job.routes.map(route => Fiber.in_tube(route.to)))
-  List.filled_by(job.routes.size, at => {
-    find_obstacle(job, survey, at) else ribbon_clashes[at] else tube_clashes[at]
-  })
+  obstacles = List.filled_by(job.routes.size, at => find_obstacle(job, survey, at))
+  strays = obstacles.map(obstacle => obstacle is some(:no_such_fiber(_)))
+  ribbon_ends = job.routes.map(route => Fiber.in_ribbon(route.from))
+  ribbon_clashes = find_clashes(job.routes, ribbon_ends, strays)
+  tube_ends = job.routes.map(route => Fiber.in_tube(route.to))
+  tube_clashes = find_clashes(job.routes, tube_ends, strays)
+  List.filled_by(job.routes.size, at => obstacles[at] else ribbon_clashes[at] else tube_clashes[at])
 }
 
 // Returns what would stop a route even if it were the only one.
@@ -88,14 +93,17 @@ fn find_obstacle(job: Job, survey: Survey, at: Size) -> Reason? {
 
 // Finds the routes that want the same fiber at one end, where fibers[at] is that end of routes[at].
 // If they differ, they're all refused, since to guess which was meant could splice the wrong one.
-fn find_clashes(routes: [Route], fibers: [Fiber]) -> List<Reason?> {
-  require fibers.size == routes.size
+// A stray can't have been meant as it stands, so it's passed over.
+fn find_clashes(routes: [Route], fibers: [Fiber], strays: [Bool]) -> List<Reason?> {
+  require fibers.size == routes.size and strays.size == routes.size
   claim result.size == routes.size
 
   claim every at, clash in result {
     match clash {
-      none => every earlier in 0..at { fibers[earlier] != fibers[at] }
+      none => strays[at]
+        or every earlier in 0..at { strays[earlier] or fibers[earlier] != fibers[at] }
       some(:conflicts_with(number)) => 1 <= number <= routes.size
+        and not strays[number - 1]
         and fibers[number - 1] == fibers[at]
         and routes[number - 1] != routes[at]
       some(:repeats(number)) => 1 <= number <= at and routes[number - 1] == routes[at]
@@ -105,28 +113,40 @@ fn find_clashes(routes: [Route], fibers: [Fiber]) -> List<Reason?> {
 
   claim every at, clash in result {
     every other in 0..routes.size {
-      if clash is none and fibers[other] == fibers[at] { routes[other] == routes[at] }
+      if clash is none and not strays[at] and not strays[other] and fibers[other] == fibers[at] {
+        routes[other] == routes[at]
+      }
     }
   }
 
   var clashes = List<Reason?>(), first_users = Map<Fiber, Size>()
   for at, fiber in fibers {
     invariant clashes.size == at
-    invariant every key, first in first_users { first < at and fibers[first] == key }
-    invariant every earlier in 0..at { first_users.has(fibers[earlier]) }
+    invariant every key, first in first_users {
+      first < at and not strays[first] and fibers[first] == key
+    }
+
+    invariant every earlier in 0..at { strays[earlier] or first_users.has(fibers[earlier]) }
     invariant every earlier, clash in clashes {
-      if clash is none {
+      if clash is none and not strays[earlier] {
         first_users.get(fibers[earlier]) is some(first) and first == earlier
       }
     }
 
     invariant every earlier, clash in clashes {
       every other in 0..at {
-        if clash is none and fibers[other] == fibers[earlier] { routes[other] == routes[earlier] }
+        if clash is none
+            and not strays[earlier]
+            and not strays[other]
+            and fibers[other] == fibers[earlier] {
+          routes[other] == routes[earlier]
+        }
       }
     }
 
-    if first_users.get(fiber) is some(first) {
+    if strays[at] {
+      clashes.push(none)
+    } else if first_users.get(fiber) is some(first) {
       if routes[first] == routes[at] {
         clashes.push(:repeats(first + 1))
       } else {
@@ -153,6 +173,7 @@ pub spec fn Reason.applies_to(self, job: Job, at: Int) -> Bool {
       :in_tube(end) => end == route.to
     }
     :conflicts_with(number) => 1 <= number <= job.routes.size
+      and not is_stray(job, job.routes[number - 1])
       and job.routes[number - 1] != route
       and share_a_fiber(job.routes[number - 1], route)
     :repeats(number) => 1 <= number <= at and job.routes[number - 1] == route
@@ -174,6 +195,11 @@ pub spec fn first_obstacle(job: Job, survey: Survey, at: Int) -> Reason? {
   } else {
     none
   }
+}
+
+// Whether a route names a fiber that the job doesn't have, at either end.
+pub spec fn is_stray(job: Job, route: Route) -> Bool {
+  not job.has(:in_ribbon(route.from)) or not job.has(:in_tube(route.to))
 }
 
 pub spec fn share_a_fiber(one: Route, other: Route) -> Bool {

@@ -6,20 +6,25 @@ import ./cabinets { Cabinet, Capacity, Small, Wish }
 
 fn tube_at(job: Job, end: TubeFiber) -> Tube? { job.cables[end.cable].get(end.tube - 1) }
 
+fn has_both_fibers(job: Job, route: Route) -> Bool {
+  ribbon = job.ribbons.get(route.from.ribbon - 1) else return false
+  tube = tube_at(job, route.to) else return false
+  route.from.position <= ribbon.fibers.size and route.to.position <= tube.fiber_count
+}
+
 // Whether a route could be made if the trays were large enough.
 fn is_possible(cabinet: Cabinet, job: Job, at: Size) -> Bool {
   route = job.routes[at]
-  ribbon = job.ribbons.get(route.from.ribbon - 1) else return false
-  tube = tube_at(job, route.to) else return false
-  for position in 1..=ribbon.fibers.size {
+  if not has_both_fibers(job, route) { return false }
+  for position in 1..=job.ribbons[route.from.ribbon - 1].fibers.size {
     if cabinet.is_live(:in_ribbon(RibbonFiber { ..route.from, position })) { return false }
   }
 
-  route.from.position <= ribbon.fibers.size
-    and route.to.position <= tube.fiber_count
-    and not cabinet.is_live(:in_tube(route.to))
+  not cabinet.is_live(:in_tube(route.to))
     and not job.routes[..at].has(route)
-    and job.routes.all(other => (other.from == route.from) == (other.to == route.to))
+    and job.routes.all(other => {
+      not has_both_fibers(job, other) or (other.from == route.from) == (other.to == route.to)
+    })
 }
 
 fn is_mass(job: Job, possible: [Route], route: Route) -> Bool {
