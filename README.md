@@ -61,7 +61,7 @@ Print it as above, or read it as data. `ribbons` says what to do with each ribbo
 | `:live(live)` | A fiber in the route's ribbon, or its tube fiber, carries `live.circuit`. |
 | `:conflicts_with(number)` | That route takes one of the same fibers somewhere else. |
 | `:repeats(number)` | That earlier route is the same. |
-| `:no_tray_room` | Every tray is full. |
+| `:no_tray_room` | The trays together have too little room for all of its ribbon's splices, so the ribbon is left whole. Some positions may still be free. |
 
 ## What's proved
 These hold for every sheet that `plan` returns. They're about the sheet as data, and stop short of its printed text. The proofs take the lookup to be any table of records that doesn't change during the call, and can't know whether those records are right, or still will be on the day of the work.
@@ -72,7 +72,7 @@ These hold for every sheet that `plan` returns. They're about the sheet as data,
 - A ribbon is only mass-fused if all of its positions land in order on one matching tube. Such a ribbon is never broken out, however short the trays are, unless one of its routes is refused for a live fiber or a clash.
 - A ribbon is marked to be fused, broken out or left uncut just as its rows say.
 - Each splice has the color that you gave its ribbon fiber, and the color for its position in the tube.
-- An unplannable route's reason is true: the fiber is missing, the circuit is live, the other route does clash or is the same, or every tray position is taken.
+- An unplannable route's reason is true: the fiber is missing, the circuit is live, the other route does clash or is the same, or the sheet leaves fewer positions free than the ribbon needs.
 - A route with several faults gets the first of: a missing fiber, a live ribbon, a live tube fiber, a clash or a repeat, and no tray room.
 - The count of single fusions saved is the number of fibers in the ribbons that are marked to be mass-fused.
 

@@ -5,7 +5,7 @@ part proofs/planner
 import ./fusion
 import ./job { Job, Route }
 import ./rack { Place, Splice }
-import ./rules
+import ./rules { was_cleared }
 import ./screening { Reason }
 import ./sheet { Handling, Joint, Outcome, Row }
 import ./survey { Survey }
@@ -96,7 +96,6 @@ fn draft_rows(job: Job, survey: Survey) -> List<Row> {
   })
 
   proof mass_rows_are_whole(job, rows, cleared, whole, places)
-  proof full_trays_show(job, rows, cleared, whole, places)
 
   rows
 }

@@ -7,8 +7,16 @@ pub type Splice = mass(Int) | single(RibbonFiber)
 
 pub data Place { tray: Int, position: Int }
 
-// Each list in `contents` is a tray's splices, by position, and `places` is its inverse.
-type Rack { trays: List<Tray>, contents: List<List<Splice>>, places: Map<Splice, Place> }
+// Each list in `contents` is a tray's splices, by position, and `places` is its inverse. `free`
+// counts the empty positions of all the trays, which may be more than an Int holds.
+type Rack {
+  trays: List<Tray>,
+  contents: List<List<Splice>>,
+  places: Map<Splice, Place>,
+  free: i128,
+}
+  claim @free == capacity_of(@trays) - @places.size
+  claim @places.size == @contents.sum(held => held.size)
   claim @contents.size == @trays.size
     and every at, tray in @trays { @contents[at].size <= tray.capacity }
 
@@ -24,7 +32,7 @@ type Rack { trays: List<Tray>, contents: List<List<Splice>>, places: Map<Splice,
     }
   }
 
-// Returns a place for each splice, or for as many as there's room for.
+// Returns a place for each splice of the ribbons that fit. A ribbon gets room for all or for none.
 pub fn place_all(trays: [Tray], splices: Set<Splice>) -> Map<Splice, Place> {
   claim every splice, place in result { splices.has(splice) and place.is_in(trays) }
 
@@ -32,25 +40,26 @@ pub fn place_all(trays: [Tray], splices: Set<Splice>) -> Map<Splice, Place> {
     every other, other_place in result { one == other or place != other_place }
   }
 
-  // A splice is only left out if every position is taken.
-  claim (every splice in splices { result.has(splice) }) or fills(result, trays)
-
-  queue = splices.keys().sorted_by(work_order)
-  var rack = Rack { trays, contents: List.filled(trays.size, []), places: Map() }, tray = 0
-  for at, splice in queue {
-    invariant rack.trays == trays
-    invariant every placed, _ in rack.places { splices.has(placed) }
-    invariant every placed in queue[..at] { rack.places.has(placed) }
-    invariant every later in queue[at..] { not rack.places.has(later) }
-    invariant at == 0 or 0 <= tray < trays.size
-
-    if at == 0 or not belong_together(queue[at - 1], splice) or rack.room(tray) == 0 {
-      rest = queue[at..]
-      wanted = rest.find_where(other => not belong_together(splice, other)) else rest.size
-      tray = rack.choose_tray(wanted) else return rack.places
+  claim every one in splices {
+    every other in splices {
+      if batch_of(one) == batch_of(other) { result.has(one) == result.has(other) }
     }
+  }
 
-    rack.put(splice, tray)
+  // A splice is only left out if its batch is larger than the room that's left at the end.
+  claim every splice in splices {
+    result.has(splice) or capacity_of(trays) - result.size < batch_size(splices, batch_of(splice))
+  }
+
+  var rack = Rack {
+    trays,
+    contents: List.filled(trays.size, []),
+    places: Map(),
+    free: trays.sum(tray => i128(tray.capacity)),
+  }
+
+  for _, batch in splices.keys().sorted_by(work_order).group_by(batch_of) {
+    if batch.size <= rack.free { rack.put_all(batch) }
   }
 
   rack.places
@@ -64,11 +73,30 @@ fn work_order(splice: Splice) -> (Int, Int, Int) {
   }
 }
 
+// The splices that get room together are a ribbon's one mass fusion, or all of its single fusions.
+pub fn batch_of(splice: Splice) -> (Bool, Int) {
+  match splice {
+    :mass(ribbon) => (true, ribbon)
+    :single(fiber) => (false, fiber.ribbon)
+  }
+}
+
 // A ribbon's loose fibers are best kept in one tray, so that none has to cross to another.
-fn belong_together(one: Splice, other: Splice) -> Bool {
-  match (one, other) {
-    (:single(a), :single(b)) => a.ribbon == b.ribbon
-    else => one == other
+fn Rack.put_all(edit self, batch: [Splice]) {
+  proved require batch.size <= @free and batch.all_distinct(splice => splice)
+  proved require every splice in batch { not @places.has(splice) }
+  claim @trays == old @trays and @free == old @free - batch.size
+  claim every other: Splice {
+    @places.has(other) == (batch.has(other) or (old @places).has(other))
+  }
+
+  var tray = 0
+  for at, splice in batch {
+    if at == 0 or @room(tray) == 0 {
+      tray = @choose_tray(batch.size - at) else panic("there's room for the whole batch")
+    }
+
+    @put(splice, tray)
   }
 }
 
@@ -78,7 +106,7 @@ fn Rack.choose_tray(self, wanted: Size) -> Size? {
   claim if result is some(tray) {
     tray < @trays.size and @contents[tray].size < @trays[tray].capacity
   } else {
-    fills(@places, @trays)
+    @free == 0
   }
 
   var roomiest: Size? = none, most_room = 0
@@ -97,14 +125,6 @@ fn Rack.choose_tray(self, wanted: Size) -> Size? {
     }
   }
 
-  prove every place: Place {
-    if roomiest is none and place.is_in(@trays) {
-      any _, taken in @places { taken == place }
-    }
-  } by {
-    prove @places.get(@contents[place.tray - 1][place.position - 1]) == place
-  }
-
   roomiest
 }
 
@@ -117,13 +137,14 @@ fn Rack.room(self, tray: Size) -> Int {
 fn Rack.put(edit self, splice: Splice, tray: Size) {
   proved require tray < @trays.size and @contents[tray].size < @trays[tray].capacity
   proved require not @places.has(splice)
-  claim @trays == old @trays
+  claim @trays == old @trays and @free == old @free - 1
   claim every other: Splice {
     @places.has(other) == (other == splice or (old @places).has(other))
   }
 
   @contents[tray].push(splice)
   @places[splice] = Place { tray: tray + 1, position: @contents[tray].size }
+  @free -= 1
 }
 
 // Whether the trays have such a position.
@@ -131,10 +152,8 @@ pub spec fn Place.is_in(self, trays: [Tray]) -> Bool {
   1 <= @tray <= trays.size and 1 <= @position <= trays[@tray - 1].capacity
 }
 
-pub spec fn fills(places: Map<Splice, Place>, trays: [Tray]) -> Bool {
-  every place: Place {
-    if place.is_in(trays) {
-      any _, taken in places { taken == place }
-    }
-  }
+pub spec fn capacity_of(trays: [Tray]) -> Int { trays.sum(tray => tray.capacity) }
+
+pub spec fn batch_size(splices: Set<Splice>, batch: (Bool, Int)) -> Int {
+  splices.keys().count(splice => batch_of(splice) == batch)
 }

@@ -29,7 +29,16 @@ test "of the trays that tie for most room, the first is taken" {
   expect layout([3, 2], [Splice.mass(2)] + singles(1, 3)) == "1.1 1.2 1.3 2.1"
 }
 
-test "splices are only left out when every tray is full" {
-  expect layout([1, 0, 2], singles(1, 3) + [Splice.mass(2)]) == "3.1 3.2 - 1.1"
+test "a ribbon's splices are all left out unless the trays together have room for them" {
+  expect layout([1, 0, 2], singles(1, 3) + [Splice.mass(2)]) == "- - - 1.1"
+  expect layout([2, 0, 2], singles(1, 3) + [Splice.mass(2)]) == "3.1 3.2 1.2 1.1"
   expect layout([], singles(1, 1)) == "-"
+}
+
+test "a later ribbon that needs less gets the room" {
+  expect layout([2], singles(1, 3) + singles(2, 2) + singles(3, 1)) == "- - - 1.1 1.2 -"
+}
+
+test "the trays may have more positions between them than an Int can count" {
+  expect layout(List.filled(300, 1 << 56), singles(1, 2)) == "1.1 1.2"
 }

@@ -3,8 +3,8 @@
 part proofs/rules
 
 import ./fusion { at_position, has_matching_tube }
-import ./job { Job }
-import ./rack { Place }
+import ./job { Job, Route }
+import ./rack { capacity_of }
 import ./screening { first_obstacle, is_stray, share_a_fiber }
 import ./sheet { Fusion, Handling, Joint, Row }
 import ./survey { Survey }
@@ -137,18 +137,42 @@ pub spec fn has_true_reasons(job: Job, rows: [Row]) -> Bool {
   every row in rows {
     match row.outcome {
       :spliced(_) => true
-      :unplannable(:no_tray_room) => fills_the_trays(job, rows)
+      :unplannable(:no_tray_room) =>
+        positions_left_free(job, rows) < positions_needed(job, rows, row.route)
       :unplannable(reason) => reason.applies_to(job, row.number - 1)
     }
   }
 }
 
-pub spec fn fills_the_trays(job: Job, rows: [Row]) -> Bool {
-  every place: Place {
-    if place.is_in(job.trays) {
-      any row in rows { row.outcome is :spliced(joint) and joint.place == place }
+// The rows of a mass fusion share a position, which is counted at its first fiber.
+pub spec fn positions_left_free(job: Job, rows: [Row]) -> Int {
+  capacity_of(job.trays) - rows.count(takes_a_position)
+}
+
+pub spec fn takes_a_position(row: Row) -> Bool {
+  row.outcome is :spliced(joint) and (joint.fusion is :single or row.route.from.position == 1)
+}
+
+// A route's ribbon needs one position if it lines up for a mass fusion, and otherwise one for each
+// of its routes that isn't refused for a reason of its own.
+pub spec fn positions_needed(job: Job, rows: [Row], route: Route) -> Int {
+  if lines_up(job, rows, route) { return 1 }
+  rows.count(row => was_cleared(row) and row.route.from.ribbon == route.from.ribbon)
+}
+
+pub spec fn lines_up(job: Job, rows: [Row], route: Route) -> Bool {
+  has_matching_tube(job, route)
+    and route.from.position == route.to.position
+    and every position in 1..=job.ribbon_size(route.from.ribbon) {
+      any row in rows {
+        row.route == at_position(route, position) and was_cleared(row)
+      }
     }
-  }
+}
+
+// Whether a row's route passed screening, whether or not the trays then had room for it.
+pub spec fn was_cleared(row: Row) -> Bool {
+  row.outcome is :spliced(_) | :unplannable(:no_tray_room)
 }
 
 // The splices come first, by tray and then by position.

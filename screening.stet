@@ -9,7 +9,7 @@ pub type Reason =
   | live(LiveFiber)      // Any fiber in the route's ribbon, or the tube fiber that it goes to.
   | conflicts_with(Int)  // The route with this number takes one of its fibers somewhere else.
   | repeats(Int)         // The earlier route with this number is the same.
-  | no_tray_room         // Every tray is full. This is only found after screening.
+  | no_tray_room         // Its ribbon's splices don't all fit. This is only found after screening.
 
 Reason is Shown {
   fn text(self) -> Text {
@@ -18,7 +18,7 @@ Reason is Shown {
       :live(live) => "{live}"
       :conflicts_with(number) => "route {number} wants one of the same fibers"
       :repeats(number) => "it repeats route {number}"
-      :no_tray_room => "every tray is full"
+      :no_tray_room => "the trays have too little room for its ribbon"
     }
   }
 }

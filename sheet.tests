@@ -7,14 +7,14 @@ test "a printed sheet has the ribbons, each tray's work, and then what can't be 
   routes = straight(1, 1, 2) + [
     route((2, 1), (2, 13)),
     route((2, 1), (2, 13)),
-    route((2, 2), (2, 1)),
+    route((5, 2), (2, 1)),
     route((3, 1), (2, 2)),
     route((4, 3), (2, 3)),
     route((4, 1), (2, 4)),
     route((4, 2), (2, 4)),
   ]
 
-  job = job_of([2, 2, 2, 2], [2, 24], [1, 1], routes)
+  job = job_of([2, 2, 2, 2, 2], [2, 24], [1, 1], routes)
   expect "{plan(job, fiber => if fiber == lit { :live("C-1") } else { :dark })}" == """
     Ribbons
     Ribbon  Work
@@ -22,6 +22,7 @@ test "a printed sheet has the ribbons, each tray's work, and then what can't be 
     2       break out
     3       DO NOT CUT: ribbon 3 fiber 2 carries circuit C-1
     4       leave whole
+    5       leave whole
 
     Tray 1
     Position  Fusion  Route  From              Color   To                   Color
@@ -35,7 +36,7 @@ test "a printed sheet has the ribbons, each tray's work, and then what can't be 
     Unplannable
     Route  From              To                    Why
     4      ribbon 2 fiber 1  East tube 2 fiber 13  it repeats route 3
-    5      ribbon 2 fiber 2  East tube 2 fiber 1   every tray is full
+    5      ribbon 5 fiber 2  East tube 2 fiber 1   the trays have too little room for its ribbon
     6      ribbon 3 fiber 1  East tube 2 fiber 2   ribbon 3 fiber 2 carries circuit C-1
     7      ribbon 4 fiber 3  East tube 2 fiber 3   there's no ribbon 4 fiber 3
     8      ribbon 4 fiber 1  East tube 2 fiber 4   route 9 wants one of the same fibers

@@ -1,8 +1,5 @@
 part of planner
 
-// Whether a row's route passed screening, whether or not a tray then had room for it.
-spec fn was_cleared(row: Row) -> Bool { row.outcome is :spliced(_) | :unplannable(:no_tray_room) }
-
 // Whether each cleared route's row shows the place that its splice was given.
 spec fn follows(
   rows: [Row],
@@ -41,23 +38,4 @@ proof fn mass_rows_are_whole(
 
   claim rules.mass_fuses_only_whole_ribbons(job, rows)
   claim rules.breaks_out_only_when_needed(job, rows)
-}
-
-proof fn full_trays_show(
-  job: Job,
-  rows: [Row],
-  cleared: Set<Route>,
-  whole: Set<Int>,
-  places: Map<Splice, Place>,
-) {
-  require follows(rows, cleared, whole, places)
-  require every route in cleared {
-    any row in rows { row.route == route and was_cleared(row) }
-  }
-
-  require every splice, _ in places {
-    any route in cleared { splice_of(route, whole) == splice }
-  }
-
-  claim if rack.fills(places, job.trays) { rules.fills_the_trays(job, rows) }
 }

@@ -37,13 +37,13 @@ fn is_mass(job: Job, possible: [Route], route: Route) -> Bool {
   size > 1 and in_order == size and tube_at(job, route.to) == Tube { fiber_count: size }
 }
 
-// Returns the places of some groups of splices, in order, until the trays are full. Each group is a
-// count of splices that are best kept in one tray.
+// Returns the places of some groups of splices that all fit, in order. Each group is a count of
+// splices that are best kept in one tray.
 fn places_for(groups: [Int], trays: [Tray]) -> List<Place> {
   var places = List<Place>(), room = trays.map(tray => Int(tray.capacity))
   for group in groups {
     var left = group
-    while left > 0 and room.sum() > 0 {
+    while left > 0 {
       enough = min(left, room.max() else 0)
       at = room.find_where(free => free >= enough) else panic("some tray has most room")
       for _ in 0..enough {
@@ -64,19 +64,24 @@ fn agrees_with_the_model(cabinet: Cabinet) {
   numbers = List.filled_by(job.routes.size, at => at + 1)
   possible = numbers.filter(n => is_possible(cabinet, job, n - 1)).map(n => job.routes[n - 1])
 
-  // The splices that are needed, each as its routes, in the order in which they get room.
-  var mass = List<List<Route>>(), single = List<List<Route>>()
+  // Each ribbon's splices, each as its routes.
+  var mass = List<List<List<Route>>>(), loose = List<List<List<Route>>>()
   in_order = possible.sorted_by(route => (route.from.ribbon, route.from.position))
   for routes in in_order.chunks_by(route => route.from.ribbon) {
     if is_mass(job, possible, routes[0]) {
-      mass.push(routes)
+      mass.push([routes])
     } else {
-      for route in routes { single.push([route]) }
+      loose.push(routes.map(route => List.filled(1, route)))
     }
   }
 
-  needed = mass + single
-  made = needed.first_items(cabinet.capacities.sum())
+  // Each ribbon in turn gets all the positions that it needs, or none.
+  var made = List<List<Route>>(), groups = List<Int>()
+  for splices in mass + loose {
+    if made.size + splices.size > cabinet.capacities.sum() { continue }
+    made.extend(splices)
+    groups.push(splices.size)
+  }
 
   expect sheet.rows.map(row => row.number).sorted() == numbers
   for row in sheet.rows {
@@ -105,9 +110,8 @@ fn agrees_with_the_model(cabinet: Cabinet) {
   }
 
   // The splices that are made are where the notes say, and the rows follow the order of the work.
-  loose = single.chunks_by(routes => routes[0].from.ribbon).map(group => Int(group.size))
   var work = List<(Place, Route)>()
-  for at, place in places_for(List.filled(mass.size, 1) + loose, job.trays) {
+  for at, place in places_for(groups, job.trays) {
     for route in made[at] { work.push((place, route)) }
   }
 
@@ -118,7 +122,8 @@ fn agrees_with_the_model(cabinet: Cabinet) {
 
   expect sheet.rows[work.size..].map(row => row.number).is_sorted()
 
-  expect sheet.single_fusions_saved() == mass.first_items(made.size).sum(routes => routes.size)
+  fused = made.filter(routes => is_mass(job, possible, routes[0]))
+  expect sheet.single_fusions_saved() == fused.sum(routes => routes.size)
 }
 
 test "any cabinet is planned as the model says" (cabinet: Cabinet) {

@@ -49,7 +49,7 @@ fn reason_words(reason: Reason) -> Text {
     :live(live) => live_words(live)
     :conflicts_with(number) => "route {number} wants one of the same fibers"
     :repeats(number) => "it repeats route {number}"
-    :no_tray_room => "every tray is full"
+    :no_tray_room => "the trays have too little room for its ribbon"
   }
 }
 
@@ -127,6 +127,7 @@ test "so does a large one's, with empty trays between the full ones" {
     else => :dark
   })
 
-  expect sheet.rows.count(row => row.outcome is :spliced(_)) == 50 * 36 + (12 * 108 - 50)
+  // The 50 mass fusions leave 1,246 positions, which is room to break out 34 ribbons.
+  expect sheet.rows.count(row => row.outcome is :spliced(_)) == 50 * 36 + 34 * 36
   prints_what_it_holds(sheet, job.trays.size)
 }
