@@ -65,13 +65,20 @@ pub fn screen(job: Job, survey: Survey) -> List<Reason?> {
     }
   }
 
-  obstacles = List.filled_by(job.routes.size, at => find_obstacle(job, survey, at))
-  strays = obstacles.map(obstacle => obstacle is some(:no_such_fiber(_)))
+  strays = job.routes.map(route => lacks_a_fiber(job, route))
   ribbon_ends = job.routes.map(route => Fiber.in_ribbon(route.from))
   ribbon_clashes = find_clashes(job.routes, ribbon_ends, strays)
   tube_ends = job.routes.map(route => Fiber.in_tube(route.to))
   tube_clashes = find_clashes(job.routes, tube_ends, strays)
-  List.filled_by(job.routes.size, at => obstacles[at] else ribbon_clashes[at] else tube_clashes[at])
+  List.filled_by(job.routes.size, at => {
+    find_obstacle(job, survey, at) else ribbon_clashes[at] else tube_clashes[at]
+  })
+}
+
+fn lacks_a_fiber(job: Job, route: Route) -> Bool {
+  claim result == is_stray(job, route)
+
+  job.color_of(:in_ribbon(route.from)) is none or job.color_of(:in_tube(route.to)) is none
 }
 
 // Returns what would stop a route even if it were the only one.
