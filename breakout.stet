@@ -120,6 +120,7 @@ pub fn plan<E>(job: Job, status_of: readonly fn(Fiber) -> Status fails E) -> She
   claim if succeeds { rules.refuses_every_clash(job, result.rows) }
   claim if succeeds { rules.has_true_colors(job, result.rows) }
   claim if succeeds { rules.has_true_reasons(job, result.rows) }
+  claim if succeeds { rules.refuses_room_only_when_short(job, result.rows) }
   claim if succeeds { rules.is_in_tray_order(result.rows) }
   claim if succeeds { rules.sums_up_the_rows(result.ribbons, result.rows) }
 

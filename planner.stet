@@ -23,6 +23,7 @@ pub fn plan_rows(job: Job, survey: Survey) -> List<Row> {
   claim rules.refuses_every_clash(job, result)
   claim rules.has_true_colors(job, result)
   claim rules.has_true_reasons(job, result)
+  claim rules.refuses_room_only_when_short(job, result)
   claim rules.is_in_tray_order(result)
 
   var rows = draft_rows(job, survey)
@@ -30,6 +31,7 @@ pub fn plan_rows(job: Job, survey: Survey) -> List<Row> {
 
   rows.sort_by(sheet_order)
   proof permutation_has_same_items(rows, draft)
+  proof room_ignores_order(job, rows, draft)
   rows
 }
 
@@ -79,11 +81,13 @@ fn draft_rows(job: Job, survey: Survey) -> List<Row> {
   claim rules.refuses_every_clash(job, result)
   claim rules.has_true_colors(job, result)
   claim rules.has_true_reasons(job, result)
+  claim rules.refuses_room_only_when_short(job, result)
 
   refusals = screening.screen(job, survey)
   cleared = cleared_routes(job.routes, refusals)
   whole = fusion.whole_ribbons(job, cleared)
-  places = rack.place_all(job.trays, Set.of(cleared.map(route => splice_of(route, whole))))
+  splices = Set.of(cleared.map(route => splice_of(route, whole)))
+  places = rack.place_all(job.trays, splices)
 
   rows = List.filled_by(job.routes.size, at => {
     route = job.routes[at]
@@ -96,6 +100,7 @@ fn draft_rows(job: Job, survey: Survey) -> List<Row> {
   })
 
   proof mass_rows_are_whole(job, rows, cleared, whole, places)
+  proof shortages_show(job, rows, cleared, whole, places, splices)
 
   rows
 }

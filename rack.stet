@@ -1,5 +1,7 @@
 // Gives each splice a position in a tray.
 
+part proofs/rack
+
 import ./job { RibbonFiber, Tray }
 
 // What takes up one position: a whole ribbon, by its number, or one fiber.
@@ -15,7 +17,7 @@ type Rack {
   places: Map<Splice, Place>,
   free: i128,
 }
-  claim @free == capacity_of(@trays) - @places.size
+  claim @free == capacity_of(@trays) - @places.size and @free >= 0
   claim @places.size == @contents.sum(held => held.size)
   claim @contents.size == @trays.size
     and every at, tray in @trays { @contents[at].size <= tray.capacity }
@@ -58,11 +60,64 @@ pub fn place_all(trays: [Tray], splices: Set<Splice>) -> Map<Splice, Place> {
     free: trays.sum(tray => i128(tray.capacity)),
   }
 
-  for _, batch in splices.keys().sorted_by(work_order).group_by(batch_of) {
+  batches = batches_in_order(splices)
+  for _, batch in batches {
+    invariant rack.trays == trays
+    invariant every placed, _ in rack.places {
+      splices.has(placed) and not _rest.has(batch_of(placed))
+    }
+
+    invariant every placed, _ in rack.places {
+      every other in splices {
+        if batch_of(other) == batch_of(placed) { rack.places.has(other) }
+      }
+    }
+
+    invariant every splice in splices {
+      _rest.has(batch_of(splice))
+        or rack.places.has(splice)
+        or rack.free < batch_size(splices, batch_of(splice))
+    }
+
     if batch.size <= rack.free { rack.put_all(batch) }
   }
 
   rack.places
+}
+
+fn batches_in_order(splices: Set<Splice>) -> Map<(Bool, Int), List<Splice>> {
+  claim every splice in splices {
+    result.get(batch_of(splice)) is some(batch) and batch.has(splice)
+  }
+
+  claim every key, batch in result {
+    every splice in batch { splices.has(splice) and batch_of(splice) == key }
+  }
+
+  claim every key, batch in result {
+    batch.size == batch_size(splices, key) and batch.all_distinct(splice => splice)
+  }
+
+  queue = splices.keys().sorted_by(work_order)
+  proof permutation_distinct(queue, splices.keys(), splice => splice)
+  proof permutation_has_same_items(queue, splices.keys())
+  prove queue.all_distinct(splice => splice)
+  batches = queue.group_by(batch_of)
+  prove every key, batch in batches {
+    batch.size == batch_size(splices, key) and batch.all_distinct(splice => splice)
+  } by {
+    prove batch == queue.filter(splice => batch_of(splice) == key)
+    filter_stays_distinct(queue, splice => batch_of(splice) == key)
+  }
+
+  prove every splice in queue { splices.has(splice) }
+  prove every key, batch in batches {
+    every splice in batch { queue.has(splice) and batch_of(splice) == key }
+  } by {
+    filter_is(queue, other => batch_of(other) == key)
+  }
+
+  batches
 }
 
 // Mass fusions go first, so that when room is short it goes to the splices that carry most routes.

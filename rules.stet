@@ -133,13 +133,20 @@ pub spec fn has_true_colors(job: Job, rows: [Row]) -> Bool {
   }
 }
 
+// A lack of room has the next rule to itself.
 pub spec fn has_true_reasons(job: Job, rows: [Row]) -> Bool {
   every row in rows {
     match row.outcome {
-      :spliced(_) => true
-      :unplannable(:no_tray_room) =>
-        positions_left_free(job, rows) < positions_needed(job, rows, row.route)
+      :spliced(_) | :unplannable(:no_tray_room) => true
       :unplannable(reason) => reason.applies_to(job, row.number - 1)
+    }
+  }
+}
+
+pub spec fn refuses_room_only_when_short(job: Job, rows: [Row]) -> Bool {
+  every row in rows {
+    if row.outcome is :unplannable(:no_tray_room) {
+      positions_left_free(job, rows) < positions_needed(job, rows, row.route)
     }
   }
 }
