@@ -73,6 +73,7 @@ These hold for every sheet that `plan` returns. They're about the sheet as data,
 - A ribbon is marked to be fused, broken out or left uncut just as its rows say.
 - Each splice has the color that you gave its ribbon fiber, and the color for its position in the tube.
 - An unplannable route's reason is true: the fiber is missing, the circuit is live, the other route does clash or is the same, or the sheet leaves fewer positions free than the ribbon needs.
+- A ribbon is marked to be left whole, and none of its fibers is spliced, if any of its routes lacks room.
 - A route with several faults gets the first of: a missing fiber, a live ribbon, a live tube fiber, a clash or a repeat, and no tray room.
 - The count of single fusions saved is the number of fibers in the ribbons that are marked to be mass-fused.
 

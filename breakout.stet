@@ -112,6 +112,15 @@ pub fn plan<E>(job: Job, status_of: readonly fn(Fiber) -> Status fails E) -> She
     }
   }
 
+  // A cut can't be undone, so it waits until there's room for all of the ribbon's work.
+  claim if succeeds {
+    every row in result.rows {
+      if row.outcome is :unplannable(:no_tray_room) {
+        result.ribbons.get(row.route.from.ribbon - 1) is some(:leave_whole)
+      }
+    }
+  }
+
   claim if succeeds { rules.lists_each_route_once(job, result.rows) }
   claim if succeeds { rules.fits_the_trays(job, result.rows) }
   claim if succeeds { rules.mass_fuses_only_whole_ribbons(job, result.rows) }
@@ -121,6 +130,7 @@ pub fn plan<E>(job: Job, status_of: readonly fn(Fiber) -> Status fails E) -> She
   claim if succeeds { rules.has_true_colors(job, result.rows) }
   claim if succeeds { rules.has_true_reasons(job, result.rows) }
   claim if succeeds { rules.refuses_room_only_when_short(job, result.rows) }
+  claim if succeeds { rules.gives_room_to_all_or_none(result.rows) }
   claim if succeeds { rules.is_in_tray_order(result.rows) }
   claim if succeeds { rules.sums_up_the_rows(result.ribbons, result.rows) }
 

@@ -24,6 +24,7 @@ pub fn plan_rows(job: Job, survey: Survey) -> List<Row> {
   claim rules.has_true_colors(job, result)
   claim rules.has_true_reasons(job, result)
   claim rules.refuses_room_only_when_short(job, result)
+  claim rules.gives_room_to_all_or_none(result)
   claim rules.is_in_tray_order(result)
 
   var rows = draft_rows(job, survey)
@@ -82,6 +83,7 @@ fn draft_rows(job: Job, survey: Survey) -> List<Row> {
   claim rules.has_true_colors(job, result)
   claim rules.has_true_reasons(job, result)
   claim rules.refuses_room_only_when_short(job, result)
+  claim rules.gives_room_to_all_or_none(result)
 
   refusals = screening.screen(job, survey)
   cleared = cleared_routes(job.routes, refusals)
@@ -101,6 +103,7 @@ fn draft_rows(job: Job, survey: Survey) -> List<Row> {
 
   proof mass_rows_are_whole(job, rows, cleared, whole, places)
   proof shortages_show(job, rows, cleared, whole, places, splices)
+  proof ribbons_fit_as_one(rows, cleared, whole, places, splices)
 
   rows
 }

@@ -151,6 +151,17 @@ pub spec fn refuses_room_only_when_short(job: Job, rows: [Row]) -> Bool {
   }
 }
 
+// No route is spliced while another from its ribbon lacks room.
+pub spec fn gives_room_to_all_or_none(rows: [Row]) -> Bool {
+  every one in rows {
+    every other in rows {
+      if one.outcome is :spliced(_) and other.outcome is :unplannable(:no_tray_room) {
+        one.route.from.ribbon != other.route.from.ribbon
+      }
+    }
+  }
+}
+
 // The rows of a mass fusion share a position, which is counted at its first fiber.
 pub spec fn positions_left_free(job: Job, rows: [Row]) -> Int {
   capacity_of(job.trays) - rows.count(takes_a_position)

@@ -40,6 +40,38 @@ proof fn mass_rows_are_whole(
   claim rules.breaks_out_only_when_needed(job, rows)
 }
 
+// A ribbon's splices are all in one batch, so they get room together.
+proof fn ribbons_fit_as_one(
+  rows: [Row],
+  cleared: Set<Route>,
+  whole: Set<Int>,
+  places: Map<Splice, Place>,
+  splices: Set<Splice>,
+) {
+  require follows(rows, cleared, whole, places)
+  require every route in cleared { splices.has(splice_of(route, whole)) }
+  require every one in splices {
+    every other in splices {
+      if rack.batch_of(one) == rack.batch_of(other) { places.has(one) == places.has(other) }
+    }
+  }
+
+  claim rules.gives_room_to_all_or_none(rows)
+
+  prove every one in rows {
+    every other in rows {
+      if was_cleared(one)
+          and was_cleared(other)
+          and one.route.from.ribbon == other.route.from.ribbon {
+        places.has(splice_of(one.route, whole)) == places.has(splice_of(other.route, whole))
+      }
+    }
+  } by {
+    prove splices.has(splice_of(one.route, whole)) and splices.has(splice_of(other.route, whole))
+    prove rack.batch_of(splice_of(one.route, whole)) == rack.batch_of(splice_of(other.route, whole))
+  }
+}
+
 // A ribbon that the rack had too little room for is short of room by the rows' own count too.
 proof fn shortages_show(
   job: Job,
