@@ -99,9 +99,6 @@ fn batches_in_order(splices: Set<Splice>) -> Map<(Bool, Int), List<Splice>> {
   }
 
   queue = splices.keys().sorted_by(work_order)
-  proof permutation_distinct(queue, splices.keys(), splice => splice)
-  proof permutation_has_same_items(queue, splices.keys())
-  prove queue.all_distinct(splice => splice)
   batches = queue.group_by(batch_of)
   prove every key, batch in batches {
     batch.size == batch_size(splices, key) and batch.all_distinct(splice => splice)

@@ -57,19 +57,6 @@ proof fn ribbons_fit_as_one(
   }
 
   claim rules.gives_room_to_all_or_none(rows)
-
-  prove every one in rows {
-    every other in rows {
-      if was_cleared(one)
-          and was_cleared(other)
-          and one.route.from.ribbon == other.route.from.ribbon {
-        places.has(splice_of(one.route, whole)) == places.has(splice_of(other.route, whole))
-      }
-    }
-  } by {
-    prove splices.has(splice_of(one.route, whole)) and splices.has(splice_of(other.route, whole))
-    prove rack.batch_of(splice_of(one.route, whole)) == rack.batch_of(splice_of(other.route, whole))
-  }
 }
 
 // A ribbon that the rack had too little room for is short of room by the rows' own count too.
@@ -158,7 +145,6 @@ proof fn each_has_a_row(splices: [Splice], rows: [Row], whole: Set<Int>, passes:
 
   claim splices.size <= rows.count(passes)
 
-  filter_is(rows, passes)
   pigeonhole(splices, splice => splice, rows.filter(passes).map(row => splice_of(row.route, whole)))
 }
 
@@ -187,7 +173,6 @@ proof fn batch_is_needed(
 
   key = rack.batch_of(splice_of(route, whole))
   batch = splices.keys().filter(splice => rack.batch_of(splice) == key)
-  filter_is(splices.keys(), splice => rack.batch_of(splice) == key)
   rack.filter_stays_distinct(splices.keys(), splice => rack.batch_of(splice) == key)
   prove rules.lines_up(job, rows, route) == whole.has(route.from.ribbon)
   if whole.has(route.from.ribbon) {
@@ -207,11 +192,7 @@ proof fn room_ignores_order(job: Job, rows: [Row], draft: [Row]) {
   require is_permutation(rows, draft), rules.refuses_room_only_when_short(job, draft)
   claim rules.refuses_room_only_when_short(job, rows)
 
-  permutation_has_same_items(rows, draft)
-  prove rules.positions_left_free(job, rows) == rules.positions_left_free(job, draft)
   prove every row in rows {
     rules.positions_needed(job, rows, row.route) == rules.positions_needed(job, draft, row.route)
-  } by {
-    prove rules.lines_up(job, rows, row.route) == rules.lines_up(job, draft, row.route)
   }
 }
