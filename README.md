@@ -1,5 +1,5 @@
 # breakout
-A Stet package that plans the splice from a ribbon cable to loose-tube cables. It decides which ribbons to mass-fuse whole and which to break out into single fibers, and returns a splice sheet in tray order. A ribbon that carries live fiber is never cut.
+A Stet package that plans the splice from a ribbon cable to loose-tube cables. It decides which ribbons to mass-fuse whole and which to break out into single fibers, and returns a splice sheet in tray order. A ribbon that carries live fiber is never cut, and nor is one whose splices don't all fit in the trays.
 
 Add it to your project with `stet add PATH/TO/THIS/FOLDER splicing/breakout`, and then:
 
@@ -63,6 +63,8 @@ Print it as above, or read it as data. `ribbons` says what to do with each ribbo
 | `:repeats(number)` | That earlier route is the same. |
 | `:no_tray_room` | The trays together have too little room for all of its ribbon's splices, so the ribbon is left whole. Some positions may still be free. |
 
+A ribbon needs one position if it's to be mass-fused, and otherwise one for each of its routes that isn't refused for another reason. Mass fusions get room first, and then the other ribbons, by number. One that doesn't fit takes none, so a later one may get the room.
+
 ## What's proved
 These hold for every sheet that `plan` returns. They're about the sheet as data, and stop short of its printed text. The proofs take the lookup to be any table of records that doesn't change during the call, and can't know whether those records are right, or still will be on the day of the work.
 - A ribbon is only spliced, or marked to be fused or broken out, if the lookup says that all of its fibers are dark. No live tube fiber is spliced.
@@ -73,6 +75,7 @@ These hold for every sheet that `plan` returns. They're about the sheet as data,
 - A ribbon is marked to be fused, broken out or left uncut just as its rows say.
 - Each splice has the color that you gave its ribbon fiber, and the color for its position in the tube.
 - An unplannable route's reason is true: the fiber is missing, the circuit is live, the other route does clash or is the same, or the sheet leaves fewer positions free than the ribbon needs.
+- A route that names a missing fiber is never the other route of a clash, so it gets no route refused for one.
 - A ribbon is marked to be left whole, and none of its fibers is spliced, if any of its routes lacks room.
 - A route with several faults gets the first of: a missing fiber, a live ribbon, a live tube fiber, a clash or a repeat, and no tray room.
 - The count of single fusions saved is the number of fibers in the ribbons that are marked to be mass-fused.
@@ -81,7 +84,8 @@ If the lookup can answer for every fiber that the job has, you get a sheet. Plan
 
 ## What's only tested
 - That the printed sheet says what its data says. Sheets of generated cabinets, and one of 4,320 routes, are read back cell by cell.
-- Which tray and position a splice gets, which routes get the room when it's short, and the order of the rows within a mass fusion and among the unplannable. These are compared with a plain model, on generated cabinets and on 4,096 ways to fit three ribbons in three trays.
+- Which tray and position a splice gets, which ribbons get the room when it's short, and the order of the rows within a mass fusion and among the unplannable. These are compared with a plain model, on generated cabinets and on 4,096 ways to fit three ribbons in three trays.
+- That a route which names a missing fiber changes nothing else on the sheet, such as another route's position. Generated cabinets are planned with and without each such route, and the sheets are compared.
 - The names and order of the standard colors.
 - That nothing is cut that the lookup called live, even if your records change during the call. No fiber is asked about twice, so the sheet is the one that a table of the answers would get.
 - Just which fibers the lookup is asked about, and that `plan` fails with the lookup's own failure.
