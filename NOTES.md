@@ -4,9 +4,9 @@
 None.
 
 ## Rules that must always hold
-1. A ribbon with any live fiber is never cut or broken out, and no live tube fiber is cut. A route that needs it is reported as unplannable.
+1. No live fiber is cut, in a ribbon or in a tube. A ribbon with one is never cut or broken out, and only gets new splices if it's already broken out. A route that needs such a cut is reported as unplannable.
 2. Every route that I ask for is on the sheet exactly once.
-3. No tray holds more splices than its capacity, and no two splices share a position.
+3. No tray holds more splices than its capacity, counting the existing ones, and no two splices share a position.
 4. A ribbon is mass-fused only when all of its positions land in order on one tube of its size.
 5. No fiber is spliced twice.
 6. The colors on the sheet are those of the fibers that I routed.
@@ -18,6 +18,8 @@ None.
 12. A route that names a missing fiber never changes what the sheet says about another route.
 13. No ribbon is cut while one of its routes is unplannable for lack of room.
 14. A route is only refused for lack of room if the positions that the sheet leaves free are fewer than its ribbon needs.
+15. A new splice never takes a position or a fiber that an existing one has.
+16. Planning the same job again, with the next visit's list and the same answers from the lookup, orders no work.
 
 ## Other rules
 - A mass fusion takes one position in a tray. So a tray that's rated in fibers ("144 mass-fused") has to be declared by its positions (12).
@@ -26,14 +28,22 @@ None.
 - A live tube fiber is never cut, so its route is unplannable. The tube's dark fibers can still be spliced.
 - A route that names a missing fiber, at either end, is reported for that fiber. It clashes with no route, and is never named as the other route of a clash. The others are planned as if it weren't listed, and keep their numbers.
 - If two different routes whose fibers all exist name one fiber, both are refused, even if one of them is refused for a live fiber. A route that's only repeated is planned once.
-- A route with several faults gets the first of: a missing ribbon fiber, a missing tube fiber, a live ribbon, a live tube fiber, a clash with another route or a repeat of one, and no tray room.
+- An entry in the list of existing splices is wrong if it names a tray, position or fiber that the job lacks, shares a position or fiber with an earlier entry, or is a mass fusion without a matching tube and a ribbon of two or more fibers. Every route is then unplannable, even one that names a missing fiber, with the first wrong entry's number and what's wrong with it. None of the list is believed, so every ribbon is "leave whole", or DO NOT CUT for its first live fiber. A job with no routes has no row to report it in.
+- An entry with several faults gets the first of: a missing tray, a missing position, a missing ribbon fiber, a missing tube fiber, a mass fusion of one fiber, a tube that doesn't match, a shared position, and a shared fiber. A mass fusion whose ribbon or tube is missing is reported for fiber 1 of it.
+- A route that an existing splice makes is already spliced, even if it's live, listed twice or in a clash. It needs no room, and saves nothing.
+- Any other route that needs a spliced fiber is unplannable, as "ribbon 1 fiber 3 is already spliced at tray 1 position 4". If both ends are spliced, the ribbon fiber is named. It still clashes with other routes.
+- A ribbon with an existing single fusion is marked "already broken out", whether or not it gets new splices, followed by DO NOT CUT and each of its live fibers, in order, if it has any. Its dark spares can be spliced, and a route from a live fiber is refused for that fiber's own circuit.
+- A ribbon with an existing mass fusion is marked "already mass-fused", or DO NOT CUT for its first live fiber if it has one.
+- A route with several faults gets the first of: a wrong list of existing splices, a missing ribbon fiber, a missing tube fiber, a live ribbon or loose fiber, a live tube fiber, a spliced ribbon fiber, a spliced tube fiber, a clash with another route or a repeat of one, and no tray room.
 - A route that clashes with several others may name any one of them. One that both clashes and repeats may be reported as either.
 - A ribbon of one fiber gets a single fusion.
-- A ribbon needs one position if it's to be mass-fused. Otherwise it needs one for each of its routes that isn't refused for a missing fiber, a live fiber, a clash or a repeat. It's broken out for those routes even if its others are refused.
+- A ribbon needs one position if it's to be mass-fused. Otherwise it needs one for each of its routes that isn't already spliced, or refused for a missing, live or spliced fiber, a clash or a repeat. It's broken out for those routes even if its others are refused.
 - Mass fusions get their positions first, by ribbon number, and then the other ribbons, by ribbon number. A ribbon's single fusions get theirs in order of fiber.
-- If all the trays together have fewer free positions than a ribbon needs, it's left whole and takes none. Each route that it needed room for is unplannable, as "the trays have too little room for its ribbon", and its refused routes keep their own reasons. Later ribbons are still tried.
-- A mass fusion goes in the first tray that has room. A tray's positions are used from 1 up, with no gaps.
-- A broken-out ribbon goes in the first tray that has room for all of its splices. If none has, it fills the tray with most room, or the first of those that tie, and what's left is placed in the same way.
-- A mass fusion's rows are in order of fiber, and the unplannable rows are in order of route number.
+- If all the trays together have fewer free positions than a ribbon needs, it takes none, and is left whole unless it's already broken out. Each route that it needed room for is unplannable, as "the trays have too little room for its ribbon", and its refused routes keep their own reasons. Later ribbons are still tried.
+- A mass fusion goes in the first tray that has room. A tray's room is its free positions, and new splices take the lowest of them, including gaps between existing splices.
+- A ribbon that's already broken out goes in the lowest-numbered tray that holds one of its existing splices and has room for all of its new ones.
+- Otherwise a broken-out ribbon goes in the first tray that has room for all of its splices. If none has, it fills the tray with most room, or the first of those that tie, and what's left is placed in the same way.
+- The rows are the new work, then the routes that are already spliced, and then the unplannable ones. A mass fusion's rows are in order of fiber, and the last two groups are in order of route number.
+- The next visit's list is the old entries as given, even if they're wrong, and then each new splice in tray order, with one entry for a mass fusion.
 - A tube's colors repeat after 12 fibers, with one more stripe each time around.
-- The lookup is asked about each ribbon's fibers up to its first live one, even if the ribbon has no route, and about each route's tube fiber, even if the route's ribbon fiber is missing. No fiber is asked about twice.
+- The lookup is asked about each ribbon's fibers up to its first live one, or all of them if it's already broken out, even if the ribbon has no route. It's asked about each route's tube fiber, even if the route's ribbon fiber is missing, the route is already spliced or the list is wrong. No fiber is asked about twice.
