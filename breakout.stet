@@ -8,9 +8,9 @@ must not panic
 must terminate
 
 import ./color
+import ./inventory
 import ./job
 import ./planner
-import ./rack
 import ./rules
 import ./screening
 import ./sheet
@@ -24,6 +24,10 @@ pub type Tray = job.Tray
 pub type Route = job.Route
 pub type RibbonFiber = job.RibbonFiber
 pub type TubeFiber = job.TubeFiber
+pub type ExistingSplice = job.ExistingSplice
+pub type SpliceKind = job.SpliceKind
+pub type MassFusion = job.MassFusion
+pub type Place = job.Place
 pub type Color = color.Color
 pub type Hue = color.Hue
 
@@ -37,10 +41,11 @@ pub type Handling = sheet.Handling
 pub type Row = sheet.Row
 pub type Outcome = sheet.Outcome
 pub type Joint = sheet.Joint
-pub type Place = rack.Place
 pub type Fusion = sheet.Fusion
 pub type Reason = screening.Reason
 pub type LiveFiber = survey.LiveFiber
+pub type WrongEntry = inventory.WrongEntry
+pub type Fault = inventory.Fault
 
 // Returns the splice sheet for a job. A route that can't be made is on it too, with the reason.
 //
@@ -140,8 +145,13 @@ pub fn plan<E>(job: Job, status_of: readonly fn(Fiber) -> Status fails E) -> She
       == rules.fibers_to_mass_fuse(job, result.ribbons, job.ribbons.size)
   }
 
+  existing = inventory.of(job)
   found = survey.of(job, status_of)
-  rows = planner.plan_rows(job, found)
+  rows = match existing.wrong {
+    some(wrong) => planner.refuse_all(job, wrong)
+    none => planner.plan_rows(job, found)
+  }
+
   ribbons = planner.plan_ribbons(found, rows)
   proof rules.mass_rows_add_up(job, ribbons, rows)
   Sheet { ribbons, rows }

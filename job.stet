@@ -1,6 +1,7 @@
-// What a planner describes: the cables, the trays and the wanted routes.
+// What a planner describes: the cables, the trays, the wanted routes and the existing splices.
 //
-// Ribbons, tubes, trays, routes and positions are all numbered from 1, as splicers count them.
+// Ribbons, tubes, trays, routes, existing splices and positions are all numbered from 1, as
+// splicers count them.
 
 import ./color { Color }
 
@@ -9,6 +10,7 @@ pub data Job {
   cables: Map<Text, List<Tube>>,  // Each loose-tube cable's buffer tubes, by the cable's name.
   trays: List<Tray>,
   routes: List<Route>,
+  existing: List<ExistingSplice> = [],  // What earlier visits left in the trays.
 }
 
 // The color of the fiber at each position.
@@ -27,6 +29,18 @@ pub data TubeFiber { cable: Text, tube: Int, position: Int }
 pub type Fiber = in_ribbon(RibbonFiber) | in_tube(TubeFiber)
 
 pub data Route { from: RibbonFiber, to: TubeFiber }
+
+pub data Place { tray: Int, position: Int }
+
+pub data ExistingSplice { place: Place, kind: SpliceKind }
+
+pub type SpliceKind =
+  | single(Route)
+  | mass(MassFusion)
+  | other  // Something else, such as another cable's splice, which only takes its position.
+
+// A whole ribbon, fused in order to a tube.
+pub data MassFusion { ribbon: Int, cable: Text, tube: Int }
 
 RibbonFiber is Shown {
   fn text(self) -> Text { "ribbon {@ribbon} fiber {@position}" }
@@ -51,6 +65,14 @@ pub fn Ribbon.standard(fiber_count: Size) -> Ribbon {
   claim every at, color in result.fibers { color.standard_position() == at + 1 }
 
   Ribbon { fibers: List.filled_by(fiber_count, at => Color.standard(at + 1)) }
+}
+
+// Returns the route that a mass fusion makes at one position.
+internal fn MassFusion.route_at(self, position: Int) -> Route {
+  Route {
+    from: RibbonFiber { ribbon: @ribbon, position },
+    to: TubeFiber { cable: @cable, tube: @tube, position },
+  }
 }
 
 internal fn Job.tube_of(self, fiber: TubeFiber) -> Tube? {
@@ -87,4 +109,9 @@ pub spec fn Job.has(self, fiber: Fiber) -> Bool {
 // A ribbon that doesn't exist has no fibers.
 pub spec fn Job.ribbon_size(self, ribbon: Int) -> Int {
   if 1 <= ribbon <= @ribbons.size { @ribbons[ribbon - 1].fibers.size } else { 0 }
+}
+
+// Whether the trays have such a position.
+pub spec fn Place.is_in(self, trays: [Tray]) -> Bool {
+  1 <= @tray <= trays.size and 1 <= @position <= trays[@tray - 1].capacity
 }

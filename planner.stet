@@ -3,8 +3,9 @@
 part proofs/planner
 
 import ./fusion
-import ./job { Job, Route }
-import ./rack { Place, Splice }
+import ./inventory { WrongEntry }
+import ./job { Job, Place, Route }
+import ./rack { Splice }
 import ./rules { was_cleared }
 import ./screening { Reason }
 import ./sheet { Handling, Joint, Outcome, Row }
@@ -34,6 +35,13 @@ pub fn plan_rows(job: Job, survey: Survey) -> List<Row> {
   proof permutation_has_same_items(rows, draft)
   proof room_ignores_order(job, rows, draft)
   rows
+}
+
+// Returns a row for each route of a job whose list of existing splices is wrong.
+pub fn refuse_all(job: Job, wrong: WrongEntry) -> List<Row> {
+  List.filled_by(job.routes.size, at => {
+    Row { number: at + 1, route: job.routes[at], outcome: :unplannable(:wrong_entry(wrong)) }
+  })
 }
 
 // Returns what the rows call for doing with each ribbon.

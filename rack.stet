@@ -2,12 +2,10 @@
 
 part proofs/rack
 
-import ./job { RibbonFiber, Tray }
+import ./job { Place, RibbonFiber, Tray }
 
 // What takes up one position: a whole ribbon, by its number, or one fiber.
 pub type Splice = mass(Int) | single(RibbonFiber)
-
-pub data Place { tray: Int, position: Int }
 
 // Each list in `contents` is a tray's splices, by position, and `places` is its inverse. `free`
 // counts the empty positions of all the trays, which may be more than an Int holds.
@@ -197,11 +195,6 @@ fn Rack.put(edit self, splice: Splice, tray: Size) {
   @contents[tray].push(splice)
   @places[splice] = Place { tray: tray + 1, position: @contents[tray].size }
   @free -= 1
-}
-
-// Whether the trays have such a position.
-pub spec fn Place.is_in(self, trays: [Tray]) -> Bool {
-  1 <= @tray <= trays.size and 1 <= @position <= trays[@tray - 1].capacity
 }
 
 pub spec fn capacity_of(trays: [Tray]) -> Int { trays.sum(tray => tray.capacity) }

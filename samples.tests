@@ -1,15 +1,25 @@
 // Short ways for the tests to write jobs.
 
-import ./job { Job, Ribbon, RibbonFiber, Route, Tray, Tube, TubeFiber }
+import ./job {
+  ExistingSplice, Fiber, Job, MassFusion, Place, Ribbon, RibbonFiber, Route, Tray, Tube, TubeFiber,
+}
 import ./sheet { Sheet }
+import ./survey { Status }
 
 // Returns a job with standard ribbons, and one loose-tube cable that's called East.
-pub fn job_of(ribbons: [Size], tubes: [Size], trays: [Size], routes: [Route]) -> Job {
+pub fn job_of(
+  ribbons: [Size],
+  tubes: [Size],
+  trays: [Size],
+  routes: [Route],
+  existing: [ExistingSplice] = [],
+) -> Job {
   Job {
     ribbons: ribbons.map(size => Ribbon.standard(size)),
     cables: Map.of_pairs([("East", tubes.map(fiber_count => Tube { fiber_count }))]),
     trays: trays.map(capacity => Tray { capacity }),
     routes,
+    existing,
   }
 }
 
@@ -24,6 +34,33 @@ pub fn route(from: (Int, Int), to: (Int, Int)) -> Route {
 // Returns the routes that take a ribbon's first positions to the same positions of a tube.
 pub fn straight(ribbon: Int, tube: Int, count: Size) -> List<Route> {
   List.filled_by(count, at => route((ribbon, at + 1), (tube, at + 1)))
+}
+
+// Each of these returns an existing splice. Its place is a tray's number, and a position in it.
+pub fn fused(from: (Int, Int), to: (Int, Int), at: (Int, Int)) -> ExistingSplice {
+  ExistingSplice { ..something_else(at), kind: :single(route(from, to)) }
+}
+
+pub fn mass_fused(ribbon: Int, tube: Int, at: (Int, Int)) -> ExistingSplice {
+  ExistingSplice { ..something_else(at), kind: :mass(MassFusion { ribbon, cable: "East", tube }) }
+}
+
+pub fn something_else(at: (Int, Int)) -> ExistingSplice {
+  ExistingSplice { place: Place { tray: at.0, position: at.1 }, kind: :other }
+}
+
+// Answers from a list of live ribbon fibers, each as its ribbon, its position and its circuit.
+pub fn status_in(circuits: [(Int, Int, Str)], fiber: Fiber) -> Status {
+  for (ribbon, position, circuit) in circuits {
+    if fiber == :in_ribbon(RibbonFiber { ribbon, position }) { return :live(circuit) }
+  }
+
+  :dark
+}
+
+// Returns what the printed sheet says to do with each ribbon.
+pub fn marks(sheet: Sheet) -> List<Text> {
+  "{sheet}".lines()[2..2 + sheet.ribbons.size].map(line => "{line["Ribbon  ".size..]}")
 }
 
 // Returns what a sheet says about each route, by number: a splice as in "mass 2.1", for the first

@@ -1,19 +1,22 @@
 // Decides which routes can't be planned, whatever room there is in the trays.
 
+import ./inventory { WrongEntry }
 import ./job { Fiber, Job, Route }
 import ./survey { LiveFiber, Survey }
 
 // Why a route is unplannable.
 pub type Reason =
+  | wrong_entry(WrongEntry)  // The list of existing splices is wrong, which stops every route.
   | no_such_fiber(Fiber)
   | live(LiveFiber)      // Any fiber in the route's ribbon, or the tube fiber that it goes to.
   | conflicts_with(Int)  // The route with this number takes one of its fibers somewhere else.
   | repeats(Int)         // The earlier route with this number is the same.
-  | no_tray_room         // Its ribbon's splices don't all fit. This is only found after screening.
+  | no_tray_room         // Its ribbon's splices don't all fit. It's found after screening.
 
 Reason is Shown {
   fn text(self) -> Text {
     match self {
+      :wrong_entry(wrong) => "{wrong}"
       :no_such_fiber(fiber) => "there's no {fiber}"
       :live(live) => "{live}"
       :conflicts_with(number) => "route {number} wants one of the same fibers"
@@ -184,7 +187,7 @@ pub spec fn Reason.applies_to(self, job: Job, at: Int) -> Bool {
       and job.routes[number - 1] != route
       and share_a_fiber(job.routes[number - 1], route)
     :repeats(number) => 1 <= number <= at and job.routes[number - 1] == route
-    :no_tray_room => false
+    :wrong_entry(_) | :no_tray_room => false
   }
 }
 

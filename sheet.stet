@@ -5,8 +5,7 @@ part sheet_text
 import unicode
 
 import ./color { Color }
-import ./job { Route }
-import ./rack { Place }
+import ./job { Place, Route }
 import ./screening { Reason }
 import ./survey { LiveFiber }
 

@@ -2,8 +2,8 @@
 // written out again here, so that a slip in the package's own can't hide.
 
 import breakout {
-  Color, Fiber, Handling, Job, LiveFiber, Reason, Ribbon, RibbonFiber, Route, Row, Sheet, Tray,
-  Tube, TubeFiber,
+  Color, Fault, Fiber, Handling, Job, LiveFiber, Reason, Ribbon, RibbonFiber, Route, Row, Sheet,
+  Tray, Tube, TubeFiber,
 }
 
 import ./cabinets { Cabinet }
@@ -43,8 +43,22 @@ fn handling_words(handling: Handling) -> Text {
   }
 }
 
+fn fault_words(fault: Fault) -> Text {
+  match fault {
+    :no_such_tray(tray) => "there's no tray {tray}"
+    :no_such_position(place) => "there's no tray {place.tray} position {place.position}"
+    :no_such_fiber(fiber) => "there's no {fiber_words(fiber)}"
+    :ribbon_of_one => "a mass fusion needs a ribbon of two or more fibers"
+    :tube_doesnt_match => "a mass fusion needs a tube of its ribbon's size that can be ribbonized"
+    :shares_position(number) => "it shares its position with entry {number}"
+    :shares_fiber(number, fiber) => "it shares {fiber_words(fiber)} with entry {number}"
+  }
+}
+
 fn reason_words(reason: Reason) -> Text {
   match reason {
+    :wrong_entry(wrong) =>
+      "entry {wrong.number} of the existing splices is wrong: {fault_words(wrong.fault)}"
     :no_such_fiber(fiber) => "there's no {fiber_words(fiber)}"
     :live(live) => live_words(live)
     :conflicts_with(number) => "route {number} wants one of the same fibers"
