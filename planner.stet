@@ -97,7 +97,7 @@ fn draft_rows(job: Job, survey: Survey) -> List<Row> {
   cleared = cleared_routes(job.routes, refusals)
   whole = fusion.whole_ribbons(job, cleared)
   splices = Set.of(cleared.map(route => splice_of(route, whole)))
-  places = rack.place_all(job.trays, splices)
+  places = rack.place_all(job.trays, job.existing, splices)
 
   rows = List.filled_by(job.routes.size, at => {
     route = job.routes[at]

@@ -2,38 +2,29 @@
 
 part proofs/rack
 
-import ./job { Place, RibbonFiber, Tray }
+import ./job { ExistingSplice, Place, RibbonFiber, Tray }
+import ./slots { Slots }
 
 // What takes up one position: a whole ribbon, by its number, or one fiber.
 pub type Splice = mass(Int) | single(RibbonFiber)
 
-// Each list in `contents` is a tray's splices, by position, and `places` is its inverse. `free`
-// counts the empty positions of all the trays, which may be more than an Int holds.
-type Rack {
-  trays: List<Tray>,
-  contents: List<List<Splice>>,
-  places: Map<Splice, Place>,
-  free: i128,
-}
-  claim @free == capacity_of(@trays) - @places.size and @free >= 0
-  claim @places.size == @contents.sum(held => held.size)
-  claim @contents.size == @trays.size
-    and every at, tray in @trays { @contents[at].size <= tray.capacity }
-
-  claim every splice, place in @places {
-    1 <= place.tray <= @contents.size
-      and 1 <= place.position <= @contents[place.tray - 1].size
-      and @contents[place.tray - 1][place.position - 1] == splice
-  }
-
-  claim every at, held in @contents {
-    every slot, splice in held {
-      @places.get(splice) is some(place) and place.tray == at + 1 and place.position == slot + 1
-    }
+// `places` has the new splices. `free` counts the empty positions of all the trays, which may be
+// more than an Int holds.
+type Rack { trays: List<Slots>, places: Map<Splice, Place>, free: i128 }
+  claim @free == @trays.sum(tray => tray.room())
+  claim every _, place in @places { @is_used(place) }
+  claim every one, place in @places {
+    every other, other_place in @places { one == other or place != other_place }
   }
 
 // Returns a place for each splice of the ribbons that fit. A ribbon gets room for all or for none.
-pub fn place_all(trays: [Tray], splices: Set<Splice>) -> Map<Splice, Place> {
+pub fn place_all(
+  trays: [Tray],
+  existing: [ExistingSplice],
+  splices: Set<Splice>,
+) -> Map<Splice, Place> {
+  proved require every splice in existing { splice.place.is_in(trays) }
+  proved require existing.all_distinct(splice => splice.place)
   claim every splice, place in result { splices.has(splice) and place.is_in(trays) }
 
   claim every one, place in result {
@@ -48,19 +39,13 @@ pub fn place_all(trays: [Tray], splices: Set<Splice>) -> Map<Splice, Place> {
 
   // A splice is only left out if its batch is larger than the room that's left at the end.
   claim every splice in splices {
-    result.has(splice) or capacity_of(trays) - result.size < batch_size(splices, batch_of(splice))
+    result.has(splice)
+      or capacity_of(trays) - existing.size - result.size < batch_size(splices, batch_of(splice))
   }
 
-  var rack = Rack {
-    trays,
-    contents: List.filled(trays.size, []),
-    places: Map(),
-    free: trays.sum(tray => i128(tray.capacity)),
-  }
-
+  var rack = Rack.new(trays, existing)
   batches = batches_in_order(splices)
   for _, batch in batches {
-    invariant rack.trays == trays
     invariant every placed, _ in rack.places {
       splices.has(placed) and not _rest.has(batch_of(placed))
     }
@@ -131,18 +116,28 @@ pub fn batch_of(splice: Splice) -> (Bool, Int) {
   }
 }
 
+fn Rack.new(trays: [Tray], existing: [ExistingSplice]) -> Rack {
+  proved require every splice in existing { splice.place.is_in(trays) }
+  proved require existing.all_distinct(splice => splice.place)
+
+  var slots = trays.map(tray => Slots.new(tray.capacity))
+  for splice in existing { slots[splice.place.tray - 1].fill(splice.place.position) }
+  free = slots.sum(tray => i128(tray.room()))
+  Rack { trays: slots, places: Map(), free }
+}
+
 // A ribbon's loose fibers are best kept in one tray, so that none has to cross to another.
 fn Rack.put_all(edit self, batch: [Splice]) {
   proved require batch.size <= @free and batch.all_distinct(splice => splice)
   proved require every splice in batch { not @places.has(splice) }
-  claim @trays == old @trays and @free == old @free - batch.size
+  claim @free == old @free - batch.size
   claim every other: Splice {
     @places.has(other) == (batch.has(other) or (old @places).has(other))
   }
 
   var tray = 0
   for at, splice in batch {
-    if at == 0 or @room(tray) == 0 {
+    if at == 0 or @trays[tray].room() == 0 {
       tray = @choose_tray(batch.size - at) else panic("there's room for the whole batch")
     }
 
@@ -154,7 +149,7 @@ fn Rack.put_all(edit self, batch: [Splice]) {
 // first that has most room. Returns none if every tray is full.
 fn Rack.choose_tray(self, wanted: Size) -> Size? {
   claim if result is some(tray) {
-    tray < @trays.size and @contents[tray].size < @trays[tray].capacity
+    tray < @trays.size and @trays[tray].room() > 0
   } else {
     @free == 0
   }
@@ -162,12 +157,12 @@ fn Rack.choose_tray(self, wanted: Size) -> Size? {
   var roomiest: Size? = none, most_room = 0
   for tray in 0..@trays.size {
     invariant if roomiest is some(best) {
-      best < tray and @contents[best].size < @trays[best].capacity
+      best < tray and @trays[best].room() > 0
     } else {
-      most_room == 0 and every at in 0..tray { @contents[at].size == @trays[at].capacity }
+      most_room == 0 and every at in 0..tray { @trays[at].room() == 0 }
     }
 
-    room = @room(tray)
+    room = @trays[tray].room()
     if room > most_room {
       if room >= wanted { return tray }
       roomiest = tray
@@ -178,23 +173,20 @@ fn Rack.choose_tray(self, wanted: Size) -> Size? {
   roomiest
 }
 
-fn Rack.room(self, tray: Size) -> Int {
-  proved require tray < @trays.size
-
-  @trays[tray].capacity - @contents[tray].size
-}
-
 fn Rack.put(edit self, splice: Splice, tray: Size) {
-  proved require tray < @trays.size and @contents[tray].size < @trays[tray].capacity
+  proved require tray < @trays.size and @trays[tray].room() > 0
   proved require not @places.has(splice)
-  claim @trays == old @trays and @free == old @free - 1
+  claim @free == old @free - 1
   claim every other: Splice {
     @places.has(other) == (other == splice or (old @places).has(other))
   }
 
-  @contents[tray].push(splice)
-  @places[splice] = Place { tray: tray + 1, position: @contents[tray].size }
+  @places[splice] = Place { tray: tray + 1, position: @trays[tray].fill_lowest() }
   @free -= 1
+}
+
+spec fn Rack.is_used(self, place: Place) -> Bool {
+  1 <= place.tray <= @trays.size and @trays[place.tray - 1].used.has(place.position)
 }
 
 pub spec fn capacity_of(trays: [Tray]) -> Int { trays.sum(tray => tray.capacity) }

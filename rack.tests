@@ -1,10 +1,12 @@
+import ./samples { something_else }
+
 fn singles(ribbon: Int, count: Size) -> List<Splice> {
   List.filled_by(count, at => Splice.single(RibbonFiber { ribbon, position: at + 1 }))
 }
 
 // Returns each splice's place as "tray.position", or "-" if it has none.
-fn layout(capacities: [Size], splices: [Splice]) -> Text {
-  places = place_all(capacities.map(capacity => Tray { capacity }), Set.of(splices))
+fn layout(capacities: [Size], splices: [Splice], existing: [ExistingSplice] = []) -> Text {
+  places = place_all(capacities.map(capacity => Tray { capacity }), existing, Set.of(splices))
   splices
     .map(splice => places.get(splice).map(place => "{place.tray}.{place.position}") else "-")
     .join(" ")
@@ -41,4 +43,20 @@ test "a later ribbon that needs less gets the room" {
 
 test "the trays may have more positions between them than an Int can count" {
   expect layout(List.filled(300, 1 << 56), singles(1, 2)) == "1.1 1.2"
+}
+
+test "new splices take a tray's lowest free positions, gaps included" {
+  existing = [something_else((1, 5)), something_else((1, 1)), something_else((1, 3))]
+  expect layout([7], [Splice.mass(2)] + singles(1, 3), existing) == "1.2 1.4 1.6 1.7"
+}
+
+test "a tray's room is its free positions" {
+  existing = [something_else((1, 2)), something_else((1, 3))]
+  expect layout([3, 2], singles(1, 2), existing) == "2.1 2.2"
+  expect layout([3, 2], singles(1, 3), existing) == "2.1 2.2 1.1"
+  expect layout([3, 2], singles(1, 4), existing) == "- - - -"
+}
+
+test "an existing splice may be at the far end of a vast tray" {
+  expect layout([1 << 56], singles(1, 2), [something_else((1, 1 << 56))]) == "1.1 1.2"
 }
