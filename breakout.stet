@@ -149,7 +149,7 @@ pub fn plan<E>(job: Job, status_of: readonly fn(Fiber) -> Status fails E) -> She
   found = survey.of(job, status_of)
   rows = match existing.wrong {
     some(wrong) => planner.refuse_all(job, wrong)
-    none => planner.plan_rows(job, found)
+    none => planner.plan_rows(job, existing, found)
   }
 
   ribbons = planner.plan_ribbons(found, rows)

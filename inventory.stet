@@ -1,6 +1,6 @@
 // Checks a job's list of existing splices, and indexes the fibers that they take.
 
-import ./job { ExistingSplice, Fiber, Job, Place, Tube }
+import ./job { ExistingSplice, Fiber, Job, Place, Route, Tube }
 
 // The number is the entry's place in the job's list of existing splices.
 pub data WrongEntry { number: Int, fault: Fault }
@@ -58,6 +58,23 @@ pub fn of(job: Job) -> Inventory {
   }
 
   inventory
+}
+
+// Returns the place of the existing splice that takes a fiber.
+pub fn Inventory.place_of_fiber(self, job: Job, fiber: Fiber) -> Place? {
+  job.existing[try @holders.get(fiber)].place
+}
+
+// Returns the place of the existing splice that makes a route.
+pub fn Inventory.place_of_route(self, job: Job, route: Route) -> Place? {
+  splice = job.existing[try @holders.get(:in_ribbon(route.from))]
+  made = match splice.kind {
+    :single(single) => single
+    :mass(fusion) => fusion.route_at(route.from.position)
+    :other => return none
+  }
+
+  if made == route { splice.place } else { none }
 }
 
 fn stopped_at(at: Size, fault: Fault) -> Inventory {

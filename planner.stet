@@ -3,7 +3,7 @@
 part proofs/planner
 
 import ./fusion
-import ./inventory { WrongEntry }
+import ./inventory { Inventory, WrongEntry }
 import ./job { Job, Place, Route }
 import ./rack { Splice }
 import ./rules { was_cleared }
@@ -12,7 +12,7 @@ import ./sheet { Handling, Joint, Outcome, Row }
 import ./survey { Survey }
 
 // Returns a row for each route, in the order of the work.
-pub fn plan_rows(job: Job, survey: Survey) -> List<Row> {
+pub fn plan_rows(job: Job, existing: Inventory, survey: Survey) -> List<Row> {
   proved require survey.covers(job)
   claim rules.follows_the_survey(survey, result)
   claim rules.reports_obstacles_first(job, survey, result)
@@ -28,7 +28,7 @@ pub fn plan_rows(job: Job, survey: Survey) -> List<Row> {
   claim rules.gives_room_to_all_or_none(result)
   claim rules.is_in_tray_order(result)
 
-  var rows = draft_rows(job, survey)
+  var rows = draft_rows(job, existing, survey)
   spec draft = rows
 
   rows.sort_by(sheet_order)
@@ -73,12 +73,13 @@ pub fn plan_ribbons(survey: Survey, rows: [Row]) -> List<Handling> {
 fn sheet_order(row: Row) -> (Int, Int, Int, Int) {
   match row.outcome {
     :spliced(joint) => (0, joint.place.tray, joint.place.position, row.route.from.position)
-    :unplannable(_) => (1, row.number, 0, 0)
+    :already_spliced(_) => (1, row.number, 0, 0)
+    :unplannable(_) => (2, row.number, 0, 0)
   }
 }
 
 // Returns a row for each route, in the order of the job's routes.
-fn draft_rows(job: Job, survey: Survey) -> List<Row> {
+fn draft_rows(job: Job, existing: Inventory, survey: Survey) -> List<Row> {
   proved require survey.covers(job)
   claim rules.follows_the_survey(survey, result)
   claim rules.reports_obstacles_first(job, survey, result)
@@ -93,7 +94,7 @@ fn draft_rows(job: Job, survey: Survey) -> List<Row> {
   claim rules.refuses_room_only_when_short(job, result)
   claim rules.gives_room_to_all_or_none(result)
 
-  refusals = screening.screen(job, survey)
+  refusals = screening.screen(job, existing, survey)
   cleared = cleared_routes(job.routes, refusals)
   whole = fusion.whole_ribbons(job, cleared)
   splices = Set.of(cleared.map(route => splice_of(route, whole)))
@@ -102,7 +103,10 @@ fn draft_rows(job: Job, survey: Survey) -> List<Row> {
   rows = List.filled_by(job.routes.size, at => {
     route = job.routes[at]
     outcome = match refusals[at] {
-      some(reason) => Outcome.unplannable(reason)
+      some(reason) => match existing.place_of_route(job, route) {
+        some(place) => Outcome.already_spliced(place)
+        none => :unplannable(reason)
+      }
       none => outcome_of(job, route, splice_of(route, whole), places)
     }
 

@@ -17,7 +17,7 @@ pub spec fn follows_the_survey(survey: Survey, rows: [Row]) -> Bool {
         and not survey.tube_ends.has(row.route.to)
       :unplannable(:live(live)) =>
         survey.ribbons.has(live) or survey.tube_ends.get(row.route.to) == live
-      :unplannable(_) => true
+      :already_spliced(_) | :unplannable(_) => true
     }
   }
 }
@@ -137,7 +137,7 @@ pub spec fn has_true_colors(job: Job, rows: [Row]) -> Bool {
 pub spec fn has_true_reasons(job: Job, rows: [Row]) -> Bool {
   every row in rows {
     match row.outcome {
-      :spliced(_) | :unplannable(:no_tray_room) => true
+      :spliced(_) | :already_spliced(_) | :unplannable(:no_tray_room) => true
       :unplannable(reason) => reason.applies_to(job, row.number - 1)
     }
   }

@@ -64,10 +64,11 @@ pub fn marks(sheet: Sheet) -> List<Text> {
 }
 
 // Returns what a sheet says about each route, by number: a splice as in "mass 2.1", for the first
-// position of tray 2, or else the reason as it's printed.
+// position of tray 2, or "already 2.1" if it exists, or else the reason as it's printed.
 pub fn verdicts(sheet: Sheet) -> List<Text> {
   sheet.rows.sorted_by(row => row.number).map(row => match row.outcome {
     :spliced(joint) => "{joint.fusion} {joint.place.tray}.{joint.place.position}"
+    :already_spliced(place) => "already {place.tray}.{place.position}"
     :unplannable(reason) => "{reason}"
   })
 }

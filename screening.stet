@@ -1,17 +1,18 @@
 // Decides which routes can't be planned, whatever room there is in the trays.
 
-import ./inventory { WrongEntry }
-import ./job { Fiber, Job, Route }
+import ./inventory { Inventory, WrongEntry }
+import ./job { Fiber, Job, Place, Route }
 import ./survey { LiveFiber, Survey }
 
 // Why a route is unplannable.
 pub type Reason =
   | wrong_entry(WrongEntry)  // The list of existing splices is wrong, which stops every route.
   | no_such_fiber(Fiber)
-  | live(LiveFiber)      // Any fiber in the route's ribbon, or the tube fiber that it goes to.
-  | conflicts_with(Int)  // The route with this number takes one of its fibers somewhere else.
-  | repeats(Int)         // The earlier route with this number is the same.
-  | no_tray_room         // Its ribbon's splices don't all fit. It's found after screening.
+  | live(LiveFiber)              // Any fiber in the route's ribbon, or its tube fiber.
+  | spliced_fiber(Fiber, Place)  // An existing splice takes one of its fibers somewhere else.
+  | conflicts_with(Int)          // So does the route with this number.
+  | repeats(Int)                 // The earlier route with this number is the same.
+  | no_tray_room                 // Its ribbon's splices don't all fit. It's found after screening.
 
 Reason is Shown {
   fn text(self) -> Text {
@@ -19,6 +20,8 @@ Reason is Shown {
       :wrong_entry(wrong) => "{wrong}"
       :no_such_fiber(fiber) => "there's no {fiber}"
       :live(live) => "{live}"
+      :spliced_fiber(fiber, place) =>
+        "{fiber} is already spliced at tray {place.tray} position {place.position}"
       :conflicts_with(number) => "route {number} wants one of the same fibers"
       :repeats(number) => "it repeats route {number}"
       :no_tray_room => "the trays have too little room for its ribbon"
@@ -26,8 +29,9 @@ Reason is Shown {
   }
 }
 
-// Returns the reason for each route that's refused, and none for each that's cleared.
-pub fn screen(job: Job, survey: Survey) -> List<Reason?> {
+// Returns the reason for each route that's refused, and none for each that's cleared. A route
+// that's already spliced is never cleared, since its fibers are taken.
+pub fn screen(job: Job, existing: Inventory, survey: Survey) -> List<Reason?> {
   proved require survey.covers(job)
   claim result.size == job.routes.size
 
@@ -74,7 +78,7 @@ pub fn screen(job: Job, survey: Survey) -> List<Reason?> {
   tube_ends = job.routes.map(route => Fiber.in_tube(route.to))
   tube_clashes = find_clashes(job.routes, tube_ends, strays)
   List.filled_by(job.routes.size, at => {
-    find_obstacle(job, survey, at) else ribbon_clashes[at] else tube_clashes[at]
+    find_obstacle(job, existing, survey, at) else ribbon_clashes[at] else tube_clashes[at]
   })
 }
 
@@ -85,7 +89,7 @@ fn lacks_a_fiber(job: Job, route: Route) -> Bool {
 }
 
 // Returns what would stop a route even if it were the only one.
-fn find_obstacle(job: Job, survey: Survey, at: Size) -> Reason? {
+fn find_obstacle(job: Job, existing: Inventory, survey: Survey, at: Size) -> Reason? {
   proved require survey.covers(job) and at < job.routes.size
   claim result == first_obstacle(job, survey, at)
 
@@ -98,6 +102,8 @@ fn find_obstacle(job: Job, survey: Survey, at: Size) -> Reason? {
   // A mass fusion cuts the ribbon too, so one live fiber stops every route from it.
   if survey.ribbons[route.from.ribbon - 1] is some(live) { return :live(live) }
   if survey.tube_ends.get(route.to) is some(live) { return :live(live) }
+  if existing.place_of_fiber(job, from) is some(place) { return :spliced_fiber(from, place) }
+  if existing.place_of_fiber(job, to) is some(place) { return :spliced_fiber(to, place) }
   none
 }
 
@@ -187,7 +193,7 @@ pub spec fn Reason.applies_to(self, job: Job, at: Int) -> Bool {
       and job.routes[number - 1] != route
       and share_a_fiber(job.routes[number - 1], route)
     :repeats(number) => 1 <= number <= at and job.routes[number - 1] == route
-    :wrong_entry(_) | :no_tray_room => false
+    :wrong_entry(_) | :spliced_fiber(_, _) | :no_tray_room => false
   }
 }
 

@@ -1,3 +1,4 @@
+import ./inventory
 import ./job { RibbonFiber }
 import ./samples { job_of, route }
 import ./survey
@@ -5,7 +6,11 @@ import ./survey
 // Screens some routes between two ribbons and two tubes, of four fibers each.
 fn refusals(routes: [Route], live: [Fiber] = []) -> List<Reason?> {
   job = job_of([4, 4], [4, 4], [], routes)
-  screen(job, survey.of(job, fiber => if live.has(fiber) { :live("C-1") } else { :dark }))
+  screen(
+    job,
+    inventory.of(job),
+    survey.of(job, fiber => if live.has(fiber) { :live("C-1") } else { :dark }),
+  )
 }
 
 test "a route needs a fiber at each end" {

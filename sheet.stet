@@ -11,7 +11,10 @@ import ./survey { LiveFiber }
 
 pub data Sheet {
   ribbons: List<Handling>,  // One for each of the job's ribbons, in the same order.
-  rows: List<Row>,  // One for each route, by tray and position, with the unplannable ones last.
+
+  // One for each route: the new work by tray and position, then the routes that are already
+  // spliced, and then the unplannable ones.
+  rows: List<Row>,
 }
 
 // What the splicer does with a ribbon.
@@ -24,7 +27,7 @@ pub type Handling =
 // The number is the route's place in the job's list.
 pub data Row { number: Int, route: Route, outcome: Outcome }
 
-pub type Outcome = spliced(Joint) | unplannable(Reason)
+pub type Outcome = spliced(Joint) | already_spliced(Place) | unplannable(Reason)
 
 // How one route's two fibers are joined. The rows of a mass fusion all have the same place.
 pub data Joint { place: Place, fusion: Fusion, ribbon_color: Color, tube_color: Color }

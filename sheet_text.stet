@@ -10,10 +10,11 @@ Sheet is Shown {
     var sections = List<Text>()
     if not @ribbons.is_empty() { sections.push(section("Ribbons", ribbon_table(@ribbons))) }
 
-    for rows in @rows.chunks_by(tray_of) {
-      sections.push(match tray_of(rows[0]) {
-        some(tray) => section("Tray {tray}", work_table(rows))
-        none => section("Unplannable", unplannable_table(rows))
+    for rows in @rows.chunks_by(heading_of) {
+      sections.push(match heading_of(rows[0]) {
+        :tray(tray) => section("Tray {tray}", work_table(rows))
+        :already_spliced => section("Already spliced", already_spliced_table(rows))
+        :unplannable => section("Unplannable", unplannable_table(rows))
       })
     }
 
@@ -22,8 +23,14 @@ Sheet is Shown {
   }
 }
 
-fn tray_of(row: Row) -> Int? {
-  if row.outcome is :spliced(joint) { joint.place.tray } else { none }
+type Heading = tray(Int) | already_spliced | unplannable
+
+fn heading_of(row: Row) -> Heading {
+  match row.outcome {
+    :spliced(joint) => :tray(joint.place.tray)
+    :already_spliced(_) => :already_spliced
+    :unplannable(_) => :unplannable
+  }
 }
 
 fn section(title: Str, cells: [List<Text>]) -> Text {
@@ -66,12 +73,30 @@ fn work_table(rows: [Row]) -> List<List<Text>> {
   cells
 }
 
+fn already_spliced_table(rows: [Row]) -> List<List<Text>> {
+  proved require every row in rows { row.outcome is :already_spliced(_) }
+
+  var cells: List<List<Text>> = [["Route", "From", "To", "Tray", "Position"]]
+  for row in rows {
+    :already_spliced(place) = row.outcome else panic("these rows are all already spliced")
+    cells.push([
+      "{row.number}",
+      "{row.route.from}",
+      "{row.route.to}",
+      "{place.tray}",
+      "{place.position}",
+    ])
+  }
+
+  cells
+}
+
 fn unplannable_table(rows: [Row]) -> List<List<Text>> {
   proved require every row in rows { row.outcome is :unplannable(_) }
 
   var cells: List<List<Text>> = [["Route", "From", "To", "Why"]]
   for row in rows {
-    :unplannable(reason) = row.outcome else panic("a row that has no tray is unplannable")
+    :unplannable(reason) = row.outcome else panic("these rows are all unplannable")
     cells.push(["{row.number}", "{row.route.from}", "{row.route.to}", "{reason}"])
   }
 

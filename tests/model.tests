@@ -94,6 +94,7 @@ fn agrees_with_the_model(cabinet: Cabinet) {
       }
       :unplannable(:no_tray_room) =>
         expect is_wanted and not made.any(routes => routes.has(row.route))
+      :already_spliced(_) => expect false
       :unplannable(_) => expect not is_wanted
     }
   }

@@ -61,6 +61,8 @@ fn reason_words(reason: Reason) -> Text {
       "entry {wrong.number} of the existing splices is wrong: {fault_words(wrong.fault)}"
     :no_such_fiber(fiber) => "there's no {fiber_words(fiber)}"
     :live(live) => live_words(live)
+    :spliced_fiber(fiber, place) =>
+      "{fiber_words(fiber)} is already spliced at tray {place.tray} position {place.position}"
     :conflicts_with(number) => "route {number} wants one of the same fibers"
     :repeats(number) => "it repeats route {number}"
     :no_tray_room => "the trays have too little room for its ribbon"
@@ -80,6 +82,7 @@ fn row_cells(row: Row) -> List<Text> {
       to,
       color_words(joint.tube_color),
     ]
+    :already_spliced(place) => ["{row.number}", from, to, "{place.tray}", "{place.position}"]
     :unplannable(reason) => ["{row.number}", from, to, reason_words(reason)]
   }
 }
@@ -94,6 +97,13 @@ fn prints_what_it_holds(sheet: Sheet, tray_count: Size) {
     lines.push(["Tray {tray}"])
     lines.push(["Position", "Fusion", "Route", "From", "Color", "To", "Color"])
     lines.append(rows.map(row_cells))
+  }
+
+  made = sheet.rows.filter(row => row.outcome is :already_spliced(_))
+  if not made.is_empty() {
+    lines.push(["Already spliced"])
+    lines.push(["Route", "From", "To", "Tray", "Position"])
+    lines.append(made.map(row_cells))
   }
 
   refused = sheet.rows.filter(row => row.outcome is :unplannable(_))

@@ -1,0 +1,75 @@
+// Plans for a closure that already has splices.
+
+import breakout { Fiber, Job, Sheet, TubeFiber }
+
+import ../samples {
+  fused, job_of, marks, mass_fused, route, something_else, status_in, straight, verdicts,
+}
+
+fn plan(job: Job, circuits: [(Int, Int, Str)] = []) -> Sheet {
+  breakout.plan(job, fiber => status_in(circuits, fiber))
+}
+
+test "the routes of an existing mass fusion need no room, save nothing, and follow the new work" {
+  existing = [mass_fused(1, 1, (1, 2)), something_else((1, 1))]
+  job = job_of([4, 4], [4, 4], [4], straight(1, 1, 4) + straight(2, 2, 4), existing)
+  sheet = plan(job)
+
+  expect verdicts(sheet) == List<Text>.filled(4, "already 1.2") + List<Text>.filled(4, "mass 1.3")
+  expect sheet.rows.map(row => row.number) == [5, 6, 7, 8, 1, 2, 3, 4]
+  expect sheet.single_fusions_saved() == 4
+}
+
+test "a route that needs a spliced fiber is refused, and still clashes" {
+  routes = [route((1, 3), (2, 1)), route((2, 1), (1, 3)), route((2, 2), (2, 1))]
+  sheet = plan(job_of([4, 4], [4, 4], [6], routes, [fused((1, 3), (1, 3), (1, 4))]))
+
+  expect verdicts(sheet) == [
+    "ribbon 1 fiber 3 is already spliced at tray 1 position 4",
+    "East tube 1 fiber 3 is already spliced at tray 1 position 4",
+    "route 1 wants one of the same fibers",
+  ]
+}
+
+test "if both ends are spliced the ribbon fiber is named, even if one mass fusion has both" {
+  existing = [mass_fused(1, 1, (1, 2)), fused((2, 1), (2, 1), (1, 1))]
+  wanted = route((1, 1), each((1, 2), (2, 1)))
+  expect verdicts(plan(job_of([2, 2], [2, 2], [4], [wanted], existing)))
+    == ["ribbon 1 fiber 1 is already spliced at tray 1 position 2"]
+}
+
+test "a route is already spliced even if it's live or listed twice, and others to it are live" {
+  lit = Fiber.in_tube(TubeFiber { cable: "East", tube: 1, position: 1 })
+  routes = [route((1, 1), (1, 1)), route((2, 1), (1, 1)), route((1, 1), (1, 1))]
+  job = job_of([2, 2], [2], [1], routes, [fused((1, 1), (1, 1), (1, 1))])
+
+  expect verdicts(breakout.plan(job, fiber => if fiber == lit { :live("C-1") } else { :dark }))
+    == ["already 1.1", "East tube 1 fiber 1 carries circuit C-1", "already 1.1"]
+}
+
+test "a mass fusion makes no route past the end of its ribbon" {
+  job = job_of([2], [2], [1], straight(1, 1, 3), [mass_fused(1, 1, (1, 1))])
+  expect verdicts(plan(job)) == ["already 1.1", "already 1.1", "there's no ribbon 1 fiber 3"]
+}
+
+test "the routes that are already spliced are printed by number, before the unplannable ones" {
+  existing = [fused((1, 1), (1, 1), (1, 1)), fused((1, 2), (1, 2), (2, 3))]
+  routes = [route((1, 9), (1, 4))] + straight(1, 1, 3).reversed()
+
+  expect "{plan(job_of([4], [4], [2, 3], routes, existing))}".lines()[4..].join("\n") == """
+    Tray 1
+    Position  Fusion  Route  From              Color  To                   Color
+    2         single  2      ribbon 1 fiber 3  green  East tube 1 fiber 3  green
+
+    Already spliced
+    Route  From              To                   Tray  Position
+    3      ribbon 1 fiber 2  East tube 1 fiber 2  2     3
+    4      ribbon 1 fiber 1  East tube 1 fiber 1  1     1
+
+    Unplannable
+    Route  From              To                   Why
+    1      ribbon 1 fiber 9  East tube 1 fiber 4  there's no ribbon 1 fiber 9
+
+    Single-fusion splices saved: 0
+    """
+}
