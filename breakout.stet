@@ -146,13 +146,13 @@ pub fn plan<E>(job: Job, status_of: readonly fn(Fiber) -> Status fails E) -> She
   }
 
   existing = inventory.of(job)
-  found = survey.of(job, status_of)
+  found = survey.of(job, existing.broken_out, status_of)
   rows = match existing.wrong {
     some(wrong) => planner.refuse_all(job, wrong)
     none => planner.plan_rows(job, existing, found)
   }
 
-  ribbons = planner.plan_ribbons(found, rows)
+  ribbons = planner.plan_ribbons(existing, found, rows)
   proof rules.mass_rows_add_up(job, ribbons, rows)
   Sheet { ribbons, rows }
 }

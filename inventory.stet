@@ -1,4 +1,4 @@
-// Checks a job's list of existing splices, and indexes the fibers that they take.
+// Checks a job's list of existing splices, and indexes the fibers and ribbons that they take.
 
 import ./job { ExistingSplice, Fiber, Job, Place, Route, Tube }
 
@@ -36,6 +36,8 @@ Fault is Shown {
 pub data Inventory {
   wrong: WrongEntry? = none,
   holders: Map<Fiber, Size> = Map(),  // For each spliced fiber, the index of its entry.
+  broken_out: Set<Int> = Set(),       // The numbers of the ribbons that have a single fusion.
+  mass_fused: Set<Int> = Set(),
 }
 
 pub fn of(job: Job) -> Inventory {
@@ -55,6 +57,11 @@ pub fn of(job: Job) -> Inventory {
 
     occupants[splice.place] = at
     for fiber in fibers { inventory.holders[fiber] = at }
+    match splice.kind {
+      :single(route) => inventory.broken_out.add(route.from.ribbon)
+      :mass(fusion) => inventory.mass_fused.add(fusion.ribbon)
+      :other => {}
+    }
   }
 
   inventory

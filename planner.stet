@@ -45,23 +45,25 @@ pub fn refuse_all(job: Job, wrong: WrongEntry) -> List<Row> {
 }
 
 // Returns what the rows call for doing with each ribbon.
-pub fn plan_ribbons(survey: Survey, rows: [Row]) -> List<Handling> {
+pub fn plan_ribbons(existing: Inventory, survey: Survey, rows: [Row]) -> List<Handling> {
   proved require rules.follows_the_survey(survey, rows)
   claim result.size == survey.ribbons.size
   claim rules.sums_up_the_rows(result, rows)
   claim every at, handling in result {
-    if handling is :live(live) { survey.ribbons[at] == live } else { survey.ribbons[at] is none }
+    if handling is :live(live) { survey.ribbons[at] == :live(live) }
   }
 
-  var ribbons = survey.ribbons.map(found => if found is some(live) {
-    Handling.live(live)
-  } else {
-    :leave_whole
+  var ribbons = List.filled_by(survey.ribbons.size, at => match survey.ribbons[at] {
+    :loose(fibers) => Handling.already_broken_out(fibers.filter_map(found => found))
+    :live(live) => :live(live)
+    :dark => if existing.mass_fused.has(at + 1) { :already_mass_fused } else { :leave_whole }
   })
 
   for row in rows {
     :spliced(joint) = row.outcome else continue
-    ribbons[row.route.from.ribbon - 1] = match joint.fusion {
+    at = row.route.from.ribbon - 1
+    if ribbons[at] is :already_broken_out(_) { continue }
+    ribbons[at] = match joint.fusion {
       :mass => :mass_fuse
       :single => :break_out
     }

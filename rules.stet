@@ -13,10 +13,10 @@ import ./survey { Survey }
 pub spec fn follows_the_survey(survey: Survey, rows: [Row]) -> Bool {
   every row in rows {
     match row.outcome {
-      :spliced(_) => survey.ribbons.get(row.route.from.ribbon - 1) is some(none)
-        and not survey.tube_ends.has(row.route.to)
+      :spliced(_) =>
+        survey.at_risk(row.route.from) is none and not survey.tube_ends.has(row.route.to)
       :unplannable(:live(live)) =>
-        survey.ribbons.has(live) or survey.tube_ends.get(row.route.to) == live
+        survey.at_risk(row.route.from) == live or survey.tube_ends.get(row.route.to) == live
       :already_spliced(_) | :unplannable(_) => true
     }
   }
@@ -211,8 +211,9 @@ pub spec fn sums_up_the_rows(ribbons: [Handling], rows: [Row]) -> Bool {
     match handling {
       :mass_fuse => any row in rows { splices(row, at + 1, :mass) }
       :break_out => any row in rows { splices(row, at + 1, :single) }
-      :leave_whole | :live(_) => every row in rows {
-        row.outcome is :unplannable(_) or row.route.from.ribbon != at + 1
+      :already_broken_out(_) => every row in rows { not splices(row, at + 1, :mass) }
+      :leave_whole | :already_mass_fused | :live(_) => every row in rows {
+        row.outcome is not :spliced(_) or row.route.from.ribbon != at + 1
       }
     }
   }

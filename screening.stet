@@ -8,7 +8,7 @@ import ./survey { LiveFiber, Survey }
 pub type Reason =
   | wrong_entry(WrongEntry)  // The list of existing splices is wrong, which stops every route.
   | no_such_fiber(Fiber)
-  | live(LiveFiber)              // Any fiber in the route's ribbon, or its tube fiber.
+  | live(LiveFiber)              // Making the route would cut this fiber.
   | spliced_fiber(Fiber, Place)  // An existing splice takes one of its fibers somewhere else.
   | conflicts_with(Int)          // So does the route with this number.
   | repeats(Int)                 // The earlier route with this number is the same.
@@ -39,7 +39,7 @@ pub fn screen(job: Job, existing: Inventory, survey: Survey) -> List<Reason?> {
     match result[at] {
       none => job.has(:in_ribbon(route.from))
         and job.has(:in_tube(route.to))
-        and survey.ribbons[route.from.ribbon - 1] is none
+        and survey.at_risk(route.from) is none
         and not survey.tube_ends.has(route.to)
       some(reason) => reason.applies_to(job, at)
     }
@@ -47,7 +47,7 @@ pub fn screen(job: Job, existing: Inventory, survey: Survey) -> List<Reason?> {
 
   claim every at, route in job.routes {
     if result[at] is some(:live(live)) {
-      survey.ribbons.has(live) or survey.tube_ends.get(route.to) == live
+      survey.at_risk(route.from) == live or survey.tube_ends.get(route.to) == live
     }
   }
 
@@ -99,8 +99,7 @@ fn find_obstacle(job: Job, existing: Inventory, survey: Survey, at: Size) -> Rea
   if job.color_of(from) is none { return :no_such_fiber(from) }
   if job.color_of(to) is none { return :no_such_fiber(to) }
 
-  // A mass fusion cuts the ribbon too, so one live fiber stops every route from it.
-  if survey.ribbons[route.from.ribbon - 1] is some(live) { return :live(live) }
+  if survey.at_risk(route.from) is some(live) { return :live(live) }
   if survey.tube_ends.get(route.to) is some(live) { return :live(live) }
   if existing.place_of_fiber(job, from) is some(place) { return :spliced_fiber(from, place) }
   if existing.place_of_fiber(job, to) is some(place) { return :spliced_fiber(to, place) }
@@ -204,7 +203,7 @@ pub spec fn first_obstacle(job: Job, survey: Survey, at: Int) -> Reason? {
     :no_such_fiber(:in_ribbon(route.from))
   } else if not job.has(:in_tube(route.to)) {
     :no_such_fiber(:in_tube(route.to))
-  } else if survey.ribbons.get(route.from.ribbon - 1) is some(some(live)) {
+  } else if survey.at_risk(route.from) is some(live) {
     :live(live)
   } else if survey.tube_ends.get(route.to) is some(live) {
     :live(live)

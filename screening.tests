@@ -9,7 +9,7 @@ fn refusals(routes: [Route], live: [Fiber] = []) -> List<Reason?> {
   screen(
     job,
     inventory.of(job),
-    survey.of(job, fiber => if live.has(fiber) { :live("C-1") } else { :dark }),
+    survey.of(job, Set(), fiber => if live.has(fiber) { :live("C-1") } else { :dark }),
   )
 }
 

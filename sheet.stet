@@ -21,8 +21,10 @@ pub data Sheet {
 pub type Handling =
   | mass_fuse
   | break_out
-  | leave_whole      // It's dark, but none of its fibers is spliced.
-  | live(LiveFiber)  // It mustn't be cut. This is its first live fiber.
+  | leave_whole                          // It's dark, but none of its fibers is spliced.
+  | live(LiveFiber)                      // It mustn't be cut. This is its first live fiber.
+  | already_mass_fused                   // It's dark, and an existing splice takes all of it.
+  | already_broken_out(List<LiveFiber>)  // These are all of its live fibers, which mustn't be cut.
 
 // The number is the route's place in the job's list.
 pub data Row { number: Int, route: Route, outcome: Outcome }

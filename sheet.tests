@@ -1,6 +1,6 @@
 import ./breakout { plan }
 import ./job { Fiber, RibbonFiber }
-import ./samples { job_of, route, straight }
+import ./samples { fused, job_of, route, straight }
 
 test "a printed sheet has the ribbons, each tray's work, and then what can't be done" {
   lit = Fiber.in_ribbon(RibbonFiber { ribbon: 3, position: 2 })
@@ -69,7 +69,8 @@ test "a cable's name can't add a line to the sheet, whether or not its route is 
 }
 
 test "a circuit's name can't add a line to the sheet" {
-  printed = "{plan(job_of([1], [], [], []), _ => :live("C-1\n1       break out"))}"
+  job = each(job_of([1], [], [], []), job_of([1], [1], [1], [], [fused((1, 1), (1, 1), (1, 1))]))
+  printed = "{plan(job, _ => :live("C-1\n1       break out"))}"
   expect not printed.lines().has("1       break out")
 }
 

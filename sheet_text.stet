@@ -45,6 +45,10 @@ fn ribbon_table(ribbons: [Handling]) -> List<List<Text>> {
       :break_out => "break out"
       :leave_whole => "leave whole"
       :live(live) => "DO NOT CUT: {live}"
+      :already_mass_fused => "already mass-fused"
+      :already_broken_out([]) => "already broken out"
+      :already_broken_out(fibers) =>
+        "already broken out, DO NOT CUT: {fibers.map(live => "{live}").join("; ")}"
     }
 
     cells.push(["{at + 1}", work])

@@ -13,21 +13,35 @@ LiveFiber is Shown {
   fn text(self) -> Text { "{@fiber} carries circuit {@circuit}" }
 }
 
+// What was found in one ribbon.
+pub type Finding =
+  | dark
+  | live(LiveFiber)          // Its first live fiber.
+  | loose(List<LiveFiber?>)  // It's already broken out, so each position has an answer of its own.
+
 pub data Survey {
-  ribbons: List<LiveFiber?>,             // For each ribbon, its first live fiber.
+  ribbons: List<Finding>,
   tube_ends: Map<TubeFiber, LiveFiber>,  // The routes' tube fibers that are live.
 }
 
 // Asks about every ribbon, whether or not it has a route, and about the tube fibers that have one.
 // It never asks about a fiber that doesn't exist.
-pub fn of<E>(job: Job, lookup: readonly fn(Fiber) -> Status fails E) -> Survey fails E {
+pub fn of<E>(job: Job, broken_out: Set<Int>, lookup: readonly fn(Fiber) -> Status fails E) -> Survey
+    fails E {
   claim if succeeds { result.covers(job) }
+
+  claim if succeeds {
+    every at, found in result.ribbons { (found is :loose(_)) == broken_out.has(at + 1) }
+  }
 
   // What it calls live is what the lookup said, and the rest is dark.
   claim if succeeds {
-    every found in result.ribbons {
-      if found is some(live) {
-        lookup(live.fiber) returns :live(circuit) and circuit == live.circuit
+    every end: RibbonFiber {
+      if job.has(:in_ribbon(end)) {
+        match result.at_risk(end) {
+          some(live) => lookup(live.fiber) returns :live(circuit) and circuit == live.circuit
+          none => lookup(:in_ribbon(end)) returns :dark
+        }
       }
     }
   }
@@ -38,18 +52,10 @@ pub fn of<E>(job: Job, lookup: readonly fn(Fiber) -> Status fails E) -> Survey f
     }
   }
 
-  claim if succeeds {
-    every end: RibbonFiber {
-      if job.has(:in_ribbon(end)) and result.ribbons[end.ribbon - 1] is none {
-        lookup(:in_ribbon(end)) returns :dark
-      }
-    }
-  }
-
   // A ribbon's live fiber is its first.
   claim if succeeds {
     every found in result.ribbons {
-      if found is some(live) and live.fiber is :in_ribbon(end) {
+      if found is :live(live) and live.fiber is :in_ribbon(end) {
         every earlier: RibbonFiber {
           if earlier.ribbon == end.ribbon and 1 <= earlier.position < end.position {
             lookup(:in_ribbon(earlier)) returns :dark
@@ -67,8 +73,19 @@ pub fn of<E>(job: Job, lookup: readonly fn(Fiber) -> Status fails E) -> Survey f
     }
   }
 
-  var ribbons = List<LiveFiber?>(), tube_ends = Map<TubeFiber, LiveFiber>()
-  for at, ribbon in job.ribbons { ribbons.push(first_live(at + 1, ribbon.fibers.size, lookup)) }
+  var ribbons = List<Finding>(), tube_ends = Map<TubeFiber, LiveFiber>()
+  for at, ribbon in job.ribbons {
+    size = ribbon.fibers.size
+    ribbons.push(
+      if broken_out.has(at + 1) {
+        :loose(each_live(at + 1, size, lookup))
+      } else if first_live(at + 1, size, lookup) is some(live) {
+        :live(live)
+      } else {
+        :dark
+      }
+    )
+  }
 
   ends = Set.of(job.routes.map(route => route.to))
   for end in ends {
@@ -84,6 +101,29 @@ pub fn of<E>(job: Job, lookup: readonly fn(Fiber) -> Status fails E) -> Survey f
   }
 
   Survey { ribbons, tube_ends }
+}
+
+// Returns the live fiber that would be cut to splice a ribbon fiber. Any splice cuts the whole of a
+// ribbon, unless it's already broken out.
+pub fn Survey.at_risk(self, end: RibbonFiber) -> LiveFiber? {
+  match @ribbons[end.ribbon - 1] {
+    :dark => none
+    :live(live) => live
+    :loose(fibers) => fibers[end.position - 1]
+  }
+}
+
+fn each_live<E>(
+  ribbon: Int,
+  size: Size,
+  lookup: readonly fn(Fiber) -> Status fails E,
+) -> List<LiveFiber?> fails E {
+  var fibers = List<LiveFiber?>()
+  for position in 1..size + 1 {
+    fibers.push(if_live(:in_ribbon(RibbonFiber { ribbon, position }), lookup))
+  }
+
+  fibers
 }
 
 fn first_live<E>(
@@ -117,7 +157,7 @@ fn if_live<E>(fiber: Fiber, lookup: readonly fn(Fiber) -> Status fails E) -> Liv
 pub spec fn Survey.covers(self, job: Job) -> Bool {
   @ribbons.size == job.ribbons.size
     and (every at, found in @ribbons {
-      if found is some(live) {
+      if found is :live(live) {
         job.has(live.fiber) and live.fiber is :in_ribbon(end) and end.ribbon == at + 1
       }
     })

@@ -8,15 +8,17 @@ test "it finds each ribbon's first live fiber, and each route's live tube fiber"
   last = Fiber.in_ribbon(RibbonFiber { ribbon: 2, position: 4 })
   in_tube = Fiber.in_tube(job.routes[1].to)
 
-  found = of(job, fiber => if [third, last, in_tube].has(fiber) { :live("C-1") } else { :dark })
-  expect found.ribbons == [none, LiveFiber { fiber: third, circuit: "C-1" }]
+  found =
+    of(job, Set(), fiber => if [third, last, in_tube].has(fiber) { :live("C-1") } else { :dark })
+  expect found.ribbons == [:dark, :live(LiveFiber { fiber: third, circuit: "C-1" })]
   expect found.tube_ends
     == Map.of_pairs([(job.routes[1].to, LiveFiber { fiber: in_tube, circuit: "C-1" })])
 }
 
 test "it never asks about a fiber that doesn't exist" {
   job = job_of([2], [2], [], [route((1, 3), (1, 3)), route((2, 1), (2, 1))])
-  found = of(job, fiber => if job.color_of(fiber) is none { fail RecordsDown {} } else { :dark })
+  found =
+    of(job, Set(), fiber => if job.color_of(fiber) is none { fail RecordsDown {} } else { :dark })
   expect found.tube_ends.is_empty()
 }
 
@@ -40,7 +42,7 @@ test "it asks about each ribbon up to its first live fiber, and each route's tub
     [],
     [route((1, 4), (1, 3)), route((9, 9), (1, 1)), route((2, 1), (1, 3))],
   )
-  _ = of(job, fiber => Records.status(fiber))
+  _ = of(job, Set(), fiber => Records.status(fiber))
 
   expect Records.status.calls.map(call => "{call.args.fiber}") == [
     "ribbon 1 fiber 1",
@@ -52,6 +54,13 @@ test "it asks about each ribbon up to its first live fiber, and each route's tub
   ]
 }
 
+test "it asks about all the fibers of a ribbon that's already broken out"
+    with Records = FakeRecords {} {
+  _ = of(job_of([3], [], [], []), Set.of([1]), fiber => Records.status(fiber))
+  expect Records.status.calls.map(call => "{call.args.fiber}")
+    == ["ribbon 1 fiber 1", "ribbon 1 fiber 2", "ribbon 1 fiber 3"]
+}
+
 test "a lookup that fails isn't taken to mean dark" {
-  expect of(job_of([2], [], [], []), _ => fail RecordsDown {}) fails RecordsDown {}
+  expect of(job_of([2], [], [], []), Set(), _ => fail RecordsDown {}) fails RecordsDown {}
 }

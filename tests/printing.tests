@@ -40,6 +40,16 @@ fn handling_words(handling: Handling) -> Text {
     :break_out => "break out"
     :leave_whole => "leave whole"
     :live(live) => "DO NOT CUT: {live_words(live)}"
+    :already_mass_fused => "already mass-fused"
+    :already_broken_out(fibers) => {
+      var words: Text = "already broken out"
+      for at, live in fibers {
+        words.add(if at == 0 { ", DO NOT CUT: " } else { "; " })
+        words.add(live_words(live))
+      }
+
+      words
+    }
   }
 }
 

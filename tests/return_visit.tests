@@ -6,6 +6,8 @@ import ../samples {
   fused, job_of, marks, mass_fused, route, something_else, status_in, straight, verdicts,
 }
 
+const no_room = "the trays have too little room for its ribbon"
+
 fn plan(job: Job, circuits: [(Int, Int, Str)] = []) -> Sheet {
   breakout.plan(job, fiber => status_in(circuits, fiber))
 }
@@ -16,6 +18,7 @@ test "the routes of an existing mass fusion need no room, save nothing, and foll
   sheet = plan(job)
 
   expect verdicts(sheet) == List<Text>.filled(4, "already 1.2") + List<Text>.filled(4, "mass 1.3")
+  expect marks(sheet) == ["already mass-fused", "mass-fuse whole"]
   expect sheet.rows.map(row => row.number) == [5, 6, 7, 8, 1, 2, 3, 4]
   expect sheet.single_fusions_saved() == 4
 }
@@ -29,6 +32,8 @@ test "a route that needs a spliced fiber is refused, and still clashes" {
     "East tube 1 fiber 3 is already spliced at tray 1 position 4",
     "route 1 wants one of the same fibers",
   ]
+
+  expect marks(sheet) == ["already broken out", "leave whole"]
 }
 
 test "if both ends are spliced the ribbon fiber is named, even if one mass fusion has both" {
@@ -72,4 +77,54 @@ test "the routes that are already spliced are printed by number, before the unpl
 
     Single-fusion splices saved: 0
     """
+}
+
+test "a broken-out ribbon's dark spares are spliced beside its live fibers" {
+  existing = [fused((1, 1), (1, 1), (1, 1)), fused((1, 3), (1, 3), (1, 3))]
+  job = job_of([4], [4], [6], straight(1, 1, 4), existing)
+  sheet = plan(job, [(1, 1, "HOSP-114"), (1, 3, "BANK-7")])
+
+  expect verdicts(sheet) == ["already 1.1", "single 1.2", "already 1.3", "single 1.4"]
+  expect marks(sheet) == [
+    "already broken out, DO NOT CUT: ribbon 1 fiber 1 carries circuit HOSP-114; "
+      + "ribbon 1 fiber 3 carries circuit BANK-7",
+  ]
+
+  expect sheet.single_fusions_saved() == 0
+}
+
+test "a live fiber stops only its own route in a broken-out ribbon, and all routes in any other" {
+  existing = [fused((1, 1), (1, 1), (1, 1)), mass_fused(3, 3, (1, 2))]
+  routes = [
+    route((1, 4), (1, 4)),
+    route((1, 2), (1, 2)),
+    route((2, 1), (2, 1)),
+    route((3, 1), (2, 2)),
+    route((3, 2), (3, 2)),
+  ]
+
+  circuits = [(1, 1, "HOSP-114"), (1, 4, "CCTV-2"), (2, 4, "BANK-7"), (3, 2, "RAIL-9")]
+  sheet = plan(job_of([4, 4, 4], [4, 4, 4], [6], routes, existing), circuits)
+
+  expect verdicts(sheet) == [
+    "ribbon 1 fiber 4 carries circuit CCTV-2",
+    "single 1.3",
+    "ribbon 2 fiber 4 carries circuit BANK-7",
+    "ribbon 3 fiber 2 carries circuit RAIL-9",
+    "already 1.2",
+  ]
+
+  expect marks(sheet)[1..] == [
+    "DO NOT CUT: ribbon 2 fiber 4 carries circuit BANK-7",
+    "DO NOT CUT: ribbon 3 fiber 2 carries circuit RAIL-9",
+  ]
+}
+
+test "a broken-out ribbon gets room for all of its new splices or none, and keeps its mark" {
+  existing = [fused((1, 1), (1, 1), (1, 4)), something_else((1, 1))]
+  routes = straight(1, 1, 4)[1..] + straight(2, 2, 2)
+  sheet = plan(job_of([4, 4], [4, 4], [4], routes, existing))
+
+  expect verdicts(sheet) == [no_room, no_room, no_room, "single 1.2", "single 1.3"]
+  expect marks(sheet) == ["already broken out", "break out"]
 }
