@@ -44,8 +44,9 @@ pub fn place_all(
   }
 
   var rack = Rack.new(trays, existing)
+  homes = home_trays(existing)
   batches = batches_in_order(splices)
-  for _, batch in batches {
+  for key, batch in batches {
     invariant every placed, _ in rack.places {
       splices.has(placed) and not _rest.has(batch_of(placed))
     }
@@ -62,10 +63,22 @@ pub fn place_all(
         or rack.free < batch_size(splices, batch_of(splice))
     }
 
-    if batch.size <= rack.free { rack.put_all(batch) }
+    if batch.size <= rack.free { rack.put_all(batch, homes.get(key) else []) }
   }
 
   rack.places
+}
+
+// Returns the indexes of the trays that already hold a ribbon's single fusions, by their batch.
+fn home_trays(existing: [ExistingSplice]) -> Map<(Bool, Int), List<Int>> {
+  var homes = Map<(Bool, Int), List<Int>>()
+  for splice in existing {
+    if splice.kind is :single(route) {
+      homes.get_or_insert(batch_of(:single(route.from)), []).push(splice.place.tray - 1)
+    }
+  }
+
+  homes
 }
 
 fn batches_in_order(splices: Set<Splice>) -> Map<(Bool, Int), List<Splice>> {
@@ -126,8 +139,9 @@ fn Rack.new(trays: [Tray], existing: [ExistingSplice]) -> Rack {
   Rack { trays: slots, places: Map(), free }
 }
 
-// A ribbon's loose fibers are best kept in one tray, so that none has to cross to another.
-fn Rack.put_all(edit self, batch: [Splice]) {
+// A ribbon's loose fibers are best kept in one tray, so that none has to cross to another. If
+// it's already broken out, that's best of all one of its homes, where some of them already lie.
+fn Rack.put_all(edit self, batch: [Splice], homes: [Int]) {
   proved require batch.size <= @free and batch.all_distinct(splice => splice)
   proved require every splice in batch { not @places.has(splice) }
   claim @free == old @free - batch.size
@@ -135,13 +149,15 @@ fn Rack.put_all(edit self, batch: [Splice]) {
     @places.has(other) == (batch.has(other) or (old @places).has(other))
   }
 
-  var tray = 0
+  var current = homes.filter(home => @trays[home].room() >= batch.size).min()
   for at, splice in batch {
-    if at == 0 or @trays[tray].room() == 0 {
-      tray = @choose_tray(batch.size - at) else panic("there's room for the whole batch")
+    tray = match current {
+      some(same) if @trays[same].room() > 0 => same
+      else => @choose_tray(batch.size - at) else panic("there's room for the whole batch")
     }
 
     @put(splice, tray)
+    current = tray
   }
 }
 

@@ -1,4 +1,4 @@
-import ./samples { something_else }
+import ./samples { fused, something_else }
 
 fn singles(ribbon: Int, count: Size) -> List<Splice> {
   List.filled_by(count, at => Splice.single(RibbonFiber { ribbon, position: at + 1 }))
@@ -59,4 +59,15 @@ test "a tray's room is its free positions" {
 
 test "an existing splice may be at the far end of a vast tray" {
   expect layout([1 << 56], singles(1, 2), [something_else((1, 1 << 56))]) == "1.1 1.2"
+}
+
+test "a broken-out ribbon goes in the first of its own trays that has room, however they're listed" {
+  existing = [fused((1, 8), (1, 8), (3, 1)), fused((1, 9), (1, 9), (2, 1))]
+  expect layout([4, 3, 4], singles(1, 2), each(existing, existing.reversed())) == "2.2 2.3"
+}
+
+test "another ribbon's splices neither draw a ribbon to their tray, nor keep it out" {
+  existing = [fused((2, 9), (1, 9), (2, 1))]
+  expect layout([2, 3], singles(1, 1) + singles(2, 1), existing) == "1.1 2.2"
+  expect layout([1, 3], singles(1, 2) + singles(2, 1), existing) == "2.2 2.3 1.1"
 }

@@ -128,3 +128,12 @@ test "a broken-out ribbon gets room for all of its new splices or none, and keep
   expect verdicts(sheet) == [no_room, no_room, no_room, "single 1.2", "single 1.3"]
   expect marks(sheet) == ["already broken out", "break out"]
 }
+
+test "a broken-out ribbon goes back to a tray of its own, if one has room for all its new splices" {
+  existing = [fused((1, 1), (1, 1), (2, 1)), fused((1, 2), (1, 2), (3, 2))]
+  two_more = job_of([12], [12], [12, 2, 4], straight(1, 1, 4)[2..], existing)
+  four_more = job_of([12], [12], [12, 2, 4], straight(1, 1, 6)[2..], existing)
+
+  expect verdicts(plan(two_more)) == ["single 3.1", "single 3.3"]
+  expect verdicts(plan(four_more)) == ["single 1.1", "single 1.2", "single 1.3", "single 1.4"]
+}
