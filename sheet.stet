@@ -5,7 +5,7 @@ part sheet_text
 import unicode
 
 import ./color { Color }
-import ./job { Place, Route }
+import ./job { ExistingSplice, Job, MassFusion, Place, Route }
 import ./screening { Reason }
 import ./survey { LiveFiber }
 
@@ -39,4 +39,24 @@ pub type Fusion = mass | single
 // Counts the single fusions that the mass fusions replace, so 12 for a ribbon of 12.
 pub fn Sheet.single_fusions_saved(self) -> Size {
   @rows.count(row => row.outcome is :spliced(Joint { fusion: :mass, .. }))
+}
+
+// Returns the existing splices for the next visit's job, once this sheet's work is done: the job's
+// own as they were given, and then each new one in tray order.
+pub fn Sheet.existing_after(self, job: Job) -> List<ExistingSplice> {
+  job.existing + @rows.filter_map(new_splice)
+}
+
+// A mass fusion is listed once, at the row of its first fiber.
+fn new_splice(row: Row) -> ExistingSplice? {
+  :spliced(joint) = row.outcome else return none
+  Route { from, to } = row.route
+  match joint.fusion {
+    :single => ExistingSplice { place: joint.place, kind: :single(row.route) }
+    :mass if from.position == 1 => ExistingSplice {
+      place: joint.place,
+      kind: :mass(MassFusion { ribbon: from.ribbon, cable: to.cable, tube: to.tube }),
+    }
+    :mass => none
+  }
 }

@@ -21,6 +21,11 @@ test "the routes of an existing mass fusion need no room, save nothing, and foll
   expect marks(sheet) == ["already mass-fused", "mass-fuse whole"]
   expect sheet.rows.map(row => row.number) == [5, 6, 7, 8, 1, 2, 3, 4]
   expect sheet.single_fusions_saved() == 4
+
+  expect sheet.existing_after(job) == job.existing + [mass_fused(2, 2, (1, 3))]
+  next = plan(Job { ..job, existing: sheet.existing_after(job) })
+  expect verdicts(next) == List<Text>.filled(4, "already 1.2") + List<Text>.filled(4, "already 1.3")
+  expect next.single_fusions_saved() == 0
 }
 
 test "a route that needs a spliced fiber is refused, and still clashes" {
@@ -136,4 +141,18 @@ test "a broken-out ribbon goes back to a tray of its own, if one has room for al
 
   expect verdicts(plan(two_more)) == ["single 3.1", "single 3.3"]
   expect verdicts(plan(four_more)) == ["single 1.1", "single 1.2", "single 1.3", "single 1.4"]
+}
+
+test "the next visit's list has the old entries as given, and then the new splices in tray order" {
+  existing = [fused((1, 1), (1, 1), (2, 2)), something_else((1, 1))]
+  routes = straight(1, 1, 3) + [route((2, 2), (1, 4))] + straight(3, 2, 2).reversed()
+  job = job_of([4, 2, 2], [4, 2], [3, 3], routes, existing)
+
+  expect plan(job).existing_after(job)
+    == job.existing + [
+      mass_fused(3, 2, (1, 2)),
+      fused((2, 2), (1, 4), (1, 3)),
+      fused((1, 2), (1, 2), (2, 1)),
+      fused((1, 3), (1, 3), (2, 3)),
+    ]
 }
