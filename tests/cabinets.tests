@@ -1,6 +1,11 @@
 // Small cabinets, for tests to generate.
 
-import breakout { Fiber, Job, Ribbon, RibbonFiber, Route, Sheet, Tray, Tube, TubeFiber }
+import breakout {
+  ExistingSplice, Fiber, Job, MassFusion, Place, Ribbon, RibbonFiber, Route, Sheet, Tray, Tube,
+  TubeFiber,
+}
+
+import ./entries { is_wrong }
 
 // The numbers are small, so that routes often meet, and 4 is sometimes out of range.
 pub type Small = Int where 1 <= it <= 4
@@ -9,6 +14,9 @@ pub type Capacity = Int where 0 <= it <= 5
 // Routes at random would seldom line up, so one wish is for a whole ribbon, in order.
 pub type Wish = straight(Small, Small) | one(Small, Small, Small, Small)
 
+// What an earlier visit left at a tray and position. With no wish, it's another cable's splice.
+pub data Leftover { tray: Small, position: Small, wish: Wish? }
+
 pub data Cabinet {
   ribbon_sizes: [Small; 3],
   tubes: [(Small, Bool); 3],
@@ -16,6 +24,8 @@ pub data Cabinet {
   wishes: List<Wish>,
   live_in_ribbon: (Small, Small)?,
   live_in_tube: (Small, Small)?,
+  leftovers: List<Leftover> = [],
+  also_live: List<(Small, Small)> = [],  // More ribbon fibers.
 }
 
 // Tubes 1 and 2 are in one cable, and the others are tubes 1 and 2 of another.
@@ -23,6 +33,22 @@ fn tube_fiber(tube: Int, position: Int) -> TubeFiber {
   TubeFiber { cable: if tube <= 2 { "East" } else { "West" }, tube: (tube - 1) % 2 + 1, position }
 }
 
+pub fn Leftover.entry(self) -> ExistingSplice {
+  ExistingSplice {
+    place: Place { tray: @tray, position: @position },
+    kind: match @wish {
+      some(:straight(ribbon, tube)) => {
+        end = tube_fiber(tube, 1)
+        :mass(MassFusion { ribbon, cable: end.cable, tube: end.tube })
+      }
+      some(:one(ribbon, position, tube, landing)) =>
+        :single(Route { from: RibbonFiber { ribbon, position }, to: tube_fiber(tube, landing) })
+      none => :other
+    },
+  }
+}
+
+// Nearly every generated list would have a wrong entry and stop all work, so those are left out.
 pub fn Cabinet.job(self) -> Job {
   var routes = List<Route>()
   for wish in @wishes {
@@ -40,22 +66,56 @@ pub fn Cabinet.job(self) -> Job {
   }
 
   tubes = @tubes.map(((fiber_count, can_be_ribbonized)) => Tube { fiber_count, can_be_ribbonized })
-  Job {
+  var job = Job {
     ribbons: @ribbon_sizes.map(size => Ribbon.standard(size)),
     cables: Map.of_pairs([("East", copy tubes[..2]), ("West", copy tubes[2..])]),
     trays: @capacities.map(capacity => Tray { capacity }),
     routes,
   }
+
+  for leftover in @leftovers {
+    if not is_wrong(job, leftover.entry(), job.existing) { job.existing.push(leftover.entry()) }
+  }
+
+  job
 }
 
 pub fn Cabinet.is_live(self, fiber: Fiber) -> Bool {
   match fiber {
-    :in_ribbon(end) => @live_in_ribbon is some((ribbon, position))
-      and end == RibbonFiber { ribbon, position }
+    :in_ribbon(end) => @also_live.any(
+      ((ribbon, position)) => end == RibbonFiber { ribbon, position }
+    ) or (@live_in_ribbon is some((ribbon, position)) and end == RibbonFiber { ribbon, position })
     :in_tube(end) => @live_in_tube is some((tube, position)) and end == tube_fiber(tube, position)
   }
 }
 
 pub fn Cabinet.plan(self) -> Sheet {
   breakout.plan(@job(), fiber => if @is_live(fiber) { :live("C-1") } else { :dark })
+}
+
+// Most of a generated cabinet's leftovers miss its trays or its fibers. Here most of them hit.
+pub data Revisit {
+  size: Small,
+  capacities: [Capacity; 3],
+  leftovers: [Leftover; 6],
+  wishes: List<Wish>,
+  live: [(Small, Small); 3],
+  live_in_tube: (Small, Small)?,
+}
+
+pub fn Revisit.cabinet(self) -> Cabinet {
+  // Half of the leftovers' wishes are asked for again, and the ribbons go straight if no others
+  // are.
+  again = @leftovers[..3].filter_map(leftover => leftover.wish)
+  straight: List<Wish> = [:straight(1, 1), :straight(2, 2), :straight(3, 3)]
+  Cabinet {
+    ribbon_sizes: [4, 4, @size],
+    tubes: [(4, true), (4, true), (@size, true)],
+    capacities: copy @capacities[..],
+    wishes: again + if @wishes.is_empty() { straight } else { @wishes },
+    live_in_ribbon: none,
+    live_in_tube: @live_in_tube,
+    leftovers: copy @leftovers[..],
+    also_live: copy @live[..],
+  }
 }

@@ -1,9 +1,10 @@
 // Plans against records that somebody else is changing, so that the lookup may give any answer each
 // time that it's asked. The proofs can't cover that, since they take the lookup to be one table.
 
-import breakout { Fiber, Status }
+import breakout { Fiber, Job, Status }
 
-import ./cabinets { Cabinet }
+import ./cabinets { Cabinet, Revisit }
+import ./entries { homes_of }
 
 // Nothing provides this port, so its answers are generated.
 port Records {
@@ -11,12 +12,22 @@ port Records {
 }
 
 test "nothing is cut that the lookup ever called live" (cabinet: Cabinet) {
-  sheet = breakout.plan(cabinet.job(), fiber => Records.status(fiber))
+  cuts_nothing_live(cabinet.job())
+}
+
+test "nor in a cabinet that has many existing splices" (revisit: Revisit) {
+  cuts_nothing_live(revisit.cabinet().job())
+}
+
+fn cuts_nothing_live(job: Job) {
+  sheet = breakout.plan(job, fiber => Records.status(fiber))
   spliced = sheet.rows.filter(row => row.outcome is :spliced(_)).map(row => row.route)
 
   for call in Records.status.calls {
     if call.result is :dark { continue }
     expect match call.args.fiber {
+      :in_ribbon(end) if not homes_of(job, end.ribbon).is_empty() =>
+        spliced.all(route => route.from != end)
       :in_ribbon(end) => spliced.all(route => route.from.ribbon != end.ribbon)
       :in_tube(end) => spliced.all(route => route.to != end)
     }
@@ -29,5 +40,6 @@ test "the sheet is the one that a table of the lookup's answers would get" (cabi
   sheet = breakout.plan(job, fiber => Records.status(fiber))
 
   answers = Map.of(Records.status.calls, call => (call.args.fiber, call.result))
+  expect answers.size == Records.status.calls.size
   expect sheet == breakout.plan(job, fiber => answers[fiber] else panic("each call returned"))
 }

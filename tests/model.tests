@@ -1,26 +1,23 @@
 // Compares the package, as its users see it, with a slow and plain reading of the spec.
 
-import breakout { Fiber, Job, Place, RibbonFiber, Route, Tray, Tube, TubeFiber }
+import breakout { Fiber, Handling, Job, LiveFiber, Place, RibbonFiber, Route, Tube, TubeFiber }
 
-import ./cabinets { Cabinet, Capacity, Small, Wish }
-
-fn tube_at(job: Job, end: TubeFiber) -> Tube? { job.cables[end.cable].get(end.tube - 1) }
-
-fn has_both_fibers(job: Job, route: Route) -> Bool {
-  ribbon = job.ribbons.get(route.from.ribbon - 1) else return false
-  tube = tube_at(job, route.to) else return false
-  route.from.position <= ribbon.fibers.size and route.to.position <= tube.fiber_count
-}
+import ./cabinets { Cabinet, Capacity, Leftover, Revisit, Small, Wish }
+import ./entries { has_both_fibers, homes_of, is_wrong, routes_of, share_a_fiber, tube_at }
 
 // Whether a route could be made if the trays were large enough.
 fn is_possible(cabinet: Cabinet, job: Job, at: Size) -> Bool {
   route = job.routes[at]
   if not has_both_fibers(job, route) { return false }
   for position in 1..=job.ribbons[route.from.ribbon - 1].fibers.size {
-    if cabinet.is_live(:in_ribbon(RibbonFiber { ..route.from, position })) { return false }
+    is_cut = position == route.from.position or homes_of(job, route.from.ribbon).is_empty()
+    if is_cut and cabinet.is_live(:in_ribbon(RibbonFiber { ..route.from, position })) {
+      return false
+    }
   }
 
   not cabinet.is_live(:in_tube(route.to))
+    and not job.existing.any(entry => routes_of(job, entry).any(made => share_a_fiber(made, route)))
     and not job.routes[..at].has(route)
     and job.routes.all(other => {
       not has_both_fibers(job, other) or (other.from == route.from) == (other.to == route.to)
@@ -37,25 +34,51 @@ fn is_mass(job: Job, possible: [Route], route: Route) -> Bool {
   size > 1 and in_order == size and tube_at(job, route.to) == Tube { fiber_count: size }
 }
 
-// Returns the places of some groups of splices that all fit, in order. Each group is a count of
-// splices that are best kept in one tray.
-fn places_for(groups: [Int], trays: [Tray]) -> List<Place> {
-  var places = List<Place>(), room = trays.map(tray => Int(tray.capacity))
-  for group in groups {
-    var left = group
-    while left > 0 {
-      enough = min(left, room.max() else 0)
-      at = room.find_where(free => free >= enough) else panic("some tray has most room")
-      for _ in 0..enough {
-        room[at] -= 1
-        places.push(Place { tray: at + 1, position: trays[at].capacity - room[at] })
-      }
+// Returns the places of some groups of splices that all fit, in order. Each group is a ribbon's
+// number, and a count of its splices, which are best kept in one tray.
+fn places_for(groups: [(Int, Int)], job: Job) -> List<Place> {
+  var places = List<Place>()
+  var free = List.filled_by(job.trays.size, at => {
+    List
+      .filled_by(job.trays[at].capacity, slot => Place { tray: at + 1, position: slot + 1 })
+      .filter(place => job.existing.all(entry => entry.place != place))
+  })
 
+  for (ribbon, count) in groups {
+    home = homes_of(job, ribbon)
+      .sorted()
+      .first_where(tray => free[tray - 1].size >= count)
+      .map(tray => tray - 1)
+    var left = count
+    while left > 0 {
+      enough = min(left, free.map(tray => tray.size).max() else 0)
+      at = home
+        else free.find_where(tray => tray.size >= enough)
+        else panic("some tray has most room")
+      for _ in 0..enough { places.push(free[at].remove(0)) }
       left -= enough
     }
   }
 
   places
+}
+
+// Returns a ribbon's mark, given the new splices that are made, each as its routes.
+fn mark_for(cabinet: Cabinet, job: Job, ribbon: Int, made: [List<Route>]) -> Handling {
+  live = List
+    .filled_by(job.ribbons[ribbon - 1].fibers.size, at => at + 1)
+    .map(position => Fiber.in_ribbon(RibbonFiber { ribbon, position }))
+    .filter(fiber => cabinet.is_live(fiber))
+    .map(fiber => LiveFiber { fiber, circuit: "C-1" })
+
+  if not homes_of(job, ribbon).is_empty() { return :already_broken_out(live) }
+  if live.first() is some(first) { return :live(first) }
+  if job.existing.any(entry => entry.kind is :mass(fusion) and fusion.ribbon == ribbon) {
+    return :already_mass_fused
+  }
+
+  routes = made.first_where(splice => splice[0].from.ribbon == ribbon) else return :leave_whole
+  if routes.size > 1 { :mass_fuse } else { :break_out }
 }
 
 fn agrees_with_the_model(cabinet: Cabinet) {
@@ -76,17 +99,19 @@ fn agrees_with_the_model(cabinet: Cabinet) {
   }
 
   // Each ribbon in turn gets all the positions that it needs, or none.
-  var made = List<List<Route>>(), groups = List<Int>()
+  var made = List<List<Route>>(), groups = List<(Int, Int)>()
   for splices in mass + loose {
-    if made.size + splices.size > cabinet.capacities.sum() { continue }
+    if job.existing.size + made.size + splices.size > cabinet.capacities.sum() { continue }
     made.extend(splices)
-    groups.push(splices.size)
+    groups.push((splices[0][0].from.ribbon, splices.size))
   }
 
   expect sheet.rows.map(row => row.number).sorted() == numbers
   for row in sheet.rows {
     expect row.route == job.routes[row.number - 1]
     is_wanted = is_possible(cabinet, job, row.number - 1)
+    maker = job.existing.first_where(entry => routes_of(job, entry).has(row.route))
+    expect (row.outcome is :already_spliced(_)) == (maker is not none)
     match row.outcome {
       :spliced(joint) => {
         expect is_wanted and made.any(routes => routes.has(row.route))
@@ -94,7 +119,7 @@ fn agrees_with_the_model(cabinet: Cabinet) {
       }
       :unplannable(:no_tray_room) =>
         expect is_wanted and not made.any(routes => routes.has(row.route))
-      :already_spliced(_) => expect false
+      :already_spliced(place) => expect maker?.place == place
       :unplannable(_) => expect not is_wanted
     }
   }
@@ -107,12 +132,14 @@ fn agrees_with_the_model(cabinet: Cabinet) {
 
   expect places.size == made.size
   for at, tray in job.trays {
-    expect places.count(place => place.tray == at + 1) <= tray.capacity
+    expect places.count(place => place.tray == at + 1)
+        + job.existing.count(entry => entry.place.tray == at + 1)
+      <= tray.capacity
   }
 
   // The splices that are made are where the notes say, and the rows follow the order of the work.
   var work = List<(Place, Route)>()
-  for at, place in places_for(groups, job.trays) {
+  for at, place in places_for(groups, job) {
     for route in made[at] { work.push((place, route)) }
   }
 
@@ -121,14 +148,31 @@ fn agrees_with_the_model(cabinet: Cabinet) {
     expect sheet.rows[at].outcome is :spliced(joint) and joint.place == place
   }
 
-  expect sheet.rows[work.size..].map(row => row.number).is_sorted()
+  expect sheet.rows[work.size..]
+    .map(row => (row.outcome is :unplannable(_), row.number))
+    .is_sorted()
+  for at, mark in sheet.ribbons { expect mark == mark_for(cabinet, job, at + 1, made) }
 
   fused = made.filter(routes => is_mass(job, possible, routes[0]))
   expect sheet.single_fusions_saved() == fused.sum(routes => routes.size)
+
+  // The next visit finds this one's work done, and nothing more to do.
+  next = Job { ..job, existing: sheet.existing_after(job) }
+  expect next.existing.size == job.existing.size + made.size
+  again = breakout.plan(next, fiber => if cabinet.is_live(fiber) { :live("C-1") } else { :dark })
+  expect again.rows.all(row => row.outcome is not :spliced(_) | :unplannable(:wrong_entry(_)))
+  for (place, route) in work {
+    expect again.rows.all(row => row.route != route or row.outcome == :already_spliced(place))
+  }
 }
 
 test "any cabinet is planned as the model says" (cabinet: Cabinet) {
+  agrees_with_the_model(Cabinet { ..cabinet, leftovers: [], also_live: [] })
   agrees_with_the_model(cabinet)
+}
+
+test "so is one that has many existing splices" (revisit: Revisit) {
+  agrees_with_the_model(revisit.cabinet())
 }
 
 // Generated cabinets have few mass fusions, so this one starts with three, and disturbs them.
@@ -168,6 +212,40 @@ test "so is every way to fit three ribbons in three small trays" {
     live_in_ribbon: none,
     live_in_tube: none,
   })
+}
+
+test "so is every way to fit the spares of a ribbon that has splices in two trays" {
+  leftovers = [
+    Leftover { tray: each(1..=3), position: 2, wish: :one(1, 1, 1, 1) },
+    Leftover {
+      tray: each(1..=3),
+      position: 1,
+      wish: each<Wish?>(:one(1, 4, 1, 4), :one(2, 4, 2, 4), none),
+    },
+  ]
+
+  agrees_with_the_model(Cabinet {
+    ribbon_sizes: [4; 3],
+    tubes: [(4, true); 3],
+    capacities: [each(1..=4), each(2..=4), each(2, 5)],
+    wishes: [:straight(1, 1), :one(2, 1, 2, 1), :one(2, 2, 2, 2), :straight(3, 3)],
+    live_in_ribbon: (1, each(1, 2)),
+    live_in_tube: none,
+    leftovers: copy leftovers[..],
+  })
+}
+
+test "a list is wrong just when the model says" (revisit: Revisit, extras: [Leftover; 2]) {
+  var job = revisit.cabinet().job()
+  job.existing.extend(extras.map(extra => extra.entry()))
+  first = List
+    .filled_by(job.existing.size, at => is_wrong(job, job.existing[at], job.existing[..at]))
+    .find(true)
+
+  for row in breakout.plan(job, _ => :dark).rows {
+    named = if row.outcome is :unplannable(:wrong_entry(wrong)) { wrong.number } else { none }
+    expect named == first.map(at => at + 1)
+  }
 }
 
 test "any job at all gets a sheet that can be printed" (job: Job, live: List<Fiber>) {

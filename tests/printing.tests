@@ -6,7 +6,7 @@ import breakout {
   Tray, Tube, TubeFiber,
 }
 
-import ./cabinets { Cabinet }
+import ./cabinets { Cabinet, Revisit }
 
 // Returns each line's cells, which have two spaces or more between them.
 fn read_back(sheet: Sheet) -> List<List<Text>> {
@@ -132,6 +132,17 @@ fn prints_what_it_holds(sheet: Sheet, tray_count: Size) {
 
 test "any cabinet's printed sheet says what its data says" (cabinet: Cabinet) {
   prints_what_it_holds(cabinet.plan(), cabinet.capacities.size)
+}
+
+test "so does one's that has many existing splices, or a wrong one" (revisit: Revisit) {
+  prints_what_it_holds(revisit.cabinet().plan(), revisit.capacities.size)
+
+  unchecked = Job {
+    ..revisit.cabinet().job(),
+    existing: revisit.leftovers.map(left => left.entry()),
+  }
+
+  prints_what_it_holds(breakout.plan(unchecked, _ => :dark), revisit.capacities.size)
 }
 
 // Generated cabinets are too small for long tables, long names, striped colors or large numbers.
