@@ -9,9 +9,10 @@ import ./slots { Slots }
 pub type Splice = mass(Int) | single(RibbonFiber)
 
 // `places` has the new splices. `free` counts the empty positions of all the trays, which may be
-// more than an Int holds.
-type Rack { trays: List<Slots>, places: Map<Splice, Place>, free: i128 }
-  claim @free == @trays.sum(tray => tray.room())
+// more than an Int holds. `rooms` counts each tray's, since a list of numbers is quicker to scan.
+type Rack { trays: List<Slots>, rooms: List<Size>, places: Map<Splice, Place>, free: i128 }
+  claim @rooms.size == @trays.size and every at, tray in @trays { @rooms[at] == tray.room() }
+  claim @free == @rooms.sum()
   claim every _, place in @places { @is_used(place) }
   claim every one, place in @places {
     every other, other_place in @places { one == other or place != other_place }
@@ -135,8 +136,8 @@ fn Rack.new(trays: [Tray], existing: [ExistingSplice]) -> Rack {
 
   var slots = trays.map(tray => Slots.new(tray.capacity))
   for splice in existing { slots[splice.place.tray - 1].fill(splice.place.position) }
-  free = slots.sum(tray => i128(tray.room()))
-  Rack { trays: slots, places: Map(), free }
+  rooms = slots.map(tray => tray.room())
+  Rack { trays: slots, rooms, places: Map(), free: rooms.sum(room => i128(room)) }
 }
 
 // A ribbon's loose fibers are best kept in one tray, so that none has to cross to another. If
@@ -149,10 +150,10 @@ fn Rack.put_all(edit self, batch: [Splice], homes: [Int]) {
     @places.has(other) == (batch.has(other) or (old @places).has(other))
   }
 
-  var current = homes.filter(home => @trays[home].room() >= batch.size).min()
+  var current = homes.filter(home => @rooms[home] >= batch.size).min()
   for at, splice in batch {
     tray = match current {
-      some(same) if @trays[same].room() > 0 => same
+      some(same) if @rooms[same] > 0 => same
       else => @choose_tray(batch.size - at) else panic("there's room for the whole batch")
     }
 
@@ -164,21 +165,17 @@ fn Rack.put_all(edit self, batch: [Splice], homes: [Int]) {
 // Returns the index of the first tray that has room for all the wanted splices, or else of the
 // first that has most room. Returns none if every tray is full.
 fn Rack.choose_tray(self, wanted: Size) -> Size? {
-  claim if result is some(tray) {
-    tray < @trays.size and @trays[tray].room() > 0
-  } else {
-    @free == 0
-  }
+  claim if result is some(tray) { tray < @trays.size and @rooms[tray] > 0 } else { @free == 0 }
 
   var roomiest: Size? = none, most_room = 0
   for tray in 0..@trays.size {
     invariant if roomiest is some(best) {
-      best < tray and @trays[best].room() > 0
+      best < tray and @rooms[best] > 0
     } else {
-      most_room == 0 and every at in 0..tray { @trays[at].room() == 0 }
+      most_room == 0 and every at in 0..tray { @rooms[at] == 0 }
     }
 
-    room = @trays[tray].room()
+    room = @rooms[tray]
     if room > most_room {
       if room >= wanted { return tray }
       roomiest = tray
@@ -190,7 +187,7 @@ fn Rack.choose_tray(self, wanted: Size) -> Size? {
 }
 
 fn Rack.put(edit self, splice: Splice, tray: Size) {
-  proved require tray < @trays.size and @trays[tray].room() > 0
+  proved require tray < @trays.size and @rooms[tray] > 0
   proved require not @places.has(splice)
   claim @free == old @free - 1
   claim every other: Splice {
@@ -198,6 +195,7 @@ fn Rack.put(edit self, splice: Splice, tray: Size) {
   }
 
   @places[splice] = Place { tray: tray + 1, position: @trays[tray].fill_lowest() }
+  @rooms[tray] -= 1
   @free -= 1
 }
 
