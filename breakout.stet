@@ -8,7 +8,7 @@ must not panic
 must terminate
 
 import ./color
-import ./inventory
+import ./inventory { is_broken_out, is_made, is_mass_fused, is_spliced, list_is_right }
 import ./job
 import ./planner
 import ./rules
@@ -52,12 +52,14 @@ pub type Fault = inventory.Fault
 // `status_of` says whether a fiber carries traffic. It's only asked about fibers that the job has.
 // If it can't tell, have it fail, and the plan fails in the same way.
 pub fn plan<E>(job: Job, status_of: readonly fn(Fiber) -> Status fails E) -> Sheet fails E {
-  // Every fiber of a ribbon that's cut is dark, and so is each tube fiber that's cut.
+  // Both ends of a new splice are dark, and so is all of its ribbon, unless that's already loose.
   claim if succeeds {
     every row in result.rows {
       if row.outcome is :spliced(_) {
         status_of(:in_tube(row.route.to)) returns :dark and every end: RibbonFiber {
-          if end.ribbon == row.route.from.ribbon and job.has(:in_ribbon(end)) {
+          if end.ribbon == row.route.from.ribbon
+              and job.has(:in_ribbon(end))
+              and (end == row.route.from or not is_broken_out(job.existing, end.ribbon)) {
             status_of(:in_ribbon(end)) returns :dark
           }
         }
@@ -66,10 +68,13 @@ pub fn plan<E>(job: Job, status_of: readonly fn(Fiber) -> Status fails E) -> She
   }
 
   // A ribbon is marked as live unless all of its fibers are dark, so it's never marked to be cut.
+  // The mark of one that's already broken out leaves out none of its live fibers.
   claim if succeeds {
     result.ribbons.size == job.ribbons.size and every end: RibbonFiber {
       if job.has(:in_ribbon(end)) and result.ribbons[end.ribbon - 1] is not :live(_) {
         status_of(:in_ribbon(end)) returns :dark
+          or (result.ribbons[end.ribbon - 1] is :already_broken_out(fibers)
+            and any live in fibers { live.fiber == :in_ribbon(end) })
       }
     }
   }
@@ -92,6 +97,32 @@ pub fn plan<E>(job: Job, status_of: readonly fn(Fiber) -> Status fails E) -> She
     }
   }
 
+  // Likewise, each fiber in the mark of a broken-out ribbon is its own, and live on that circuit.
+  claim if succeeds {
+    every at, handling in result.ribbons {
+      if handling is :already_broken_out(fibers) {
+        every live in fibers {
+          job.has(live.fiber)
+            and live.fiber is :in_ribbon(end)
+            and end.ribbon == at + 1
+            and status_of(live.fiber) returns :live(circuit)
+            and circuit == live.circuit
+        }
+      }
+    }
+  }
+
+  // A ribbon's mark says what earlier visits did to it, if the list of their splices is right.
+  claim if succeeds {
+    every at, handling in result.ribbons {
+      (handling is :already_broken_out(_))
+          == (list_is_right(job) and is_broken_out(job.existing, at + 1))
+        and (handling is :live(_) | :already_broken_out(_)
+          or (handling is :already_mass_fused)
+            == (list_is_right(job) and is_mass_fused(job.existing, at + 1)))
+    }
+  }
+
   // A fiber that's given as a reason really is live, on that circuit.
   claim if succeeds {
     every row in result.rows {
@@ -105,14 +136,26 @@ pub fn plan<E>(job: Job, status_of: readonly fn(Fiber) -> Status fails E) -> She
   // mere clash, or as short of room.
   claim if succeeds {
     every row in result.rows {
-      if not job.has(:in_ribbon(row.route.from)) {
+      if not list_is_right(job) {
+        row.outcome is :unplannable(:wrong_entry(_))
+      } else if is_made(job, row.route) {
+        row.outcome is :already_spliced(_)
+      } else if not job.has(:in_ribbon(row.route.from)) {
         row.outcome is :unplannable(:no_such_fiber(:in_ribbon(_)))
       } else if not job.has(:in_tube(row.route.to)) {
         row.outcome is :unplannable(:no_such_fiber(:in_tube(_)))
       } else if result.ribbons[row.route.from.ribbon - 1] is :live(live) {
         row.outcome == :unplannable(:live(live))
+      } else if not (status_of(:in_ribbon(row.route.from)) returns :dark) {
+        row.outcome is :unplannable(:live(live)) and live.fiber == :in_ribbon(row.route.from)
+      } else if not (status_of(:in_tube(row.route.to)) returns :dark) {
+        row.outcome is :unplannable(:live(_))
+      } else if is_spliced(job, :in_ribbon(row.route.from)) {
+        row.outcome is :unplannable(:spliced_fiber(:in_ribbon(_), _))
+      } else if is_spliced(job, :in_tube(row.route.to)) {
+        row.outcome is :unplannable(:spliced_fiber(:in_tube(_), _))
       } else {
-        row.outcome is :unplannable(:live(_)) or status_of(:in_tube(row.route.to)) returns :dark
+        true
       }
     }
   }
@@ -121,11 +164,16 @@ pub fn plan<E>(job: Job, status_of: readonly fn(Fiber) -> Status fails E) -> She
   claim if succeeds {
     every row in result.rows {
       if row.outcome is :unplannable(:no_tray_room) {
-        result.ribbons.get(row.route.from.ribbon - 1) is some(:leave_whole)
+        result.ribbons.get(row.route.from.ribbon - 1) is some(:leave_whole | :already_broken_out(_))
       }
     }
   }
 
+  claim if succeeds and list_is_right(job) {
+    rules.finds_the_routes_that_are_made(job, result.rows)
+  }
+
+  claim if succeeds { rules.spares_existing_splices(job, result.rows) }
   claim if succeeds { rules.lists_each_route_once(job, result.rows) }
   claim if succeeds { rules.fits_the_trays(job, result.rows) }
   claim if succeeds { rules.mass_fuses_only_whole_ribbons(job, result.rows) }
@@ -152,6 +200,7 @@ pub fn plan<E>(job: Job, status_of: readonly fn(Fiber) -> Status fails E) -> She
     none => planner.plan_rows(job, existing, found)
   }
 
+  proof if existing.wrong is none { rules.ribbons_keep_their_kind(job, rows) }
   ribbons = planner.plan_ribbons(existing, found, rows)
   proof rules.mass_rows_add_up(job, ribbons, rows)
   Sheet { ribbons, rows }

@@ -1,5 +1,6 @@
 // Checks a job's list of existing splices, and indexes the fibers and ribbons that they take.
 
+import ./fusion { has_matching_tube }
 import ./job { ExistingSplice, Fiber, Job, Place, Route, Tube }
 
 // The number is the entry's place in the job's list of existing splices.
@@ -41,8 +42,24 @@ pub data Inventory {
 }
 
 pub fn of(job: Job) -> Inventory {
+  claim (result.wrong is none) == list_is_right(job)
+  claim match result.wrong {
+    some(wrong) =>
+      wrong.applies_to(job) and result.broken_out.size == 0 and result.mass_fused.size == 0
+    none => result.describes(job, job.existing.size)
+  }
+
   var inventory = Inventory {}, occupants = Map<Place, Size>()
   for at, splice in job.existing {
+    invariant inventory.wrong is none and inventory.describes(job, at)
+    invariant every earlier in 0..at {
+      is_right(job, earlier) and occupants.has(job.existing[earlier].place)
+    }
+
+    invariant every place, earlier in occupants {
+      earlier < at and job.existing[earlier].place == place
+    }
+
     if own_fault(job, splice) is some(fault) { return stopped_at(at, fault) }
     if occupants.get(splice.place) is some(earlier) {
       return stopped_at(at, :shares_position(earlier + 1))
@@ -55,25 +72,62 @@ pub fn of(job: Job) -> Inventory {
       }
     }
 
-    occupants[splice.place] = at
-    for fiber in fibers { inventory.holders[fiber] = at }
-    match splice.kind {
-      :single(route) => inventory.broken_out.add(route.from.ribbon)
-      :mass(fusion) => inventory.mass_fused.add(fusion.ribbon)
-      :other => {}
+    prove every fiber: Fiber {
+      if takes(job, splice, fiber) { not inventory.holders.has(fiber) }
     }
+
+    prove every earlier in 0..at { are_apart(job, job.existing[earlier], splice) }
+    prove is_right(job, at)
+    occupants[splice.place] = at
+    inventory.add(job, at, fibers)
   }
 
   inventory
 }
 
+// Adds the entry at an index, which takes these fibers.
+fn Inventory.add(edit self, job: Job, at: Size, fibers: [Fiber]) {
+  proved require at < job.existing.size and @describes(job, at)
+  proved require every fiber: Fiber { fibers.has(fiber) == takes(job, job.existing[at], fiber) }
+  proved require every fiber in fibers { not @holders.has(fiber) }
+  claim @wrong == old @wrong and @describes(job, at + 1)
+
+  spec before = @holders
+  for done, fiber in fibers {
+    invariant every other: Fiber {
+      if fibers[..done].has(other) {
+        @holders.get(other) == at
+      } else {
+        @holders.get(other) == before.get(other)
+      }
+    }
+
+    @holders[fiber] = at
+  }
+
+  match job.existing[at].kind {
+    :single(route) => @broken_out.add(route.from.ribbon)
+    :mass(fusion) => @mass_fused.add(fusion.ribbon)
+    :other => {}
+  }
+}
+
 // Returns the place of the existing splice that takes a fiber.
 pub fn Inventory.place_of_fiber(self, job: Job, fiber: Fiber) -> Place? {
+  proved require every _, at in @holders { at < job.existing.size }
+
   job.existing[try @holders.get(fiber)].place
 }
 
 // Returns the place of the existing splice that makes a route.
 pub fn Inventory.place_of_route(self, job: Job, route: Route) -> Place? {
+  proved require @describes(job, job.existing.size) and list_is_right(job)
+  claim (result is not none) == is_made(job, route)
+  claim if result is some(place) {
+    @holders.has(:in_ribbon(route.from))
+      and any splice in job.existing { splice.place == place and makes(job, splice, route) }
+  }
+
   splice = job.existing[try @holders.get(:in_ribbon(route.from))]
   made = match splice.kind {
     :single(single) => single
@@ -90,6 +144,9 @@ fn stopped_at(at: Size, fault: Fault) -> Inventory {
 
 // Returns what would be wrong with an entry even if it were the only one.
 fn own_fault(job: Job, splice: ExistingSplice) -> Fault? {
+  claim (result is none) == is_possible(job, splice)
+  claim if result is some(fault) { fault.is_true_of(job, splice, []) }
+
   place = splice.place
   if not (1 <= place.tray <= job.trays.size) { return :no_such_tray(place.tray) }
   if not (1 <= place.position <= job.trays[place.tray - 1].capacity) {
@@ -116,13 +173,144 @@ fn own_fault(job: Job, splice: ExistingSplice) -> Fault? {
 
 // Returns the fibers that an entry takes, if it has no fault of its own.
 fn fibers_of(job: Job, splice: ExistingSplice) -> List<Fiber> {
+  proved require is_possible(job, splice)
+  claim every fiber: Fiber { result.has(fiber) == takes(job, splice, fiber) }
+
   match splice.kind {
     :single(route) => [:in_ribbon(route.from), :in_tube(route.to)]
     :mass(fusion) => {
       size = job.ribbons[fusion.ribbon - 1].fibers.size
-      List.filled_by(size, at => Fiber.in_ribbon(fusion.route_at(at + 1).from))
-        + List.filled_by(size, at => Fiber.in_tube(fusion.route_at(at + 1).to))
+      var fibers = List<Fiber>()
+      for position in 1..size + 1 {
+        invariant every fiber: Fiber {
+          fibers.has(fiber)
+            == (takes(job, splice, fiber) and match fiber {
+              :in_ribbon(end) => end.position < position
+              :in_tube(end) => end.position < position
+            })
+        }
+
+        route = fusion.route_at(position)
+        fibers.push(:in_ribbon(route.from))
+        fibers.push(:in_tube(route.to))
+      }
+
+      fibers
     }
     :other => []
   }
+}
+
+pub spec fn takes(job: Job, splice: ExistingSplice, fiber: Fiber) -> Bool {
+  match splice.kind {
+    :single(route) => fiber == :in_ribbon(route.from) or fiber == :in_tube(route.to)
+    :mass(fusion) => job.has(fiber) and match fiber {
+      :in_ribbon(end) => end.ribbon == fusion.ribbon
+      :in_tube(end) => end.cable == fusion.cable and end.tube == fusion.tube
+    }
+    :other => false
+  }
+}
+
+// Whether a splice joins a route's two fibers to each other.
+pub spec fn makes(job: Job, splice: ExistingSplice, route: Route) -> Bool {
+  takes(job, splice, :in_ribbon(route.from))
+    and takes(job, splice, :in_tube(route.to))
+    and (splice.kind is :single(_) or route.from.position == route.to.position)
+}
+
+pub spec fn is_spliced(job: Job, fiber: Fiber) -> Bool {
+  any splice in job.existing { takes(job, splice, fiber) }
+}
+
+pub spec fn is_made(job: Job, route: Route) -> Bool {
+  any splice in job.existing { makes(job, splice, route) }
+}
+
+pub spec fn is_broken_out(existing: [ExistingSplice], ribbon: Int) -> Bool {
+  any splice in existing {
+    splice.kind is :single(route) and route.from.ribbon == ribbon
+  }
+}
+
+pub spec fn is_mass_fused(existing: [ExistingSplice], ribbon: Int) -> Bool {
+  any splice in existing { splice.kind is :mass(fusion) and fusion.ribbon == ribbon }
+}
+
+// Whether an entry would be right if it were the only one.
+pub spec fn is_possible(job: Job, splice: ExistingSplice) -> Bool {
+  splice.place.is_in(job.trays) and match splice.kind {
+    :single(route) => job.has(:in_ribbon(route.from)) and job.has(:in_tube(route.to))
+    :mass(fusion) => has_matching_tube(job, fusion.route_at(1))
+    :other => true
+  }
+}
+
+pub spec fn are_apart(job: Job, one: ExistingSplice, other: ExistingSplice) -> Bool {
+  one.place != other.place
+    and every fiber: Fiber { not (takes(job, one, fiber) and takes(job, other, fiber)) }
+}
+
+pub spec fn is_right(job: Job, at: Int) -> Bool {
+  0 <= at < job.existing.size
+    and is_possible(job, job.existing[at])
+    and every earlier in 0..at { are_apart(job, job.existing[earlier], job.existing[at]) }
+}
+
+pub spec fn list_is_right(job: Job) -> Bool {
+  every at in 0..job.existing.size { is_right(job, at) }
+}
+
+// Whether this is a job's first wrong entry, with a fault that it does have.
+pub spec fn WrongEntry.applies_to(self, job: Job) -> Bool {
+  1 <= @number <= job.existing.size
+    and (every earlier in 0..@number - 1 { is_right(job, earlier) })
+    and not is_right(job, @number - 1)
+    and @fault.is_true_of(job, job.existing[@number - 1], job.existing[..@number - 1])
+}
+
+spec fn Fault.is_true_of(
+  self,
+  job: Job,
+  splice: ExistingSplice,
+  earlier: [ExistingSplice],
+) -> Bool {
+  match self {
+    :no_such_tray(tray) => tray == splice.place.tray and not (1 <= tray <= job.trays.size)
+    :no_such_position(place) => place == splice.place and not place.is_in(job.trays)
+    :no_such_fiber(fiber) => not job.has(fiber) and match splice.kind {
+      :single(_) => takes(job, splice, fiber)
+      :mass(fusion) =>
+        fiber == :in_ribbon(fusion.route_at(1).from) or fiber == :in_tube(fusion.route_at(1).to)
+      :other => false
+    }
+    :ribbon_of_one => splice.kind is :mass(fusion) and job.ribbon_size(fusion.ribbon) == 1
+    :tube_doesnt_match => splice.kind is :mass(fusion)
+      and job.ribbon_size(fusion.ribbon) >= 2
+      and not has_matching_tube(job, fusion.route_at(1))
+    :shares_position(number) =>
+      1 <= number <= earlier.size and earlier[number - 1].place == splice.place
+    :shares_fiber(number, fiber) => 1 <= number <= earlier.size
+      and takes(job, earlier[number - 1], fiber)
+      and takes(job, splice, fiber)
+  }
+}
+
+// Whether this is the inventory of a job's first few entries.
+pub spec fn Inventory.describes(self, job: Job, count: Int) -> Bool {
+  0 <= count <= job.existing.size
+    and (every fiber, at in @holders { at < count and takes(job, job.existing[at], fiber) })
+    and (every at in 0..count {
+      every fiber: Fiber {
+        if takes(job, job.existing[at], fiber) {
+          @holders.get(fiber) is some(holder) and holder == at
+        }
+      }
+    })
+    and (every ribbon: Int {
+      @broken_out.has(ribbon) == is_broken_out(job.existing[..count], ribbon)
+    })
+    and every ribbon: Int {
+      @mass_fused.has(ribbon) == is_mass_fused(job.existing[..count], ribbon)
+    }
 }

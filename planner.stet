@@ -13,9 +13,12 @@ import ./survey { Survey }
 
 // Returns a row for each route, in the order of the work.
 pub fn plan_rows(job: Job, existing: Inventory, survey: Survey) -> List<Row> {
-  proved require survey.covers(job)
+  proved require inventory.list_is_right(job) and existing.describes(job, job.existing.size)
+  proved require survey.covers(job, existing.broken_out)
   claim rules.follows_the_survey(survey, result)
-  claim rules.reports_obstacles_first(job, survey, result)
+  claim rules.reports_obstacles_first(job, existing, survey, result)
+  claim rules.finds_the_routes_that_are_made(job, result)
+  claim rules.spares_existing_splices(job, result)
   claim rules.lists_each_route_once(job, result)
   claim rules.fits_the_trays(job, result)
   claim rules.mass_fuses_only_whole_ribbons(job, result)
@@ -39,6 +42,9 @@ pub fn plan_rows(job: Job, existing: Inventory, survey: Survey) -> List<Row> {
 
 // Returns a row for each route of a job whose list of existing splices is wrong.
 pub fn refuse_all(job: Job, wrong: WrongEntry) -> List<Row> {
+  claim rules.lists_each_route_once(job, result)
+  claim every row in result { row.outcome == :unplannable(:wrong_entry(wrong)) }
+
   List.filled_by(job.routes.size, at => {
     Row { number: at + 1, route: job.routes[at], outcome: :unplannable(:wrong_entry(wrong)) }
   })
@@ -47,10 +53,26 @@ pub fn refuse_all(job: Job, wrong: WrongEntry) -> List<Row> {
 // Returns what the rows call for doing with each ribbon.
 pub fn plan_ribbons(existing: Inventory, survey: Survey, rows: [Row]) -> List<Handling> {
   proved require rules.follows_the_survey(survey, rows)
+  proved require every row in rows {
+    if row.outcome is :spliced(joint) {
+      not existing.mass_fused.has(row.route.from.ribbon)
+        and (joint.fusion is :single or survey.ribbons[row.route.from.ribbon - 1] is not :loose(_))
+    }
+  }
+
   claim result.size == survey.ribbons.size
   claim rules.sums_up_the_rows(result, rows)
   claim every at, handling in result {
-    if handling is :live(live) { survey.ribbons[at] == :live(live) }
+    match survey.ribbons[at] {
+      :loose(fibers) =>
+        handling is :already_broken_out(live) and live == fibers.filter_map(found => found)
+      :live(live) => handling == :live(live)
+      :dark => if existing.mass_fused.has(at + 1) {
+        handling is :already_mass_fused
+      } else {
+        handling is :mass_fuse | :break_out | :leave_whole
+      }
+    }
   }
 
   var ribbons = List.filled_by(survey.ribbons.size, at => match survey.ribbons[at] {
@@ -82,9 +104,12 @@ fn sheet_order(row: Row) -> (Int, Int, Int, Int) {
 
 // Returns a row for each route, in the order of the job's routes.
 fn draft_rows(job: Job, existing: Inventory, survey: Survey) -> List<Row> {
-  proved require survey.covers(job)
+  proved require inventory.list_is_right(job) and existing.describes(job, job.existing.size)
+  proved require survey.covers(job, existing.broken_out)
   claim rules.follows_the_survey(survey, result)
-  claim rules.reports_obstacles_first(job, survey, result)
+  claim rules.reports_obstacles_first(job, existing, survey, result)
+  claim rules.finds_the_routes_that_are_made(job, result)
+  claim rules.spares_existing_splices(job, result)
   claim rules.lists_each_route_once(job, result)
   claim rules.fits_the_trays(job, result)
   claim rules.mass_fuses_only_whole_ribbons(job, result)

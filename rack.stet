@@ -12,8 +12,8 @@ pub type Splice = mass(Int) | single(RibbonFiber)
 // more than an Int holds. `rooms` counts each tray's, since a list of numbers is quicker to scan.
 type Rack { trays: List<Slots>, rooms: List<Size>, places: Map<Splice, Place>, free: i128 }
   claim @rooms.size == @trays.size and every at, tray in @trays { @rooms[at] == tray.room() }
-  claim @free == @rooms.sum()
-  claim every _, place in @places { @is_used(place) }
+  claim @free == @rooms.sum() and @free >= 0
+  claim every _, place in @places { is_used(@trays, place) }
   claim every one, place in @places {
     every other, other_place in @places { one == other or place != other_place }
   }
@@ -27,6 +27,11 @@ pub fn place_all(
   proved require every splice in existing { splice.place.is_in(trays) }
   proved require existing.all_distinct(splice => splice.place)
   claim every splice, place in result { splices.has(splice) and place.is_in(trays) }
+  claim every _, place in result {
+    every splice in existing { splice.place != place }
+  }
+
+  claim existing.size + result.size <= capacity_of(trays)
 
   claim every one, place in result {
     every other, other_place in result { one == other or place != other_place }
@@ -45,9 +50,10 @@ pub fn place_all(
   }
 
   var rack = Rack.new(trays, existing)
-  homes = home_trays(existing)
+  homes = home_trays(trays, existing)
   batches = batches_in_order(splices)
   for key, batch in batches {
+    invariant rack.stands_in(trays, existing)
     invariant every placed, _ in rack.places {
       splices.has(placed) and not _rest.has(batch_of(placed))
     }
@@ -71,7 +77,12 @@ pub fn place_all(
 }
 
 // Returns the indexes of the trays that already hold a ribbon's single fusions, by their batch.
-fn home_trays(existing: [ExistingSplice]) -> Map<(Bool, Int), List<Int>> {
+fn home_trays(trays: [Tray], existing: [ExistingSplice]) -> Map<(Bool, Int), List<Int>> {
+  proved require every splice in existing { splice.place.is_in(trays) }
+  claim every _, indexes in result {
+    every tray in indexes { 0 <= tray < trays.size }
+  }
+
   var homes = Map<(Bool, Int), List<Int>>()
   for splice in existing {
     if splice.kind is :single(route) {
@@ -133,9 +144,19 @@ pub fn batch_of(splice: Splice) -> (Bool, Int) {
 fn Rack.new(trays: [Tray], existing: [ExistingSplice]) -> Rack {
   proved require every splice in existing { splice.place.is_in(trays) }
   proved require existing.all_distinct(splice => splice.place)
+  claim result.stands_in(trays, existing) and result.places.size == 0
 
   var slots = trays.map(tray => Slots.new(tray.capacity))
-  for splice in existing { slots[splice.place.tray - 1].fill(splice.place.position) }
+  for at, splice in existing {
+    invariant slots.size == trays.size
+      and every index, tray in trays { slots[index].capacity == tray.capacity }
+    invariant slots.sum(tray => tray.room()) == capacity_of(trays) - at
+    invariant every earlier in 0..at { is_used(slots, existing[earlier].place) }
+    invariant every later in at..existing.size { not is_used(slots, existing[later].place) }
+
+    slots[splice.place.tray - 1].fill(splice.place.position)
+  }
+
   rooms = slots.map(tray => tray.room())
   Rack { trays: slots, rooms, places: Map(), free: rooms.sum(room => i128(room)) }
 }
@@ -145,13 +166,18 @@ fn Rack.new(trays: [Tray], existing: [ExistingSplice]) -> Rack {
 fn Rack.put_all(edit self, batch: [Splice], homes: [Int]) {
   proved require batch.size <= @free and batch.all_distinct(splice => splice)
   proved require every splice in batch { not @places.has(splice) }
-  claim @free == old @free - batch.size
+  proved require every home in homes { 0 <= home < @trays.size }
+  claim @follows(old self) and @free == old @free - batch.size
   claim every other: Splice {
     @places.has(other) == (batch.has(other) or (old @places).has(other))
   }
 
   var current = homes.filter(home => @rooms[home] >= batch.size).min()
+  spec before = self
   for at, splice in batch {
+    invariant @follows(before) and @free == before.free - at
+    invariant if current is some(same) { 0 <= same < @trays.size }
+
     tray = match current {
       some(same) if @rooms[same] > 0 => same
       else => @choose_tray(batch.size - at) else panic("there's room for the whole batch")
@@ -189,7 +215,7 @@ fn Rack.choose_tray(self, wanted: Size) -> Size? {
 fn Rack.put(edit self, splice: Splice, tray: Size) {
   proved require tray < @trays.size and @rooms[tray] > 0
   proved require not @places.has(splice)
-  claim @free == old @free - 1
+  claim @follows(old self) and @free == old @free - 1
   claim every other: Splice {
     @places.has(other) == (other == splice or (old @places).has(other))
   }
@@ -199,8 +225,32 @@ fn Rack.put(edit self, splice: Splice, tray: Size) {
   @free -= 1
 }
 
-spec fn Rack.is_used(self, place: Place) -> Bool {
-  1 <= place.tray <= @trays.size and @trays[place.tray - 1].used.has(place.position)
+spec fn is_used(trays: [Slots], place: Place) -> Bool {
+  1 <= place.tray <= trays.size and trays[place.tray - 1].used.has(place.position)
+}
+
+// Whether this rack has those trays, with those splices in them besides its new ones.
+spec fn Rack.stands_in(self, trays: [Tray], existing: [ExistingSplice]) -> Bool {
+  @trays.size == trays.size
+    and (every at, tray in trays { @trays[at].capacity == tray.capacity })
+    and @free == capacity_of(trays) - existing.size - @places.size
+    and (every splice in existing { is_used(@trays, splice.place) })
+    and every _, place in @places {
+      every splice in existing { splice.place != place }
+    }
+}
+
+// Whether this rack is an earlier one, with more splices in positions that were free.
+spec fn Rack.follows(self, earlier: Rack) -> Bool {
+  @trays.size == earlier.trays.size
+    and (every at, tray in @trays { tray.capacity == earlier.trays[at].capacity })
+    and @free + @places.size == earlier.free + earlier.places.size
+    and (every place: Place {
+      if is_used(earlier.trays, place) { is_used(@trays, place) }
+    })
+    and every splice, place in @places {
+      earlier.places.get(splice) == place or not is_used(earlier.trays, place)
+    }
 }
 
 pub spec fn capacity_of(trays: [Tray]) -> Int { trays.sum(tray => tray.capacity) }

@@ -3,6 +3,10 @@
 part proofs/rules
 
 import ./fusion { at_position, has_matching_tube }
+import ./inventory {
+  Inventory, is_broken_out, is_made, is_mass_fused, is_possible, is_right, list_is_right, makes,
+  takes,
+}
 import ./job { Job, Route }
 import ./rack { capacity_of }
 import ./screening { first_obstacle, is_stray, share_a_fiber }
@@ -13,8 +17,9 @@ import ./survey { Survey }
 pub spec fn follows_the_survey(survey: Survey, rows: [Row]) -> Bool {
   every row in rows {
     match row.outcome {
-      :spliced(_) =>
-        survey.at_risk(row.route.from) is none and not survey.tube_ends.has(row.route.to)
+      :spliced(_) => survey.ribbons.get(row.route.from.ribbon - 1) is some(:dark | :loose(_))
+        and survey.at_risk(row.route.from) is none
+        and not survey.tube_ends.has(row.route.to)
       :unplannable(:live(live)) =>
         survey.at_risk(row.route.from) == live or survey.tube_ends.get(row.route.to) == live
       :already_spliced(_) | :unplannable(_) => true
@@ -22,11 +27,42 @@ pub spec fn follows_the_survey(survey: Survey, rows: [Row]) -> Bool {
   }
 }
 
-// A missing or live fiber is reported ahead of a clash, or a lack of room.
-pub spec fn reports_obstacles_first(job: Job, survey: Survey, rows: [Row]) -> Bool {
+// A missing, live or spliced fiber is reported ahead of a clash, or a lack of room.
+pub spec fn reports_obstacles_first(
+  job: Job,
+  existing: Inventory,
+  survey: Survey,
+  rows: [Row],
+) -> Bool {
   every row in rows {
-    if first_obstacle(job, survey, row.number - 1) is some(obstacle) {
-      row.outcome is :unplannable(reason) and reason == obstacle
+    if first_obstacle(job, existing, survey, row.number - 1) is some(obstacle) {
+      row.outcome is :already_spliced(_)
+        or (row.outcome is :unplannable(reason) and reason == obstacle)
+    }
+  }
+}
+
+// A route is called already spliced just when an existing splice makes it, and has that one's
+// place.
+pub spec fn finds_the_routes_that_are_made(job: Job, rows: [Row]) -> Bool {
+  every row in rows {
+    if row.outcome is :already_spliced(place) {
+      any splice in job.existing { splice.place == place and makes(job, splice, row.route) }
+    } else {
+      not is_made(job, row.route)
+    }
+  }
+}
+
+// A new splice takes no position and no fiber that an existing one has.
+pub spec fn spares_existing_splices(job: Job, rows: [Row]) -> Bool {
+  every row in rows {
+    every splice in job.existing {
+      if row.outcome is :spliced(joint) {
+        joint.place != splice.place
+          and not takes(job, splice, :in_ribbon(row.route.from))
+          and not takes(job, splice, :in_tube(row.route.to))
+      }
     }
   }
 }
@@ -78,7 +114,8 @@ pub spec fn mass_fuses_only_whole_ribbons(job: Job, rows: [Row]) -> Bool {
 }
 
 // A ribbon is only broken out if it doesn't line up, or one of the routes that a mass fusion would
-// make is missing or refused. A lack of room is no excuse, since a mass fusion takes the least.
+// make is missing, refused or already spliced. A lack of room is no excuse, since a mass fusion
+// takes the least.
 pub spec fn breaks_out_only_when_needed(job: Job, rows: [Row]) -> Bool {
   every row in rows {
     if row.outcome is :spliced(joint)
@@ -87,8 +124,7 @@ pub spec fn breaks_out_only_when_needed(job: Job, rows: [Row]) -> Bool {
       row.route.from.position != row.route.to.position
         or any position in 1..=job.ribbon_size(row.route.from.ribbon) {
           every other in rows {
-            other.route != at_position(row.route, position)
-              or (other.outcome is :unplannable(reason) and reason is not :no_tray_room)
+            other.route != at_position(row.route, position) or not was_cleared(other)
           }
         }
     }
@@ -164,7 +200,7 @@ pub spec fn gives_room_to_all_or_none(rows: [Row]) -> Bool {
 
 // The rows of a mass fusion share a position, which is counted at its first fiber.
 pub spec fn positions_left_free(job: Job, rows: [Row]) -> Int {
-  capacity_of(job.trays) - rows.count(takes_a_position)
+  capacity_of(job.trays) - job.existing.size - rows.count(takes_a_position)
 }
 
 pub spec fn takes_a_position(row: Row) -> Bool {
@@ -215,6 +251,16 @@ pub spec fn sums_up_the_rows(ribbons: [Handling], rows: [Row]) -> Bool {
       :leave_whole | :already_mass_fused | :live(_) => every row in rows {
         row.outcome is not :spliced(_) or row.route.from.ribbon != at + 1
       }
+    }
+  }
+}
+
+// A mass-fused ribbon gets no new splice, and one that's broken out only gets single fusions.
+pub spec fn respects_earlier_work(job: Job, rows: [Row]) -> Bool {
+  every row in rows {
+    if row.outcome is :spliced(joint) {
+      not is_mass_fused(job.existing, row.route.from.ribbon)
+        and (joint.fusion is :single or not is_broken_out(job.existing, row.route.from.ribbon))
     }
   }
 }

@@ -1,6 +1,6 @@
 // Decides which routes can't be planned, whatever room there is in the trays.
 
-import ./inventory { Inventory, WrongEntry }
+import ./inventory { Inventory, WrongEntry, is_broken_out, takes }
 import ./job { Fiber, Job, Place, Route }
 import ./survey { LiveFiber, Survey }
 
@@ -32,7 +32,8 @@ Reason is Shown {
 // Returns the reason for each route that's refused, and none for each that's cleared. A route
 // that's already spliced is never cleared, since its fibers are taken.
 pub fn screen(job: Job, existing: Inventory, survey: Survey) -> List<Reason?> {
-  proved require survey.covers(job)
+  proved require existing.describes(job, job.existing.size)
+  proved require survey.covers(job, existing.broken_out)
   claim result.size == job.routes.size
 
   claim every at, route in job.routes {
@@ -41,6 +42,8 @@ pub fn screen(job: Job, existing: Inventory, survey: Survey) -> List<Reason?> {
         and job.has(:in_tube(route.to))
         and survey.at_risk(route.from) is none
         and not survey.tube_ends.has(route.to)
+        and not existing.holders.has(:in_ribbon(route.from))
+        and not existing.holders.has(:in_tube(route.to))
       some(reason) => reason.applies_to(job, at)
     }
   }
@@ -52,7 +55,7 @@ pub fn screen(job: Job, existing: Inventory, survey: Survey) -> List<Reason?> {
   }
 
   claim every at, refusal in result {
-    if first_obstacle(job, survey, at) is some(obstacle) { refusal == obstacle }
+    if first_obstacle(job, existing, survey, at) is some(obstacle) { refusal == obstacle }
   }
 
   // No two routes that are cleared have a fiber in common.
@@ -90,8 +93,9 @@ fn lacks_a_fiber(job: Job, route: Route) -> Bool {
 
 // Returns what would stop a route even if it were the only one.
 fn find_obstacle(job: Job, existing: Inventory, survey: Survey, at: Size) -> Reason? {
-  proved require survey.covers(job) and at < job.routes.size
-  claim result == first_obstacle(job, survey, at)
+  proved require existing.describes(job, job.existing.size)
+  proved require survey.covers(job, existing.broken_out) and at < job.routes.size
+  claim result == first_obstacle(job, existing, survey, at)
 
   route = job.routes[at]
   from = Fiber.in_ribbon(route.from)
@@ -99,7 +103,7 @@ fn find_obstacle(job: Job, existing: Inventory, survey: Survey, at: Size) -> Rea
   if job.color_of(from) is none { return :no_such_fiber(from) }
   if job.color_of(to) is none { return :no_such_fiber(to) }
 
-  if survey.at_risk(route.from) is some(live) { return :live(live) }
+  if survey.find_at_risk(route.from) is some(live) { return :live(live) }
   if survey.tube_ends.get(route.to) is some(live) { return :live(live) }
   if existing.place_of_fiber(job, from) is some(place) { return :spliced_fiber(from, place) }
   if existing.place_of_fiber(job, to) is some(place) { return :spliced_fiber(to, place) }
@@ -184,20 +188,24 @@ pub spec fn Reason.applies_to(self, job: Job, at: Int) -> Bool {
     :no_such_fiber(fiber) =>
       not job.has(fiber) and (fiber == :in_ribbon(route.from) or fiber == :in_tube(route.to))
     :live(live) => job.has(live.fiber) and match live.fiber {
-      :in_ribbon(end) => end.ribbon == route.from.ribbon
+      :in_ribbon(end) => end == route.from
+        or (end.ribbon == route.from.ribbon and not is_broken_out(job.existing, end.ribbon))
       :in_tube(end) => end == route.to
     }
+    :spliced_fiber(fiber, place) => (fiber == :in_ribbon(route.from) or fiber == :in_tube(route.to))
+      and any splice in job.existing { splice.place == place and takes(job, splice, fiber) }
     :conflicts_with(number) => 1 <= number <= job.routes.size
       and not is_stray(job, job.routes[number - 1])
       and job.routes[number - 1] != route
       and share_a_fiber(job.routes[number - 1], route)
     :repeats(number) => 1 <= number <= at and job.routes[number - 1] == route
-    :wrong_entry(_) | :spliced_fiber(_, _) | :no_tray_room => false
+    :wrong_entry(wrong) => wrong.applies_to(job)
+    :no_tray_room => false
   }
 }
 
-// Returns the first missing or live fiber that stops the route at an index.
-pub spec fn first_obstacle(job: Job, survey: Survey, at: Int) -> Reason? {
+// Returns the first missing, live or spliced fiber that stops the route at an index.
+pub spec fn first_obstacle(job: Job, existing: Inventory, survey: Survey, at: Int) -> Reason? {
   route = try job.routes.get(at)
   if not job.has(:in_ribbon(route.from)) {
     :no_such_fiber(:in_ribbon(route.from))
@@ -207,6 +215,10 @@ pub spec fn first_obstacle(job: Job, survey: Survey, at: Int) -> Reason? {
     :live(live)
   } else if survey.tube_ends.get(route.to) is some(live) {
     :live(live)
+  } else if existing.holders.get(:in_ribbon(route.from)) is some(holder) {
+    :spliced_fiber(:in_ribbon(route.from), (try job.existing.get(holder)).place)
+  } else if existing.holders.get(:in_tube(route.to)) is some(holder) {
+    :spliced_fiber(:in_tube(route.to), (try job.existing.get(holder)).place)
   } else {
     none
   }

@@ -23,6 +23,7 @@ pub fn Slots.fill(edit self, position: Int) {
   }
 
   @used.add(position)
+  proof pigeonhole_in_range(@used.keys(), other => other, 1, @capacity + 1)
 }
 
 // Fills the lowest free position, and returns it.
@@ -35,8 +36,27 @@ pub fn Slots.fill_lowest(edit self) -> Int {
     @used.has(other) == (other == result or (old @used).has(other))
   }
 
-  while @used.has(@lowest) { @lowest += 1 }
-  position = @lowest
+  var position = @lowest
+  while @used.has(position) {
+    invariant 1 <= position <= @capacity + 1 and every lower in 1..position { @used.has(lower) }
+    decreases @capacity + 1 - position
+
+    position += 1
+  }
+
+  proof holds_a_run(@used, position - 1)
+  @lowest = position
   @fill(position)
   position
+}
+
+proof fn holds_a_run(used: Set<Int>, count: Int) {
+  require 0 <= count <= 1 << 56, every position in 1..=count { used.has(position) }
+  claim count <= used.size
+
+  run = range_list(1, count + 1)
+  prove every at, position in run { position == at + 1 }
+  prove run.all_distinct(position => position)
+  prove every position in run { used.keys().has(position) } by { prove used.has(position) }
+  pigeonhole(run, position => position, used.keys())
 }

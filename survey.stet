@@ -28,13 +28,17 @@ pub data Survey {
 // It never asks about a fiber that doesn't exist.
 pub fn of<E>(job: Job, broken_out: Set<Int>, lookup: readonly fn(Fiber) -> Status fails E) -> Survey
     fails E {
-  claim if succeeds { result.covers(job) }
-
-  claim if succeeds {
-    every at, found in result.ribbons { (found is :loose(_)) == broken_out.has(at + 1) }
-  }
+  claim if succeeds { result.covers(job, broken_out) }
 
   // What it calls live is what the lookup said, and the rest is dark.
+  claim if succeeds {
+    every found in result.ribbons {
+      if found is :live(live) {
+        lookup(live.fiber) returns :live(circuit) and circuit == live.circuit
+      }
+    }
+  }
+
   claim if succeeds {
     every end: RibbonFiber {
       if job.has(:in_ribbon(end)) {
@@ -103,9 +107,11 @@ pub fn of<E>(job: Job, broken_out: Set<Int>, lookup: readonly fn(Fiber) -> Statu
   Survey { ribbons, tube_ends }
 }
 
-// Returns the live fiber that would be cut to splice a ribbon fiber. Any splice cuts the whole of a
-// ribbon, unless it's already broken out.
-pub fn Survey.at_risk(self, end: RibbonFiber) -> LiveFiber? {
+pub fn Survey.find_at_risk(self, end: RibbonFiber) -> LiveFiber? {
+  proved require 1 <= end.ribbon <= @ribbons.size
+  proved require if @ribbons[end.ribbon - 1] is :loose(fibers) { 1 <= end.position <= fibers.size }
+  claim result == @at_risk(end)
+
   match @ribbons[end.ribbon - 1] {
     :dark => none
     :live(live) => live
@@ -118,6 +124,18 @@ fn each_live<E>(
   size: Size,
   lookup: readonly fn(Fiber) -> Status fails E,
 ) -> List<LiveFiber?> fails E {
+  claim if succeeds { result.size == size and names_its_own(result, ribbon) }
+  claim if succeeds {
+    every end: RibbonFiber {
+      if end.ribbon == ribbon and 1 <= end.position <= size {
+        match result[end.position - 1] {
+          some(live) => lookup(live.fiber) returns :live(circuit) and circuit == live.circuit
+          none => lookup(:in_ribbon(end)) returns :dark
+        }
+      }
+    }
+  }
+
   var fibers = List<LiveFiber?>()
   for position in 1..size + 1 {
     fibers.push(if_live(:in_ribbon(RibbonFiber { ribbon, position }), lookup))
@@ -153,13 +171,34 @@ fn if_live<E>(fiber: Fiber, lookup: readonly fn(Fiber) -> Status fails E) -> Liv
   }
 }
 
-// Whether there's an entry for each ribbon, and every entry names a fiber of its own.
-pub spec fn Survey.covers(self, job: Job) -> Bool {
+// Returns the live fiber that would be cut to splice a ribbon fiber. Any splice cuts the whole of a
+// ribbon, unless it's already broken out.
+pub spec fn Survey.at_risk(self, end: RibbonFiber) -> LiveFiber? {
+  match try @ribbons.get(end.ribbon - 1) {
+    :dark => none
+    :live(live) => live
+    :loose(fibers) => if 1 <= end.position <= fibers.size { fibers[end.position - 1] } else { none }
+  }
+}
+
+// Whether there's an entry of the right kind for each ribbon, and every entry names its own fibers.
+pub spec fn Survey.covers(self, job: Job, broken_out: Set<Int>) -> Bool {
   @ribbons.size == job.ribbons.size
     and (every at, found in @ribbons {
-      if found is :live(live) {
-        job.has(live.fiber) and live.fiber is :in_ribbon(end) and end.ribbon == at + 1
+      (found is :loose(_)) == broken_out.has(at + 1) and match found {
+        :dark => true
+        :live(live) =>
+          job.has(live.fiber) and live.fiber is :in_ribbon(end) and end.ribbon == at + 1
+        :loose(fibers) => fibers.size == job.ribbon_size(at + 1) and names_its_own(fibers, at + 1)
       }
     })
     and every end, live in @tube_ends { live.fiber == :in_tube(end) }
+}
+
+pub spec fn names_its_own(fibers: [LiveFiber?], ribbon: Int) -> Bool {
+  every at, found in fibers {
+    if found is some(live) {
+      live.fiber is :in_ribbon(end) and end.ribbon == ribbon and end.position == at + 1
+    }
+  }
 }

@@ -85,7 +85,8 @@ proof fn shortages_show(
   require every splice, _ in places { splices.has(splice) }
   require every splice in splices {
     places.has(splice)
-      or rack.capacity_of(job.trays) - places.size < rack.batch_size(splices, rack.batch_of(splice))
+      or rack.capacity_of(job.trays) - job.existing.size - places.size
+        < rack.batch_size(splices, rack.batch_of(splice))
   }
 
   claim rules.refuses_room_only_when_short(job, rows)

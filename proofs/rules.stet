@@ -108,3 +108,29 @@ pub proof fn mass_rows_add_up(job: Job, ribbons: [Handling], rows: [Row]) {
 
   counts_ribbons(job, ribbons, rows, ribbons.size)
 }
+
+// A mass fusion takes every fiber of its ribbon, so no other splice, old or new, can have one.
+pub proof fn ribbons_keep_their_kind(job: Job, rows: [Row]) {
+  require list_is_right(job), spares_existing_splices(job, rows)
+  require mass_fuses_only_whole_ribbons(job, rows), has_true_colors(job, rows)
+  claim respects_earlier_work(job, rows)
+
+  prove every at, splice in job.existing { is_possible(job, splice) } by { prove is_right(job, at) }
+  prove every row in rows {
+    every splice in job.existing {
+      if row.outcome is :spliced(joint)
+          and joint.fusion is :mass
+          and splice.kind is :single(route) {
+        route.from.ribbon != row.route.from.ribbon
+      }
+    }
+  } by {
+    if splice.kind is :single(old_route) and old_route.from.ribbon == row.route.from.ribbon {
+      prove 1 <= old_route.from.position <= job.ribbon_size(row.route.from.ribbon)
+      prove any other in rows {
+        other.route == at_position(row.route, old_route.from.position)
+          and other.outcome is :spliced(_)
+      }
+    }
+  }
+}
