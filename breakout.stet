@@ -173,6 +173,7 @@ pub fn plan<E>(job: Job, status_of: readonly fn(Fiber) -> Status fails E) -> She
     rules.finds_the_routes_that_are_made(job, result.rows)
   }
 
+  claim if succeeds and list_is_right(job) { rules.positions_left_free(job, result.rows) >= 0 }
   claim if succeeds { rules.spares_existing_splices(job, result.rows) }
   claim if succeeds { rules.lists_each_route_once(job, result.rows) }
   claim if succeeds { rules.fits_the_trays(job, result.rows) }

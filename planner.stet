@@ -21,6 +21,7 @@ pub fn plan_rows(job: Job, existing: Inventory, survey: Survey) -> List<Row> {
   claim rules.spares_existing_splices(job, result)
   claim rules.lists_each_route_once(job, result)
   claim rules.fits_the_trays(job, result)
+  claim rules.positions_left_free(job, result) >= 0
   claim rules.mass_fuses_only_whole_ribbons(job, result)
   claim rules.breaks_out_only_when_needed(job, result)
   claim rules.splices_no_fiber_twice(result)
@@ -112,6 +113,7 @@ fn draft_rows(job: Job, existing: Inventory, survey: Survey) -> List<Row> {
   claim rules.spares_existing_splices(job, result)
   claim rules.lists_each_route_once(job, result)
   claim rules.fits_the_trays(job, result)
+  claim rules.positions_left_free(job, result) >= 0
   claim rules.mass_fuses_only_whole_ribbons(job, result)
   claim rules.breaks_out_only_when_needed(job, result)
   claim rules.splices_no_fiber_twice(result)
@@ -142,6 +144,7 @@ fn draft_rows(job: Job, existing: Inventory, survey: Survey) -> List<Row> {
 
   proof mass_rows_are_whole(job, rows, cleared, whole, places)
   proof shortages_show(job, rows, cleared, whole, places, splices)
+  proof rows_take_no_more(rows, cleared, whole, places)
   proof ribbons_fit_as_one(rows, cleared, whole, places, splices)
 
   rows

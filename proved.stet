@@ -1,7 +1,18 @@
 // A function that takes a lookup is only proved for the lookups that the package passes it. This
 // file passes one that stands for any records at all, and that fails where they have no answer.
 
-import ./breakout { Fiber, Job, Sheet, Status }
+part proofs/proved
+
+import ./breakout {
+  ExistingSplice, Fiber, Job, Joint, Place, Reason, RibbonFiber, Route, Row, Sheet, Status,
+}
+import ./fusion { at_position }
+import ./inventory {
+  are_apart, is_broken_out, is_possible, is_right, is_spliced, list_is_right, makes, takes,
+}
+import ./rules { takes_a_position, was_cleared }
+import ./screening { is_stray, share_a_fiber }
+import ./sheet { new_splice }
 
 pub data NoRecord {}
 
@@ -19,4 +30,58 @@ pub fn plan_from(job: Job, records: Map<Fiber, Status>) -> Sheet {
   }
 
   breakout.plan(job, fiber => records.get(fiber) else fail NoRecord {})
+}
+
+// Plans a job, and returns the sheet for planning it again once that work is done.
+pub fn plan_again(job: Job, records: Map<Fiber, Status>) -> Sheet {
+  claim never panics
+  claim terminates
+
+  // No work is ordered twice, and none that was refused is ordered after all.
+  claim if succeeds {
+    every row in result.rows { row.outcome is not :spliced(_) }
+  }
+
+  claim if succeeds {
+    every handling in result.ribbons { handling is not :mass_fuse | :break_out }
+  }
+
+  // A wrong list would order no work either, but the next visit's is only wrong if this one's was.
+  claim if succeeds and list_is_right(job) {
+    every row in result.rows { row.outcome is not :unplannable(:wrong_entry(_)) }
+  }
+
+  sheet = visit(job, records)
+  next = Job { ..job, existing: sheet.existing_after(job) }
+  again = visit(next, records)
+  prove comes_after(next, job, sheet.rows)
+  proof if list_is_right(job) {
+    list_stays_right(next, job, sheet.rows)
+    nothing_more_fits(next, job, records, sheet.rows, again.rows)
+  } else {
+    one_entry_a_position(sheet.rows)
+    prove next.existing == job.existing
+    prove identical(next, job)
+  }
+
+  again
+}
+
+// This is `plan_from`, with what `plan_again` has to know of a sheet.
+fn visit(job: Job, records: Map<Fiber, Status>) -> Sheet {
+  claim if succeeds { is_sound(job, result.rows) }
+  claim if succeeds { rules.gives_room_to_all_or_none(result.rows) }
+  claim if succeeds { rules.refuses_room_only_when_short(job, result.rows) }
+  claim if succeeds { rules.sums_up_the_rows(result.ribbons, result.rows) }
+  claim if succeeds and list_is_right(job) { rules.positions_left_free(job, result.rows) >= 0 }
+  claim if succeeds and list_is_right(job) { clears_the_open_routes(job, records, result.rows) }
+  claim if succeeds {
+    every row in result.rows {
+      (row.outcome is :unplannable(:wrong_entry(_))) != list_is_right(job)
+    }
+  }
+
+  sheet = plan_from(job, records)
+  proof if list_is_right(job) { refused_routes_are_closed(job, records, sheet.rows) }
+  sheet
 }

@@ -48,7 +48,7 @@ pub fn Sheet.existing_after(self, job: Job) -> List<ExistingSplice> {
 }
 
 // A mass fusion is listed once, at the row of its first fiber.
-fn new_splice(row: Row) -> ExistingSplice? {
+pub fn new_splice(row: Row) -> ExistingSplice? {
   :spliced(joint) = row.outcome else return none
   Route { from, to } = row.route
   match joint.fusion {

@@ -137,6 +137,24 @@ proof fn rows_take_the_places(
   each_has_a_row(places.keys(), rows, whole, rules.takes_a_position)
 }
 
+// Each row that takes a position has one of its own among those that were given out.
+proof fn rows_take_no_more(
+  rows: [Row],
+  cleared: Set<Route>,
+  whole: Set<Int>,
+  places: Map<Splice, Place>,
+) {
+  require follows(rows, cleared, whole, places)
+  require rows.all_distinct(row => row.number), rules.splices_no_fiber_twice(rows)
+  claim rows.count(rules.takes_a_position) <= places.size
+
+  rules.kept_rows_stay_distinct(rows, rules.takes_a_position)
+  takers = rows.filter(rules.takes_a_position)
+  prove every row in takers { rows.has(row) and rules.takes_a_position(row) }
+  prove takers.all_distinct(row => splice_of(row.route, whole))
+  pigeonhole(takers, row => splice_of(row.route, whole), places.keys())
+}
+
 // If each of some different splices has a row that passes a test, at least that many rows pass it.
 proof fn each_has_a_row(splices: [Splice], rows: [Row], whole: Set<Int>, passes: fn(Row) -> Bool) {
   require splices.all_distinct(splice => splice)

@@ -134,3 +134,28 @@ pub proof fn ribbons_keep_their_kind(job: Job, rows: [Row]) {
     }
   }
 }
+
+pub proof fn kept_rows_stay_distinct(rows: [Row], keeps: fn(Row) -> Bool) {
+  require rows.all_distinct(row => row.number)
+  claim rows.filter(keeps).all_distinct(row => row.number)
+}
+
+// If each row that passes one test has a namesake that passes another, there are at least as many.
+pub proof fn counts_no_more(
+  rows: [Row],
+  keeps: fn(Row) -> Bool,
+  others: [Row],
+  passes: fn(Row) -> Bool,
+) {
+  require rows.all_distinct(row => row.number)
+  require every row in rows {
+    if keeps(row) {
+      any other in others { passes(other) and other.number == row.number }
+    }
+  }
+
+  claim rows.count(keeps) <= others.count(passes)
+
+  kept_rows_stay_distinct(rows, keeps)
+  pigeonhole(rows.filter(keeps), row => row.number, others.filter(passes).map(row => row.number))
+}
