@@ -76,8 +76,6 @@ pub fn of(job: Job) -> Inventory {
       if takes(job, splice, fiber) { not inventory.holders.has(fiber) }
     }
 
-    prove every earlier in 0..at { are_apart(job, job.existing[earlier], splice) }
-    prove is_right(job, at)
     occupants[splice.place] = at
     inventory.add(job, at, fibers)
   }

@@ -4,7 +4,7 @@
 part proofs/proved
 
 import ./breakout {
-  ExistingSplice, Fiber, Job, Joint, Place, Reason, RibbonFiber, Route, Row, Sheet, Status,
+  ExistingSplice, Fiber, Job, Joint, Place, RibbonFiber, Route, Row, Sheet, Status,
 }
 import ./fusion { at_position }
 import ./inventory {
@@ -54,14 +54,11 @@ pub fn plan_again(job: Job, records: Map<Fiber, Status>) -> Sheet {
   sheet = visit(job, records)
   next = Job { ..job, existing: sheet.existing_after(job) }
   again = visit(next, records)
-  prove comes_after(next, job, sheet.rows)
   proof if list_is_right(job) {
     list_stays_right(next, job, sheet.rows)
     nothing_more_fits(next, job, records, sheet.rows, again.rows)
   } else {
-    one_entry_a_position(sheet.rows)
     prove next.existing == job.existing
-    prove identical(next, job)
   }
 
   again

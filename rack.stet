@@ -115,11 +115,8 @@ fn batches_in_order(splices: Set<Splice>) -> Map<(Bool, Int), List<Splice>> {
     filter_stays_distinct(queue, splice => batch_of(splice) == key)
   }
 
-  prove every splice in queue { splices.has(splice) }
   prove every key, batch in batches {
     every splice in batch { queue.has(splice) and batch_of(splice) == key }
-  } by {
-    filter_is(queue, other => batch_of(other) == key)
   }
 
   batches
@@ -148,8 +145,6 @@ fn Rack.new(trays: [Tray], existing: [ExistingSplice]) -> Rack {
 
   var slots = trays.map(tray => Slots.new(tray.capacity))
   for at, splice in existing {
-    invariant slots.size == trays.size
-      and every index, tray in trays { slots[index].capacity == tray.capacity }
     invariant slots.sum(tray => tray.room()) == capacity_of(trays) - at
     invariant every earlier in 0..at { is_used(slots, existing[earlier].place) }
     invariant every later in at..existing.size { not is_used(slots, existing[later].place) }
@@ -173,11 +168,7 @@ fn Rack.put_all(edit self, batch: [Splice], homes: [Int]) {
   }
 
   var current = homes.filter(home => @rooms[home] >= batch.size).min()
-  spec before = self
   for at, splice in batch {
-    invariant @follows(before) and @free == before.free - at
-    invariant if current is some(same) { 0 <= same < @trays.size }
-
     tray = match current {
       some(same) if @rooms[same] > 0 => same
       else => @choose_tray(batch.size - at) else panic("there's room for the whole batch")

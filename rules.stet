@@ -3,10 +3,7 @@
 part proofs/rules
 
 import ./fusion { at_position, has_matching_tube }
-import ./inventory {
-  Inventory, is_broken_out, is_made, is_mass_fused, is_possible, is_right, list_is_right, makes,
-  takes,
-}
+import ./inventory { Inventory, is_broken_out, is_made, is_mass_fused, list_is_right, makes, takes }
 import ./job { Job, Route }
 import ./rack { capacity_of }
 import ./screening { first_obstacle, is_stray, share_a_fiber }

@@ -38,7 +38,6 @@ pub fn Slots.fill_lowest(edit self) -> Int {
 
   var position = @lowest
   while @used.has(position) {
-    invariant 1 <= position <= @capacity + 1 and every lower in 1..position { @used.has(lower) }
     decreases @capacity + 1 - position
 
     position += 1
@@ -55,8 +54,6 @@ proof fn holds_a_run(used: Set<Int>, count: Int) {
   claim count <= used.size
 
   run = range_list(1, count + 1)
-  prove every at, position in run { position == at + 1 }
-  prove run.all_distinct(position => position)
   prove every position in run { used.keys().has(position) } by { prove used.has(position) }
   pigeonhole(run, position => position, used.keys())
 }

@@ -148,10 +148,7 @@ proof fn rows_take_no_more(
   require rows.all_distinct(row => row.number), rules.splices_no_fiber_twice(rows)
   claim rows.count(rules.takes_a_position) <= places.size
 
-  rules.kept_rows_stay_distinct(rows, rules.takes_a_position)
   takers = rows.filter(rules.takes_a_position)
-  prove every row in takers { rows.has(row) and rules.takes_a_position(row) }
-  prove takers.all_distinct(row => splice_of(row.route, whole))
   pigeonhole(takers, row => splice_of(row.route, whole), places.keys())
 }
 
@@ -192,7 +189,6 @@ proof fn batch_is_needed(
 
   key = rack.batch_of(splice_of(route, whole))
   batch = splices.keys().filter(splice => rack.batch_of(splice) == key)
-  rack.filter_stays_distinct(splices.keys(), splice => rack.batch_of(splice) == key)
   prove rules.lines_up(job, rows, route) == whole.has(route.from.ribbon)
   if whole.has(route.from.ribbon) {
     pigeonhole(batch, splice => splice, [Splice.mass(route.from.ribbon)])

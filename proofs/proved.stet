@@ -45,28 +45,6 @@ proof fn refused_routes_are_closed(job: Job, records: Map<Fiber, Status>, rows: 
   claim every row in rows {
     was_cleared(row) or not is_open(job, records, row.number, row.route)
   }
-
-  prove every row in rows {
-    was_cleared(row) or not is_open(job, records, row.number, row.route)
-  } by {
-    if row.outcome is :unplannable(reason) and reason is not :no_tray_room {
-      reason_closes(job, records, row.number, row.route, reason)
-    }
-  }
-}
-
-proof fn reason_closes(
-  job: Job,
-  records: Map<Fiber, Status>,
-  number: Int,
-  route: Route,
-  reason: Reason,
-) {
-  require list_is_right(job),
-    job.routes.get(number - 1) == route,
-    reason.applies_to(job, number - 1)
-  require if reason is :live(live) { not is_dark(records, live.fiber) }
-  claim not is_open(job, records, number, route)
 }
 
 // The rules that a sheet's new work follows.
@@ -92,16 +70,6 @@ proof fn one_entry_a_position(rows: [Row]) {
   claim rows.filter_map(new_splice).size == rows.count(takes_a_position)
 }
 
-proof fn entries_come_from_rows(rows: [Row]) {
-  claim every splice in rows.filter_map(new_splice) {
-    any row in rows { new_splice(row) == splice }
-  }
-
-  claim every row in rows {
-    if new_splice(row) is some(splice) { rows.filter_map(new_splice).has(splice) }
-  }
-}
-
 proof fn places_stay_distinct(rows: [Row]) {
   require every a, one in rows {
     every b, other in rows {
@@ -113,10 +81,7 @@ proof fn places_stay_distinct(rows: [Row]) {
 
   claim rows.filter_map(new_splice).all_distinct(splice => splice.place)
 
-  if rows.size > 0 {
-    places_stay_distinct(rows[..rows.size - 1])
-    entries_come_from_rows(rows[..rows.size - 1])
-  }
+  if rows.size > 0 { places_stay_distinct(rows[..rows.size - 1]) }
 }
 
 proof fn entries_have_their_own_places(job: Job, rows: [Row]) {
@@ -153,10 +118,7 @@ proof fn entry_takes_its_rows(
     :in_tube(end) => end.position
   }
 
-  if splice.kind is :mass(_) {
-    prove 1 <= position <= job.ribbon_size(row.route.from.ribbon)
-    prove has_end(at_position(row.route, position), fiber)
-  }
+  if splice.kind is :mass(_) { prove has_end(at_position(row.route, position), fiber) }
 }
 
 // Each row that's spliced has an entry that makes its route.
@@ -165,7 +127,6 @@ proof fn row_has_an_entry(job: Job, rows: [Row], row: Row) {
   require rows.has(row), row.outcome is :spliced(_)
   claim any splice in rows.filter_map(new_splice) { makes(job, splice, row.route) }
 
-  entries_come_from_rows(rows)
   if row.outcome is :spliced(Joint { fusion: :mass, .. }) {
     prove any first in rows {
       first.route == at_position(row.route, 1)
@@ -194,8 +155,6 @@ proof fn spliced_next_time(next: Job, job: Job, rows: [Row], fiber: Fiber) {
   require rules.mass_fuses_only_whole_ribbons(job, rows), rules.has_true_colors(job, rows)
   claim is_spliced(next, fiber) == (is_spliced(job, fiber) or is_newly_spliced(rows, fiber))
 
-  same_fibers(next, job)
-  entries_come_from_rows(rows)
   prove every row in rows {
     if row.outcome is :spliced(_) and has_end(row.route, fiber) { is_spliced(next, fiber) }
   } by {
@@ -219,8 +178,6 @@ proof fn broken_out_next_time(next: Job, job: Job, rows: [Row], ribbon: Int) {
       row.outcome is :spliced(_) and row.route.from.ribbon == ribbon
     }
   }
-
-  entries_come_from_rows(rows)
 }
 
 proof fn open_next_time(next: Job, job: Job, records: Map<Fiber, Status>, rows: [Row], row: Row) {
@@ -236,15 +193,6 @@ proof fn open_next_time(next: Job, job: Job, records: Map<Fiber, Status>, rows: 
   spliced_next_time(next, job, rows, from)
   spliced_next_time(next, job, rows, to)
   broken_out_next_time(next, job, rows, ribbon)
-  prove ribbon_is_dark(next, records, ribbon) == ribbon_is_dark(job, records, ribbon)
-  prove if is_broken_out(next.existing, ribbon) {
-    is_broken_out(job.existing, ribbon) or ribbon_is_dark(job, records, ribbon)
-  }
-
-  prove is_open(next, records, row.number, row.route)
-    == (is_open(job, records, row.number, row.route)
-      and not is_newly_spliced(rows, from)
-      and not is_newly_spliced(rows, to))
 
   prove if row.outcome is :unplannable(:no_tray_room) {
     every other in rows {
@@ -293,10 +241,6 @@ proof fn the_rest_are_retried(
   prove every later in again {
     any row in rows { row.number == later.number and row.route == later.route }
   }
-
-  prove every row in rows {
-    any later in again { row.number == later.number and row.route == later.route }
-  }
 }
 
 // To splice a ribbon on the next visit would take all the positions that it needed on this one.
@@ -319,23 +263,13 @@ proof fn needs_as_much(next: Job, job: Job, rows: [Row], again: [Row], later: Ro
     prove any row in again {
       row.route == at_position(mass.route, 1) and takes_a_position(row)
     }
-
-    prove rules.positions_needed(job, rows, mass.route) <= again.count(takes_a_position)
   } else {
-    prove takes_a_position(later)
-    prove every row in rows {
-      if was_cleared(row) and row.route.from.ribbon == ribbon {
-        any other in again { takes_a_position(other) and other.number == row.number }
-      }
-    }
-
     rules.counts_no_more(
       rows,
       row => was_cleared(row) and row.route.from.ribbon == ribbon,
       again,
       takes_a_position,
     )
-    prove rules.positions_needed(job, rows, later.route) <= again.count(takes_a_position)
   }
 }
 
@@ -354,6 +288,8 @@ proof fn nothing_more_fits(
 
   the_rest_are_retried(next, job, records, rows, again)
   one_entry_a_position(rows)
+
+  // The next visit only has the positions that this one left, and they were too few for any ribbon.
   prove again.count(takes_a_position) <= rules.positions_left_free(job, rows)
   if again.first_where(row => row.outcome is :spliced(_)) is some(later) {
     needs_as_much(next, job, rows, again, later)
@@ -369,7 +305,6 @@ proof fn entry_is_new(job: Job, rows: [Row], splice: ExistingSplice) {
     if takes(job, splice, fiber) { is_taken_at(rows, fiber, splice.place) }
   }
 
-  entries_come_from_rows(rows)
   if rows.first_where(row => new_splice(row) == splice) is some(row) {
     prove every fiber: Fiber {
       if takes(job, splice, fiber) { is_taken_at(rows, fiber, splice.place) }
@@ -393,12 +328,9 @@ proof fn list_stays_right(next: Job, job: Job, rows: [Row]) {
   require comes_after(next, job, rows), is_sound(job, rows), list_is_right(job)
   claim list_is_right(next)
 
-  same_fibers(next, job)
   count = job.existing.size
   prove every at in 0..next.existing.size { is_right(next, at) } by {
-    if at < count {
-      prove is_right(job, at)
-    } else {
+    if at >= count {
       entry_is_new(job, rows, rows.filter_map(new_splice)[at - count])
       prove every earlier in 0..at {
         are_apart(job, next.existing[earlier], next.existing[at])

@@ -115,7 +115,6 @@ pub proof fn ribbons_keep_their_kind(job: Job, rows: [Row]) {
   require mass_fuses_only_whole_ribbons(job, rows), has_true_colors(job, rows)
   claim respects_earlier_work(job, rows)
 
-  prove every at, splice in job.existing { is_possible(job, splice) } by { prove is_right(job, at) }
   prove every row in rows {
     every splice in job.existing {
       if row.outcome is :spliced(joint)
@@ -127,17 +126,8 @@ pub proof fn ribbons_keep_their_kind(job: Job, rows: [Row]) {
   } by {
     if splice.kind is :single(old_route) and old_route.from.ribbon == row.route.from.ribbon {
       prove 1 <= old_route.from.position <= job.ribbon_size(row.route.from.ribbon)
-      prove any other in rows {
-        other.route == at_position(row.route, old_route.from.position)
-          and other.outcome is :spliced(_)
-      }
     }
   }
-}
-
-pub proof fn kept_rows_stay_distinct(rows: [Row], keeps: fn(Row) -> Bool) {
-  require rows.all_distinct(row => row.number)
-  claim rows.filter(keeps).all_distinct(row => row.number)
 }
 
 // If each row that passes one test has a namesake that passes another, there are at least as many.
@@ -156,6 +146,5 @@ pub proof fn counts_no_more(
 
   claim rows.count(keeps) <= others.count(passes)
 
-  kept_rows_stay_distinct(rows, keeps)
   pigeonhole(rows.filter(keeps), row => row.number, others.filter(passes).map(row => row.number))
 }
