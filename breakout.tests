@@ -1,4 +1,4 @@
-import ./samples { job_of, route, straight }
+import ./samples { fused, job_of, route, something_else, straight }
 
 test "the sheet is in tray order, with the unplannable routes last" {
   routes = [route((9, 1), (2, 4)), route((1, 2), (2, 1)), route((1, 1), (2, 2))]
@@ -92,6 +92,32 @@ test "a cable of 6,912 fibers is planned in full" {
   expect planned.single_fusions_saved() == 3456
 }
 
+test "so is a return visit to one, with every other fiber in service" {
+  var routes = List<Route>(), existing = List<ExistingSplice>()
+  for ribbon in 1..=576 {
+    routes.append(straight(ribbon, ribbon, 12))
+    for position in 1..=12 by 2 {
+      existing.push(fused((ribbon, position), (ribbon, position), (577 - ribbon, position)))
+    }
+  }
+
+  twelves: List<Size> = List.filled(576, 12)
+  planned = plan(job_of(twelves, twelves, twelves, routes, existing), fiber => match fiber {
+    :in_ribbon(end) if end.position % 2 == 1 => :live("C-1")
+    else => :dark
+  })
+
+  expect planned.rows.size == 6912
+  for row in planned.rows {
+    place = Place { tray: 577 - row.route.from.ribbon, position: row.route.from.position }
+    if place.position % 2 == 1 {
+      expect row.outcome == :already_spliced(place)
+    } else {
+      expect row.outcome is :spliced(joint) and joint.place == place
+    }
+  }
+}
+
 data RecordsDown {}
 
 port Records {
@@ -111,6 +137,14 @@ test "the lookup may consult records through a port" with Records = FakeRecords 
   job = job_of([2], [2], [1], straight(1, 1, 2))
   expect plan(job, fiber => Records.status(fiber)).rows.all(row => row.outcome is :spliced(_))
   expect Records.status.calls.size == 4
+}
+
+test "it's asked about an existing splice's fibers too, whether or not the list is right"
+    with Records = FakeRecords { is_down: false } {
+  existing = [fused((1, 1), (1, 1), (1, 1)), something_else((1, each(1, 2)))]
+  _ = plan(job_of([2], [2], [2], straight(1, 1, 1), existing), fiber => Records.status(fiber))
+  expect Records.status.calls.map(call => "{call.args.fiber}")
+    == ["ribbon 1 fiber 1", "ribbon 1 fiber 2", "East tube 1 fiber 1"]
 }
 
 test "there's no sheet if the records are down" with Records = FakeRecords { is_down: true } {

@@ -6,7 +6,7 @@ import ./survey { LiveFiber, Survey }
 
 // Why a route is unplannable.
 pub type Reason =
-  | wrong_entry(WrongEntry)  // The list of existing splices is wrong, which stops every route.
+  | wrong_entry(WrongEntry)  // The list of existing splices is wrong, so no route is planned.
   | no_such_fiber(Fiber)
   | live(LiveFiber)              // Making the route would cut this fiber.
   | spliced_fiber(Fiber, Place)  // An existing splice takes one of its fibers somewhere else.

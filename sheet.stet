@@ -21,7 +21,7 @@ pub data Sheet {
 pub type Handling =
   | mass_fuse
   | break_out
-  | leave_whole                          // It's dark, but none of its fibers is spliced.
+  | leave_whole                          // It's dark, but none of its fibers is to be spliced.
   | live(LiveFiber)                      // It mustn't be cut. This is its first live fiber.
   | already_mass_fused                   // It's dark, and an existing splice takes all of it.
   | already_broken_out(List<LiveFiber>)  // These are all of its live fibers, which mustn't be cut.

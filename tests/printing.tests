@@ -134,7 +134,7 @@ test "any cabinet's printed sheet says what its data says" (cabinet: Cabinet) {
   prints_what_it_holds(cabinet.plan(), cabinet.capacities.size)
 }
 
-test "so does one's that has many existing splices, or a wrong one" (revisit: Revisit) {
+test "so does the sheet of one that has many existing splices, right or wrong" (revisit: Revisit) {
   prints_what_it_holds(revisit.cabinet().plan(), revisit.capacities.size)
 
   unchecked = Job {
