@@ -1,5 +1,5 @@
 # breakout
-A Stet package that plans the splice from a ribbon cable to loose-tube cables. It decides which ribbons to mass-fuse whole and which to break out into single fibers, and returns a splice sheet in tray order. A ribbon that carries live fiber is never cut, and nor is one whose splices don't all fit in the trays.
+A Stet package that plans the splice from a ribbon cable to loose-tube cables. It decides which ribbons to mass-fuse whole and which to break out into single fibers, and returns a splice sheet in tray order. A ribbon that carries live fiber is never cut, and nor is one whose splices don't all fit in the trays. It can also plan a return visit to a closure that already has splices.
 
 Add it to your project with `stet add PATH/TO/THIS/FOLDER splicing/breakout`, and then:
 
@@ -41,7 +41,7 @@ Single-fusion splices saved: 2
 demo/main.stet is a longer example, with a breakout and an unplannable route.
 
 ## The job and the lookup
-Ribbons, tubes, trays, routes and positions are numbered from 1, in the order that you list them.
+Ribbons, tubes, trays, routes, existing splices and positions are numbered from 1, in the order that you list them.
 
 | Type | What you give |
 |-|-|
@@ -49,45 +49,89 @@ Ribbons, tubes, trays, routes and positions are numbered from 1, in the order th
 | `Tube` | Its `fiber_count`, and `can_be_ribbonized: false` if it can't take a mass fusion. Its colors are TIA-598's. |
 | `Tray` | Its `capacity` in splices. A mass fusion is one splice. |
 | `Route` | A ribbon fiber, and the tube fiber to join it to. |
+| `ExistingSplice` | Its `place` in the trays, and its `kind`: `:single(route)`, `:mass(fusion)` for a whole ribbon and its tube, or `:other` for something that only takes its position. Leave out `existing` if the trays are empty. |
 
 The lookup answers `:dark` or `:live(circuit)`. It may read your records, even through a port, but the compiler won't let it change them. If it can't tell, have it fail: `plan` then fails in the same way, and makes no sheet.
 
 ## The sheet
-Print it as above, or read it as data. `ribbons` says what to do with each ribbon, and `single_fusions_saved()` counts the fibers that are mass-fused. `rows` has each route's outcome, which is either `:spliced`, with the tray, position, kind of fusion and both colors, or `:unplannable`, for one of these reasons:
+Print it as above, or read it as data. `ribbons` says what to do with each ribbon, and `single_fusions_saved()` counts the fibers that are mass-fused. `rows` has each route's outcome, in the order that they're printed. First come the new splices, which are `:spliced`, with the tray, position, kind of fusion and both colors. Next are the routes that are `:already_spliced`, with the tray and position. The rest are `:unplannable`, for one of these reasons:
 
 | Reason | Meaning |
 |-|-|
+| `:wrong_entry(wrong)` | Existing splice `wrong.number` is the first that's wrong, as `wrong.fault` says. Every route gets this reason. |
 | `:no_such_fiber(fiber)` | The job has no such ribbon, cable, tube or position. The other routes are planned as if this one weren't listed. |
-| `:live(live)` | A fiber in the route's ribbon, or its tube fiber, carries `live.circuit`. |
+| `:live(live)` | A fiber in the route's ribbon, or its tube fiber, carries `live.circuit`. In a ribbon that's already broken out, only the route's own fiber counts. |
+| `:spliced_fiber(fiber, place)` | The existing splice at that place takes one of its fibers somewhere else. |
 | `:conflicts_with(number)` | That route takes one of the same fibers somewhere else. |
 | `:repeats(number)` | That earlier route is the same. |
-| `:no_tray_room` | The trays together have too little room for all of its ribbon's splices, so the ribbon is left whole. Some positions may still be free. |
+| `:no_tray_room` | The trays together have too little room for all of its ribbon's new splices, so it gets none and isn't cut. Some positions may still be free. |
 
-A ribbon needs one position if it's to be mass-fused, and otherwise one for each of its routes that isn't refused for another reason. Mass fusions get room first, and then the other ribbons, by number. One that doesn't fit takes none, so a later one may get the room.
+A ribbon needs one position if it's to be mass-fused, and otherwise one for each of its routes that isn't already spliced, or refused for another reason. Mass fusions get room first, and then the other ribbons, by number. One that doesn't fit takes none, so a later one may get the room.
+
+## A return visit
+List what's in the trays as the job's `existing`. If the last visit's work was done as its sheet said, `existing_after` gives you that list:
+
+```stet
+next = Job { ..job, existing: sheet.existing_after(job), routes: wanted_now }
+```
+
+Or write the entries yourself:
+
+```stet
+ExistingSplice {
+  place: Place { tray: 1, position: 2 },
+  kind: :mass(MassFusion { ribbon: 1, cable: "East", tube: 1 }),
+}
+```
+
+New splices take a tray's lowest free positions. A ribbon with an existing single fusion is `:already_broken_out`, so its dark spares can be spliced beside its live fibers, in a tray that has its other splices if one has room. One with an existing mass fusion is `:already_mass_fused`, or `:live` if it has a live fiber.
+
+```text
+Ribbons
+Ribbon  Work
+1       already broken out, DO NOT CUT: ribbon 1 fiber 1 carries circuit HOSP-114
+
+Tray 1
+Position  Fusion  Route  From              Color   To                   Color
+2         single  2      ribbon 1 fiber 2  orange  East tube 1 fiber 2  orange
+
+Already spliced
+Route  From              To                   Tray  Position
+1      ribbon 1 fiber 1  East tube 1 fiber 1  1     1
+
+Single-fusion splices saved: 0
+```
+
+An entry is wrong if it names a tray, position or fiber that the job lacks, shares a position or fiber with an earlier entry, or is a mass fusion without a matching tube and a ribbon of two or more fibers. One wrong entry stops all work.
 
 ## What's proved
-These hold for every sheet that `plan` returns. They're about the sheet as data, and stop short of its printed text. The proofs take the lookup to be any table of records that doesn't change during the call, and can't know whether those records are right, or still will be on the day of the work.
-- A ribbon is only spliced, or marked to be fused or broken out, if the lookup says that all of its fibers are dark. No live tube fiber is spliced.
-- A ribbon is marked DO NOT CUT just when it has a live fiber. The mark names its own first live fiber, and that fiber's circuit.
-- Every route is on the sheet exactly once, and no fiber is spliced twice. Where routes whose fibers all exist disagree about one, none of them is spliced.
-- Every splice has a position of its own, within its tray's capacity. The rows are in order of tray and position.
-- A ribbon is only mass-fused if all of its positions land in order on one matching tube. Such a ribbon is never broken out, however short the trays are, unless one of its routes is refused for a live fiber or a clash.
-- A ribbon is marked to be fused, broken out or left uncut just as its rows say.
-- Each splice has the color that you gave its ribbon fiber, and the color for its position in the tube.
-- An unplannable route's reason is true: the fiber is missing, the circuit is live, the other route does clash or is the same, or the sheet leaves fewer positions free than the ribbon needs.
+These hold for every sheet that `plan` returns. They're about the sheet as data, and stop short of its printed text. The proofs take the lookup to be any table of records that doesn't change during the call. They can't know whether those records and your list of existing splices are true to the closure, or still will be on the day of the work.
+- The lookup says that both ends of every new splice are dark. Unless a ribbon is already broken out, it only gets a new splice, or is marked to be fused or broken out, if all of its fibers are dark.
+- A ribbon is marked DO NOT CUT just when it has a live fiber. The mark names its own first live fiber, or all of them if it's already broken out, with the right circuits.
+- A new splice never takes a position or a fiber that an existing one has.
+- Planning the same job again, with the next visit's list and the same records, orders no work. That list is only wrong if the first one was.
+- If the list of existing splices is wrong, every route is refused for its first wrong entry, with a fault that the entry has. No route is refused for that if the list is right.
+- If the list is right, a route is called already spliced just when an existing splice makes it, and has that one's place. A ribbon is marked as already broken out just when it has an existing single fusion, and as already mass-fused just when it has an existing mass fusion and no live fiber. If the list is wrong, none is marked as either.
+- Every route is on the sheet exactly once, and no fiber is spliced twice. Where routes whose fibers all exist disagree about one, none of them gets a new splice.
+- Every new splice has a position of its own, within its tray's capacity. Their rows come first, in order of tray and position.
+- A ribbon is only mass-fused if all of its positions land in order on one matching tube. Such a ribbon never gets single fusions, however short the trays are, unless one of its routes is already spliced, or refused for a live fiber, a spliced fiber or a clash.
+- Unless it's already broken out, a ribbon is marked to be fused, broken out or left uncut just as its rows say.
+- Each new splice has the color that you gave its ribbon fiber, and the color for its position in the tube.
+- An unplannable route's reason is true: the fiber is missing, the circuit is live, the fiber is spliced at that place, the other route does clash or is the same, or the sheet leaves fewer positions free than the ribbon needs. A route from a broken-out ribbon is never refused for another of its fibers being live.
 - A route that names a missing fiber is never the other route of a clash, so it gets no route refused for one.
-- A ribbon is marked to be left whole, and none of its fibers is spliced, if any of its routes lacks room.
-- A route with several faults gets the first of: a missing fiber, a live ribbon, a live tube fiber, a clash or a repeat, and no tray room.
+- If any of a ribbon's routes lacks room, it gets no new splice, and is marked to be left whole or as already broken out.
+- If the list is right, a route that isn't already spliced gets the first of its faults: a missing fiber, a live fiber in its ribbon, a live tube fiber, a spliced ribbon fiber, a spliced tube fiber, a clash or a repeat, and no tray room.
 - The count of single fusions saved is the number of fibers in the ribbons that are marked to be mass-fused.
 
-If the lookup can answer for every fiber that the job has, you get a sheet. Planning and printing always finish, and never panic, for any job. That leaves out running out of memory, and whatever your lookup does.
+If the lookup can answer for every fiber that the job has, you get a sheet. Planning, printing and making the next visit's list always finish, and never panic, for any job. That leaves out running out of memory, and whatever your lookup does.
 
 ## What's only tested
 - That the printed sheet says what its data says. Sheets of generated cabinets, and one of 4,320 routes, are read back cell by cell.
-- Which tray and position a splice gets, which ribbons get the room when it's short, and the order of the rows within a mass fusion and among the unplannable. These are compared with a plain model, on generated cabinets and on 4,096 ways to fit three ribbons in three trays.
+- Which tray and position a splice gets, including a broken-out ribbon's return to its own tray, and which ribbons get the room when it's short. Also the order of the rows within a mass fusion and after the new work, and of the live fibers in a mark. These are compared with a plain model, on generated cabinets with and without existing splices, on 4,096 ways to fit three ribbons in three trays, and on 1,296 ways to fit a ribbon's spares.
+- The order of the next visit's list, that it has each new splice at the sheet's place, and which fault is given for an entry that has several.
 - That a route which names a missing fiber changes nothing else on the sheet, such as another route's position. Generated cabinets are planned with and without each such route, and the sheets are compared.
 - The names and order of the standard colors.
 - That nothing is cut that the lookup called live, even if your records change during the call. No fiber is asked about twice, so the sheet is the one that a table of the answers would get.
 - Just which fibers the lookup is asked about, and that `plan` fails with the lookup's own failure.
 
-A test also plans a cable of 6,912 fibers. No rule rests on a check at run time.
+Tests also plan a cable of 6,912 fibers, and a return visit to one. No rule rests on a check at run time.
