@@ -1,0 +1,9 @@
+#!/bin/sh
+# Adding the package to a new project passes, on a machine that has never proved it.
+#
+# `stet add` searches for the proofs again, and without proofs/found, so it can miss one that
+# `stet prove` finds here. If it does, give that claim steps that make its proof short.
+. test/helpers/projects.sh
+
+new_project new
+expect_add_passes "$package"
