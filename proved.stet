@@ -1,5 +1,6 @@
 // A function that takes a lookup is only proved for the lookups that the package passes it. This
-// file passes one that stands for any records at all, and that fails where they have no answer.
+// file passes one that nothing is known about. It also passes one that stands for any records at
+// all, and that fails where they have no answer.
 
 part proofs/proved
 
@@ -15,6 +16,12 @@ import ./screening { is_stray, share_a_fiber }
 import ./sheet { new_splice }
 
 pub data NoRecord {}
+
+// Nothing calls this. It has the plan's claims proved for an unknown lookup, as `stet add` does.
+pub fn plan_with(job: Job, status_of: readonly fn(Fiber) -> Status fails NoRecord) -> Sheet
+    fails NoRecord {
+  breakout.plan(job, status_of)
+}
 
 pub fn plan_from(job: Job, records: Map<Fiber, Status>) -> Sheet {
   // The `must` lines in breakout.stet can't cover the code that calls a lookup until it has one.
