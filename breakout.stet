@@ -204,5 +204,29 @@ pub fn plan<E>(job: Job, status_of: readonly fn(Fiber) -> Status fails E) -> She
   proof if existing.wrong is none { rules.ribbons_keep_their_kind(job, rows) }
   ribbons = planner.plan_ribbons(existing, found, rows)
   proof rules.mass_rows_add_up(job, ribbons, rows)
+
+  // Each route has its first fault by the survey, and the survey agrees with the ribbons' marks and
+  // with the lookup, at both ends of a route.
+  proof {
+    if existing.wrong is none { rules.faults_come_in_order(job, existing, found, rows) }
+    prove every end: RibbonFiber {
+      if job.has(:in_ribbon(end)) {
+        if ribbons[end.ribbon - 1] is :live(live) {
+          found.at_risk(end) == live
+        } else if found.at_risk(end) is some(live) {
+          live.fiber == :in_ribbon(end) and status_of(live.fiber) returns :live(_)
+        } else {
+          status_of(:in_ribbon(end)) returns :dark
+        }
+      }
+    }
+
+    prove every row in rows {
+      if job.has(:in_tube(row.route.to)) {
+        found.tube_ends.has(row.route.to) != (status_of(:in_tube(row.route.to)) returns :dark)
+      }
+    }
+  }
+
   Sheet { ribbons, rows }
 }

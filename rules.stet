@@ -3,7 +3,9 @@
 part proofs/rules
 
 import ./fusion { at_position, has_matching_tube }
-import ./inventory { Inventory, is_broken_out, is_made, is_mass_fused, list_is_right, makes, takes }
+import ./inventory {
+  Inventory, is_broken_out, is_made, is_mass_fused, is_spliced, list_is_right, makes, takes,
+}
 import ./job { Job, Route }
 import ./rack { capacity_of }
 import ./screening { first_obstacle, is_stray, share_a_fiber }
@@ -36,6 +38,28 @@ pub spec fn reports_obstacles_first(
       row.outcome is :already_spliced(_)
         or (row.outcome is :unplannable(reason) and reason == obstacle)
     }
+  }
+}
+
+// The order of a route's faults, as `plan` claims it, but with the survey in place of the lookup.
+pub spec fn has_its_first_fault(job: Job, survey: Survey, row: Row) -> Bool {
+  Route { from, to } = row.route
+  if is_made(job, row.route) {
+    row.outcome is :already_spliced(_)
+  } else if not job.has(:in_ribbon(from)) {
+    row.outcome is :unplannable(:no_such_fiber(:in_ribbon(_)))
+  } else if not job.has(:in_tube(to)) {
+    row.outcome is :unplannable(:no_such_fiber(:in_tube(_)))
+  } else if survey.at_risk(from) is some(live) {
+    row.outcome == :unplannable(:live(live))
+  } else if survey.tube_ends.has(to) {
+    row.outcome is :unplannable(:live(_))
+  } else if is_spliced(job, :in_ribbon(from)) {
+    row.outcome is :unplannable(:spliced_fiber(:in_ribbon(_), _))
+  } else if is_spliced(job, :in_tube(to)) {
+    row.outcome is :unplannable(:spliced_fiber(:in_tube(_), _))
+  } else {
+    true
   }
 }
 
