@@ -36,8 +36,15 @@ pub fn plan_rows(job: Job, existing: Inventory, survey: Survey) -> List<Row> {
   spec draft = rows
 
   rows.sort_by(sheet_order)
-  proof permutation_has_same_items(rows, draft)
-  proof room_ignores_order(job, rows, draft)
+
+  // The sort gives the order, and the other rules carry over from the draft.
+  proof {
+    prove rules.is_in_tray_order(rows)
+    permutation_has_same_items(rows, draft)
+    fusions_ignore_order(job, rows, draft)
+    room_ignores_order(job, rows, draft)
+  }
+
   rows
 }
 

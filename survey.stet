@@ -79,6 +79,37 @@ pub fn of<E>(job: Job, broken_out: Set<Int>, lookup: readonly fn(Fiber) -> Statu
 
   var ribbons = List<Finding>(), tube_ends = Map<TubeFiber, LiveFiber>()
   for at, ribbon in job.ribbons {
+    // The prover can guess these invariants, but slowly, and each user's `stet add` would wait.
+    invariant ribbons.size == at
+      and every done, found in ribbons { found.suits(job, broken_out, done + 1) }
+
+    // What the lookup said of each ribbon's first live fiber, and of those before it.
+    invariant every found in ribbons {
+      if found is :live(live) and live.fiber is :in_ribbon(end) {
+        lookup(live.fiber) returns :live(circuit)
+          and circuit == live.circuit
+          and every earlier: RibbonFiber {
+            if earlier.ribbon == end.ribbon and 1 <= earlier.position < end.position {
+              lookup(:in_ribbon(earlier)) returns :dark
+            }
+          }
+      }
+    }
+
+    // What it said of each fiber of the other ribbons.
+    invariant every end: RibbonFiber {
+      if job.has(:in_ribbon(end)) and end.ribbon <= at {
+        match ribbons[end.ribbon - 1] {
+          :dark => lookup(:in_ribbon(end)) returns :dark
+          :live(_) => true
+          :loose(fibers) => match fibers[end.position - 1] {
+            some(live) => lookup(live.fiber) returns :live(circuit) and circuit == live.circuit
+            none => lookup(:in_ribbon(end)) returns :dark
+          }
+        }
+      }
+    }
+
     size = ribbon.fibers.size
     ribbons.push(
       if broken_out.has(at + 1) {
@@ -93,6 +124,13 @@ pub fn of<E>(job: Job, broken_out: Set<Int>, lookup: readonly fn(Fiber) -> Statu
 
   ends = Set.of(job.routes.map(route => route.to))
   for end in ends {
+    // What it said of each tube fiber that's live.
+    invariant every asked, live in tube_ends {
+      live.fiber == :in_tube(asked)
+        and lookup(live.fiber) returns :live(circuit)
+        and circuit == live.circuit
+    }
+
     invariant every asked in ends {
       if not _rest.has(asked) and job.has(:in_tube(asked)) and not tube_ends.has(asked) {
         lookup(:in_tube(asked)) returns :dark
@@ -157,6 +195,19 @@ fn first_live<E>(
     }
   }
 
+  claim if succeeds and result is some(live) {
+    live.fiber is :in_ribbon(end)
+      and end.ribbon == ribbon
+      and 1 <= end.position <= size
+      and lookup(live.fiber) returns :live(circuit)
+      and circuit == live.circuit
+      and every earlier: RibbonFiber {
+        if earlier.ribbon == ribbon and 1 <= earlier.position < end.position {
+          lookup(:in_ribbon(earlier)) returns :dark
+        }
+      }
+  }
+
   for position in 1..size + 1 {
     if if_live(:in_ribbon(RibbonFiber { ribbon, position }), lookup) is some(live) { return live }
   }
@@ -184,15 +235,16 @@ pub spec fn Survey.at_risk(self, end: RibbonFiber) -> LiveFiber? {
 // Whether there's an entry of the right kind for each ribbon, and every entry names its own fibers.
 pub spec fn Survey.covers(self, job: Job, broken_out: Set<Int>) -> Bool {
   @ribbons.size == job.ribbons.size
-    and (every at, found in @ribbons {
-      (found is :loose(_)) == broken_out.has(at + 1) and match found {
-        :dark => true
-        :live(live) =>
-          job.has(live.fiber) and live.fiber is :in_ribbon(end) and end.ribbon == at + 1
-        :loose(fibers) => fibers.size == job.ribbon_size(at + 1) and names_its_own(fibers, at + 1)
-      }
-    })
+    and (every at, found in @ribbons { found.suits(job, broken_out, at + 1) })
     and every end, live in @tube_ends { live.fiber == :in_tube(end) }
+}
+
+spec fn Finding.suits(self, job: Job, broken_out: Set<Int>, ribbon: Int) -> Bool {
+  (self is :loose(_)) == broken_out.has(ribbon) and match self {
+    :dark => true
+    :live(live) => job.has(live.fiber) and live.fiber is :in_ribbon(end) and end.ribbon == ribbon
+    :loose(fibers) => fibers.size == job.ribbon_size(ribbon) and names_its_own(fibers, ribbon)
+  }
 }
 
 pub spec fn names_its_own(fibers: [LiveFiber?], ribbon: Int) -> Bool {

@@ -202,6 +202,16 @@ proof fn batch_is_needed(
   }
 }
 
+// The order of the rows has no bearing on which ribbons should be mass-fused.
+proof fn fusions_ignore_order(job: Job, rows: [Row], draft: [Row]) {
+  require every row in rows { draft.has(row) }
+  require every row in draft { rows.has(row) }
+  require rules.mass_fuses_only_whole_ribbons(job, draft)
+  require rules.breaks_out_only_when_needed(job, draft)
+  claim rules.mass_fuses_only_whole_ribbons(job, rows)
+  claim rules.breaks_out_only_when_needed(job, rows)
+}
+
 // The order of the rows has no bearing on how much room is free or needed.
 proof fn room_ignores_order(job: Job, rows: [Row], draft: [Row]) {
   require is_permutation(rows, draft), rules.refuses_room_only_when_short(job, draft)
