@@ -28,7 +28,11 @@ pub data Survey {
 // It never asks about a fiber that doesn't exist.
 pub fn of<E>(job: Job, broken_out: Set<Int>, lookup: readonly fn(Fiber) -> Status fails E) -> Survey
     fails E {
-  claim if succeeds { result.covers(job, broken_out) }
+  claim if succeeds {
+    result.covers(job, broken_out)
+  } else {
+    any fiber: Fiber { job.has(fiber) and not (lookup(fiber) returns _) }
+  }
 
   // What it calls live is what the lookup said, and the rest is dark.
   claim if succeeds {
