@@ -72,6 +72,7 @@ pub fn of(job: Job) -> Inventory {
       }
     }
 
+    // So this entry shares no fiber with an earlier one.
     prove every fiber: Fiber {
       if takes(job, splice, fiber) { not inventory.holders.has(fiber) }
     }

@@ -134,6 +134,7 @@ proof fn row_has_an_entry(job: Job, rows: [Row], row: Row) {
         and makes(job, splice, row.route)
     }
   } else {
+    // A single fusion's row has an entry of its own.
     prove new_splice(row) is some(splice) and makes(job, splice, row.route)
   }
 }
