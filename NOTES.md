@@ -20,6 +20,7 @@ None.
 14. A route is only refused for lack of room if the positions that the sheet leaves free are fewer than its ribbon needs.
 15. A new splice never takes a position or a fiber that an existing one has.
 16. Planning the same job again, with the next visit's list and the same answers from the lookup, orders no work.
+17. Adding the package to a project as README.md says passes, with no claim reported as unproved, even on a machine that has never proved it.
 
 ## Other rules
 - A mass fusion takes one position in a tray. So a tray that's rated in fibers ("144 mass-fused") has to be declared by its positions (12).

@@ -123,7 +123,7 @@ These hold for every sheet that `plan` returns. They're about the sheet as data,
 - If the list is right, a route that isn't already spliced gets the first of its faults: a missing fiber, a live fiber in its ribbon, a live tube fiber, a spliced ribbon fiber, a spliced tube fiber, a clash or a repeat, and no tray room.
 - The count of single fusions saved is the number of fibers in the ribbons that are marked to be mass-fused.
 
-If the lookup can answer for every fiber that the job has, you get a sheet. Planning, printing and making the next visit's list always finish, and never panic, for any job. That leaves out running out of memory, and whatever your lookup does.
+If the lookup can answer for every fiber that the job has, you get a sheet. Planning, printing and making the next visit's list always finish, and never panic, for any job. That leaves out running out of memory, and whatever your lookup does. `stet add` repeats some of the proofs on your machine, which can take a minute. It counts a few calls of `panic`, guards and a loop, and says that the package's claims may rule those out. They do.
 
 ## What's only tested
 - That the printed sheet says what its data says. Sheets of generated cabinets, and one of 4,320 routes, are read back cell by cell.
@@ -133,5 +133,6 @@ If the lookup can answer for every fiber that the job has, you get a sheet. Plan
 - The names and order of the standard colors.
 - That nothing is cut that the lookup called live, even if your records change during the call. No fiber is asked about twice, so the sheet is the one that a table of the answers would get.
 - Just which fibers the lookup is asked about, and that `plan` fails with the lookup's own failure.
+- That adding the package to a new project passes, with an empty cache (test/add.sh). slow/use_from_a_project.sh, which is run by hand, also builds the two sheets above in such a project, proves it, and replaces an older copy.
 
 Tests also plan a cable of 6,912 fibers, and a return visit to one. No rule rests on a check at run time.
