@@ -1,18 +1,18 @@
 # Notes
 
 ## Open questions about the spec
-None.
+- What should a mass fusion's Route cell say when other routes are listed among its own? The ticket asks for "the range of its route numbers", but "1-7" for routes 1, 2, 5 and 7 would also name routes 3, 4 and 6, against rules 2 and 9. So it prints "1-2, 5, 7", still on one line. Is that the form that you want?
 
 ## Rules that must always hold
 1. No live fiber is cut, in a ribbon or in a tube. A ribbon with one is never cut or broken out, and only gets new splices if it's already broken out. A route that needs such a cut is reported as unplannable.
-2. Every route that I ask for is on the sheet exactly once.
+2. Every route that I ask for is on the sheet exactly once. In print, a range counts as each route in it.
 3. No tray holds more splices than its capacity, counting the existing ones, and no two splices share a position.
 4. A ribbon is mass-fused only when all of its positions land in order on one tube of its size.
 5. No fiber is spliced twice.
 6. The colors on the sheet are those of the fibers that I routed.
 7. A route is only called unplannable for a reason that's true.
 8. A ribbon is only marked DO NOT CUT for a live fiber of its own, with the right circuit.
-9. The printed sheet says what the rows say, and leaves none out.
+9. The printed sheet says what the rows say, and leaves none out. A new mass fusion's rows share one line, which covers just their routes and fibers.
 10. No job makes `plan` panic or run forever.
 11. Nothing is cut that the lookup called live, even if the records change during the call.
 12. A route that names a missing fiber never changes what the sheet says about another route.
@@ -45,6 +45,9 @@ None.
 - A ribbon that's already broken out goes in the lowest-numbered tray that holds one of its existing splices and has room for all of its new ones.
 - Otherwise a broken-out ribbon goes in the first tray that has room for all of its splices. If none has, it fills the tray with most room, or the first of those that tie, and what's left is placed in the same way.
 - The rows are the new work, then the routes that are already spliced, and then the unplannable ones. A mass fusion's rows are in order of fiber, and the last two groups are in order of route number.
+- A mass fusion's line gives its route numbers from the lowest up, whichever fibers they take. So four routes that are listed from fiber 4 down to fiber 1 print as "1-4".
+- A mass fusion's line has the colors of each end's first and last fibers, even if they're the same, or the ribbon's colors aren't the standard ones.
+- If a program drops or reorders a mass fusion's rows and then prints the sheet, rows only share a line while each has the next fiber at both ends.
 - The next visit's list is the old entries as given, even if they're wrong, and then each new splice in tray order, with one entry for a mass fusion.
 - A tube's colors repeat after 12 fibers, with one more stripe each time around.
 - The lookup is asked about each ribbon's fibers up to its first live one, or all of them if it's already broken out, even if the ribbon has no route. It's asked about each route's tube fiber, even if the route's ribbon fiber is missing, the route is already spliced or the list is wrong. No fiber is asked about twice.
