@@ -32,9 +32,8 @@ Ribbon  Work
 2       DO NOT CUT: ribbon 2 fiber 1 carries circuit HOSP-114
 
 Tray 1
-Position  Fusion  Route  From              Color   To                   Color
-1         mass    1      ribbon 1 fiber 1  blue    East tube 1 fiber 1  blue
-1         mass    2      ribbon 1 fiber 2  orange  East tube 1 fiber 2  orange
+Position  Fusion  Route  From                 Color           To                      Color
+1         mass    1-2    ribbon 1 fibers 1-2  blue to orange  East tube 1 fibers 1-2  blue to orange
 
 Single-fusion splices saved: 2
 ```

@@ -7,6 +7,7 @@ import unicode
 import ./color { Color }
 import ./job { ExistingSplice, Job, MassFusion, Place, Route }
 import ./screening { Reason }
+import ./spans
 import ./survey { LiveFiber }
 
 pub data Sheet {

@@ -25,9 +25,8 @@ test "a printed sheet has the ribbons, each tray's work, and then what can't be 
     5       leave whole
 
     Tray 1
-    Position  Fusion  Route  From              Color   To                   Color
-    1         mass    1      ribbon 1 fiber 1  blue    East tube 1 fiber 1  blue
-    1         mass    2      ribbon 1 fiber 2  orange  East tube 1 fiber 2  orange
+    Position  Fusion  Route  From                 Color           To                      Color
+    1         mass    1-2    ribbon 1 fibers 1-2  blue to orange  East tube 1 fibers 1-2  blue to orange
 
     Tray 2
     Position  Fusion  Route  From              Color  To                    Color

@@ -61,20 +61,71 @@ fn work_table(rows: [Row]) -> List<List<Text>> {
   proved require every row in rows { row.outcome is :spliced(_) }
 
   var cells: List<List<Text>> = [["Position", "Fusion", "Route", "From", "Color", "To", "Color"]]
-  for row in rows {
-    :spliced(joint) = row.outcome else panic("a row that has a tray is spliced")
-    cells.push([
-      "{joint.place.position}",
-      "{joint.fusion}",
-      "{row.number}",
-      "{row.route.from}",
-      "{joint.ribbon_color}",
-      "{row.route.to}",
-      "{joint.tube_color}",
-    ])
+  var start = 0
+  for at, row in rows {
+    if rows.get(at + 1) is some(next) and shares_a_line(row, next) { continue }
+    cells.push(if start == at { fiber_line(row) } else { mass_line(rows[start..at + 1]) })
+    start = at + 1
   }
 
   cells
+}
+
+// Whether the next row is the next fiber of the same mass fusion. The place would settle that for
+// a sheet that's as it was planned, but a caller may have dropped or reordered its rows.
+fn shares_a_line(row: Row, next: Row) -> Bool {
+  Route { from, to } = row.route
+  row.outcome is :spliced(Joint { fusion: :mass, place, .. })
+    and next.outcome is :spliced(Joint { fusion: :mass, place: next_place, .. })
+    and next_place == place
+    and next.route.from.ribbon == from.ribbon
+    and next.route.from.position == from.position.checked_add(1)
+    and next.route.to.cable == to.cable
+    and next.route.to.tube == to.tube
+    and next.route.to.position == to.position.checked_add(1)
+}
+
+fn fiber_line(row: Row) -> List<Text> {
+  proved require row.outcome is :spliced(_)
+
+  joint = joint_of(row)
+  [
+    "{joint.place.position}",
+    "{joint.fusion}",
+    "{row.number}",
+    "{row.route.from}",
+    "{joint.ribbon_color}",
+    "{row.route.to}",
+    "{joint.tube_color}",
+  ]
+}
+
+// Other routes may be listed among a mass fusion's own, so its numbers can need several ranges.
+fn mass_line(rows: [Row]) -> List<Text> {
+  proved require not rows.is_empty()
+  proved require every row in rows { row.outcome is :spliced(_) }
+
+  first = rows[0]
+  last = rows[rows.size - 1]
+  first_joint = joint_of(first)
+  last_joint = joint_of(last)
+  Route { from, to } = first.route
+  [
+    "{first_joint.place.position}",
+    "{first_joint.fusion}",
+    spans.list(rows.map(row => row.number)),
+    "ribbon {from.ribbon} fibers {from.position}-{last.route.from.position}",
+    "{first_joint.ribbon_color} to {last_joint.ribbon_color}",
+    "{to.cable} tube {to.tube} fibers {to.position}-{last.route.to.position}",
+    "{first_joint.tube_color} to {last_joint.tube_color}",
+  ]
+}
+
+fn joint_of(row: Row) -> Joint {
+  proved require row.outcome is :spliced(_)
+
+  :spliced(joint) = row.outcome else panic("a row that has a tray is spliced")
+  joint
 }
 
 fn already_spliced_table(rows: [Row]) -> List<List<Text>> {

@@ -2,8 +2,8 @@
 // written out again here, so that a slip in the package's own can't hide.
 
 import breakout {
-  Color, Fault, Fiber, Handling, Job, LiveFiber, Reason, Ribbon, RibbonFiber, Route, Row, Sheet,
-  Tray, Tube, TubeFiber,
+  Color, Fault, Fiber, Handling, Job, Joint, LiveFiber, Reason, Ribbon, RibbonFiber, Route, Row,
+  Sheet, Tray, Tube, TubeFiber,
 }
 
 import ./cabinets { Cabinet, Revisit }
@@ -97,6 +97,36 @@ fn row_cells(row: Row) -> List<Text> {
   }
 }
 
+fn joint_of(row: Row) -> Joint {
+  :spliced(joint) = row.outcome else panic("route {row.number} isn't spliced")
+  joint
+}
+
+// A range starts at a number that doesn't follow another, and ends at one that none follows.
+fn route_words(numbers: [Int]) -> Text {
+  starts = numbers.filter(number => not numbers.has(number - 1)).sorted()
+  ends = numbers.filter(number => not numbers.has(number + 1)).sorted()
+  List
+    .filled_by(starts.size, at => {
+      if starts[at] == ends[at] { "{starts[at]}" } else { "{starts[at]}-{ends[at]}" }
+    })
+    .join(", ")
+}
+
+fn mass_cells(rows: [Row]) -> List<Text> {
+  first = rows.first_where(row => row.route.from.position == 1) else panic("no first fiber")
+  last = rows.first_where(row => row.route.from.position == rows.size) else panic("no last fiber")
+  [
+    "{joint_of(first).place.position}",
+    "mass",
+    route_words(rows.map(row => row.number)),
+    "ribbon {first.route.from.ribbon} fibers 1-{rows.size}",
+    "{color_words(joint_of(first).ribbon_color)} to {color_words(joint_of(last).ribbon_color)}",
+    "{first.route.to.cable} tube {first.route.to.tube} fibers 1-{rows.size}",
+    "{color_words(joint_of(first).tube_color)} to {color_words(joint_of(last).tube_color)}",
+  ]
+}
+
 fn prints_what_it_holds(sheet: Sheet, tray_count: Size) {
   var lines: List<List<Text>> = [["Ribbons"], ["Ribbon", "Work"]]
   for at, handling in sheet.ribbons { lines.push(["{at + 1}", handling_words(handling)]) }
@@ -106,7 +136,12 @@ fn prints_what_it_holds(sheet: Sheet, tray_count: Size) {
     if rows.is_empty() { continue }
     lines.push(["Tray {tray}"])
     lines.push(["Position", "Fusion", "Route", "From", "Color", "To", "Color"])
-    lines.append(rows.map(row_cells))
+    for splice in rows.chunks_by(row => joint_of(row).place) {
+      match joint_of(splice[0]).fusion {
+        :mass => lines.push(mass_cells(splice))
+        :single => lines.append(splice.map(row_cells))
+      }
+    }
   }
 
   made = sheet.rows.filter(row => row.outcome is :already_spliced(_))
