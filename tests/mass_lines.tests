@@ -1,8 +1,10 @@
 // A new mass fusion is one line of the printed sheet.
 
-import breakout { RibbonFiber, Route, Sheet, plan }
+import breakout { Color, Ribbon, RibbonFiber, Route, Sheet, Tray, Tube, TubeFiber, plan }
+import random
 
 import ../samples { job_of, mass_fused, route, straight }
+import ./cabinets { Cabinet }
 
 // Returns what's printed after the table of ribbons.
 fn work_of(sheet: Sheet) -> Text { "{sheet}".lines()[sheet.ribbons.size + 3..].join("\n") }
@@ -106,4 +108,119 @@ test "a cable of 864 fibers takes 166 lines" {
 
     Single-fusion splices saved: 864
     """
+}
+
+test "a line doesn't take in the routes that are listed among its own" {
+  whole = straight(1, 1, 4)
+  routes = [whole[0], whole[1], route((2, 1), (2, 2)), whole[0], whole[2], whole[2], whole[3]]
+  expect work_of(plan(job_of([4, 4], [4, 4], [12], routes), _ => :dark)) == """
+    Tray 1
+    Position  Fusion  Route      From                 Color          To                      Color
+    1         mass    1-2, 5, 7  ribbon 1 fibers 1-4  blue to brown  East tube 1 fibers 1-4  blue to brown
+    2         single  3          ribbon 2 fiber 1     blue           East tube 2 fiber 2     orange
+
+    Unplannable
+    Route  From              To                   Why
+    4      ribbon 1 fiber 1  East tube 1 fiber 1  it repeats route 1
+    6      ribbon 1 fiber 3  East tube 1 fiber 3  it repeats route 5
+
+    Single-fusion splices saved: 4
+    """
+}
+
+test "routes that are listed from the last fiber down print as they do from the first up" {
+  routes = straight(1, 1, 12)
+  expect "{plan(job_of([12], [12], [1], routes.reversed()), _ => :dark)}"
+    == "{plan(job_of([12], [12], [1], routes), _ => :dark)}"
+}
+
+test "each end has its own colors" {
+  var job = job_of([3], [3], [1], straight(1, 1, 3))
+  job.ribbons[0] = Ribbon {
+    fibers: [Color { hue: :red, stripes: 2 }, Color { hue: :rose }, Color { hue: :white }],
+  }
+
+  expect work_of(plan(job, _ => :dark)).lines()[1..3] == [
+    "Position  Fusion  Route  From                 Color                     To                      Color",
+    "1         mass    1-3    ribbon 1 fibers 1-3  red (2 stripes) to white  East tube 1 fibers 1-3  blue to green",
+  ]
+}
+
+test "a line doesn't take in a fiber whose row a caller has dropped" {
+  var sheet = plan(job_of([4], [4], [1], straight(1, 1, 4)), _ => :dark)
+  sheet.rows.retain(row => row.number != 3)
+  expect work_of(sheet).lines()[1..4] == [
+    "Position  Fusion  Route  From                 Color           To                      Color",
+    "1         mass    1-2    ribbon 1 fibers 1-2  blue to orange  East tube 1 fibers 1-2  blue to orange",
+    "1         mass    4      ribbon 1 fiber 4     brown           East tube 1 fiber 4     brown",
+  ]
+}
+
+test "nor a row that a caller has given to another splice" {
+  var sheet = plan(job_of([2], [2], [2], straight(1, 1, 2)), _ => :dark)
+  edit row = sheet.rows[each(0, 1)]
+  if edit row.outcome is :spliced(joint) {
+    match each(0..7) {
+      0 => joint.fusion = :single
+      1 => joint.place.position = 2
+      2 => row.route.from.ribbon = 2
+      3 => row.route.from.position = Int.max_value()
+      4 => row.route.to.cable = "West"
+      5 => row.route.to.tube = 2
+      else => row.route.to.position = Int.max_value()
+    }
+  }
+
+  expect routes_by_line(sheet) == [[1], [2]]
+}
+
+// Returns the route numbers that each printed line names, as a reader would take them.
+fn routes_by_line(sheet: Sheet) -> List<List<Int>> {
+  var named = List<List<Int>>()
+  for section in "{sheet}".split_text("\n\n") {
+    lines = section.lines()
+    if lines.size < 2 { continue }
+    column = lines[1].find_bytes("Route") else continue
+    for line in lines[2..] {
+      var numbers = List<Int>()
+      for range in line[column..].cut_text("  ").0.split_text(", ") {
+        ends = range.split('-').map(end => end.to_int() else panic("{range} isn't a range"))
+        for number in ends[0]..=ends[ends.size - 1] { numbers.push(number) }
+      }
+
+      named.push(numbers)
+    }
+  }
+
+  named
+}
+
+test "however the routes are listed, each is printed once, and each new splice has one line" (
+  cabinet: Cabinet,
+  seed: u64,
+) {
+  // Few generated ribbons get a mass fusion, so ribbon 5 is added, which no generated route names.
+  var job = cabinet.job()
+  job.ribbons.extend([Ribbon.standard(0), Ribbon.standard(12)])
+  job.cables["North"] = [Tube { fiber_count: 12 }]
+  job.trays.push(Tray { capacity: 4 })
+  for position in 1..=12 {
+    job.routes.push(Route {
+      from: RibbonFiber { ribbon: 5, position },
+      to: TubeFiber { cable: "North", tube: 1, position },
+    })
+  }
+
+  var rng = random.new(seed)
+  rng.shuffle(edit job.routes)
+
+  sheet = plan(job, fiber => if cabinet.is_live(fiber) { :live("C-1") } else { :dark })
+  expect sheet.ribbons.last() == :mass_fuse
+
+  lines = routes_by_line(sheet)
+  expect lines.flat_map(numbers => numbers).sorted()
+    == List.filled_by(job.routes.size, at => at + 1)
+
+  new_splices = sheet.existing_after(job).size - job.existing.size
+  expect lines.size == new_splices + sheet.rows.count(row => row.outcome is not :spliced(_))
 }
