@@ -53,7 +53,9 @@ Ribbons, tubes, trays, routes, existing splices and positions are numbered from 
 The lookup answers `:dark` or `:live(circuit)`. It may read your records, even through a port, but the compiler won't let it change them. If it can't tell, have it fail: `plan` then fails in the same way, and makes no sheet.
 
 ## The sheet
-Print it as above, or read it as data. `ribbons` says what to do with each ribbon, and `single_fusions_saved()` counts the fibers that are mass-fused. `rows` has each route's outcome, in the order that they're printed. First come the new splices, which are `:spliced`, with the tray, position, kind of fusion and both colors. Next are the routes that are `:already_spliced`, with the tray and position. The rest are `:unplannable`, for one of these reasons:
+Print it as above. Each new splice has one line, so a mass fusion's has the range of its routes and fibers, and the colors of each end's first and last fibers. If you listed other routes among its own, it has several ranges of routes, as in "1-2, 5, 7". A mass fusion from an earlier visit has a line for each route, under "Already spliced".
+
+Or read it as data, where a mass fusion has a row for each fiber. `ribbons` says what to do with each ribbon, and `single_fusions_saved()` counts the fibers that are mass-fused. `rows` has each route's outcome, in the order that they're printed. First come the new splices, which are `:spliced`, with the tray, position, kind of fusion and both colors. Next are the routes that are `:already_spliced`, with the tray and position. The rest are `:unplannable`, for one of these reasons:
 
 | Reason | Meaning |
 |-|-|
@@ -125,7 +127,7 @@ These hold for every sheet that `plan` returns. They're about the sheet as data,
 If the lookup can answer for every fiber that the job has, you get a sheet. Planning, printing and making the next visit's list always finish, and never panic, for any job. That leaves out running out of memory, and whatever your lookup does. `stet add` repeats some of the proofs on your machine, which can take a minute. It counts a few calls of `panic`, guards and a loop, and says that the package's claims may rule those out. They do.
 
 ## What's only tested
-- That the printed sheet says what its data says. Sheets of generated cabinets, and one of 4,320 routes, are read back cell by cell.
+- That the printed sheet says what its data says. Sheets of generated cabinets, and one of 4,320 routes, are read back cell by cell. With the routes listed in a random order, each is printed once, and each new splice has one line. Turning a line's route numbers into ranges is proved to add none and lose none, but gathering its rows and writing them out is only tested.
 - Which tray and position a splice gets, including a broken-out ribbon's return to its own tray, and which ribbons get the room when it's short. Also the order of the rows within a mass fusion and after the new work, and of the live fibers in a mark. These are compared with a plain model, on generated cabinets with and without existing splices, on 4,096 ways to fit three ribbons in three trays, and on 1,296 ways to fit a ribbon's spares.
 - The order of the next visit's list, that it has each new splice at the sheet's place, and which fault is given for an entry that has several.
 - That a route which names a missing fiber changes nothing else on the sheet, such as another route's position. Generated cabinets are planned with and without each such route, and the sheets are compared.
