@@ -39,6 +39,7 @@ fn spans_of(numbers: [Int]) -> List<Span> {
       spans.push(Span { first: number, last: number })
     }
 
+    // Either way the last span has this number, so the proof needn't search for the one that does.
     prove spans[spans.size - 1].has(number)
   }
 
