@@ -134,6 +134,6 @@ If the lookup can answer for every fiber that the job has, you get a sheet. Plan
 - The names and order of the standard colors.
 - That nothing is cut that the lookup called live, even if your records change during the call. No fiber is asked about twice, so the sheet is the one that a table of the answers would get.
 - Just which fibers the lookup is asked about, and that `plan` fails with the lookup's own failure.
-- That adding the package to a new project passes, with an empty cache (test/add.sh). slow/use_from_a_project.sh, which is run by hand, also builds the two sheets above in such a project, proves it, and replaces an older copy.
+- That adding the package to a new project passes, with an empty cache (slow/add.sh). slow/use_from_a_project.sh also builds the two sheets above in such a project, proves it, and replaces an older copy. Each takes over a minute, so run them by hand after a change.
 
 Tests also plan a cable of 6,912 fibers, and a return visit to one. No rule rests on a check at run time.

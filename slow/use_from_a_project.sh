@@ -1,7 +1,7 @@
 #!/bin/sh
 # Follows README.md from a user's project, and replaces an older copy of the package in another.
 # Run it from the package's folder. It takes a few minutes, and needs the history in git.
-. test/helpers/projects.sh
+. slow/helpers/projects.sh
 
 # Prints a block of README.md, given its language and its number among the blocks in that language.
 readme_block() {
