@@ -106,30 +106,49 @@ Single-fusion splices saved: 0
 An entry is wrong if it names a tray, position or fiber that the job lacks, shares a position or fiber with an earlier entry, or is a mass fusion without a matching tube and a ribbon of two or more fibers. One wrong entry stops all work.
 
 ## What's proved
-These hold for every sheet that `plan` returns. They're about the sheet as data, and stop short of its printed text. The proofs take the lookup to be any table of records that doesn't change during the call. They can't know whether those records and your list of existing splices are true to the closure, or still will be on the day of the work.
-- The lookup says that both ends of every new splice are dark. Unless a ribbon is already broken out, it only gets a new splice, or is marked to be fused or broken out, if all of its fibers are dark.
-- A ribbon is marked DO NOT CUT just when it has a live fiber. The mark names its own first live fiber, or all of them if it's already broken out, with the right circuits.
-- A new splice never takes a position or a fiber that an existing one has.
-- Planning the same job again, with the next visit's list and the same records, orders no work. That list is only wrong if the first one was.
-- If the list of existing splices is wrong, every route is refused for its first wrong entry, with a fault that the entry has. No route is refused for that if the list is right.
-- If the list is right, a route is called already spliced just when an existing splice makes it, and has that one's place. A ribbon is marked as already broken out just when it has an existing single fusion, and as already mass-fused just when it has an existing mass fusion and no live fiber. If the list is wrong, none is marked as either.
-- Every route is on the sheet exactly once, and no fiber is spliced twice. Where routes whose fibers all exist disagree about one, none of them gets a new splice.
-- Every new splice has a position of its own, within its tray's capacity. Their rows come first, in order of tray and position.
-- A ribbon is only mass-fused if all of its positions land in order on one matching tube. Such a ribbon never gets single fusions, however short the trays are, unless one of its routes is already spliced, or refused for a live fiber, a spliced fiber or a clash.
-- Unless it's already broken out, a ribbon is marked to be fused, broken out or left uncut just as its rows say.
-- Each new splice has the color that you gave its ribbon fiber, and the color for its position in the tube.
-- An unplannable route's reason is true: the fiber is missing, the circuit is live, the fiber is spliced at that place, the other route does clash or is the same, or the sheet leaves fewer positions free than the ribbon needs. A route from a broken-out ribbon is never refused for another of its fibers being live.
-- A route that names a missing fiber is never the other route of a clash, so it gets no route refused for one.
-- If any of a ribbon's routes lacks room, it gets no new splice, and is marked to be left whole or as already broken out.
-- If the list is right, a route that isn't already spliced gets the first of its faults: a missing fiber, a live fiber in its ribbon, a live tube fiber, a spliced ribbon fiber, a spliced tube fiber, a clash or a repeat, and no tray room.
+These hold for every sheet that `plan` returns, as data. Its printed text is only tested.
+
+The proofs take your records not to change during the call. They can't know whether those records and your list of existing splices are true to the closure, or still will be on the day of the work. A fiber only counts as live if the lookup says so of that very fiber, so have it answer `:live` for both ends of a live splice.
+
+Live fibers:
+- Both ends of every new splice are dark.
+- A ribbon with a live fiber is never marked to be fused or broken out. It gets no new splice, unless it's already broken out.
+- A ribbon is marked DO NOT CUT just when it has a live fiber. The mark names its first live fiber, or all of them if it's marked as already broken out, with the right circuits.
+
+New splices:
+- Every route is on the sheet exactly once, and no fiber is spliced twice.
+- If different routes want the same fiber, none of them gets a new splice. A route that names a missing fiber doesn't count, and gets no other route refused for a clash.
+- Every new splice has a position of its own, within its tray's capacity. It never takes a position or a fiber that an existing splice has.
+- The new splices come first on the sheet, in order of tray and position.
+- Each has the color that you gave its ribbon fiber, and the color for its position in the tube.
+
+Ribbons:
+- A ribbon is only mass-fused if it has two or more fibers, and they all land in order on one matching tube. That's a tube that has exactly as many fibers, and can be ribbonized.
+- Such a ribbon never gets single fusions, however short the trays are, unless one of its routes is already spliced, or refused for a live fiber, a spliced fiber or a clash.
+- If any of a ribbon's routes lacks room, the ribbon gets no new splice, and is marked to be left whole or as already broken out.
+- Unless it's already broken out, a ribbon's mark agrees with its rows: it's to be mass-fused, broken out or left uncut just as they say.
 - The count of single fusions saved is the number of fibers in the ribbons that are marked to be mass-fused.
 
-If the lookup can answer for every fiber that the job has, you get a sheet. Planning, printing and making the next visit's list always finish, and never panic, for any job. That leaves out running out of memory, and whatever your lookup does. `stet add` repeats some of the proofs on your machine, which can take a minute. It counts a few calls of `panic`, guards and a loop, and says that the package's claims may rule those out. They do.
+Unplannable routes:
+- The reason is true: the fiber is missing, the circuit is live, the fiber is spliced at that place, the other route does clash or is the same, or the sheet leaves fewer positions free than the ribbon needs.
+- A route from a broken-out ribbon is never refused because another of that ribbon's fibers is live.
+- A route with several faults gets the first of: a wrong list of existing splices, a missing fiber, a live fiber in its ribbon, a live tube fiber, a spliced ribbon fiber, a spliced tube fiber, a clash or a repeat, and no tray room.
+
+Return visits:
+- If the list of existing splices is wrong, every route is refused for its first wrong entry, with a fault that the entry has. No ribbon is then marked as already broken out or already mass-fused, so a DO NOT CUT mark names just one live fiber.
+- If the list is right, a route is called already spliced just when an existing splice makes it, and it has that splice's place.
+- If the list is right, a ribbon is marked as already broken out just when it has an existing single fusion. It's marked as already mass-fused just when it has an existing mass fusion and no live fiber.
+- Planning the same job again, with the next visit's list and the same records, orders no work. That list is only wrong if the first one was.
+
+If the lookup can answer for every fiber that the job has, you get a sheet. Planning, printing and making the next visit's list always finish, and never panic, for any job. That leaves out running out of memory, and whatever your lookup does.
+
+`stet add` repeats some of the proofs on your machine, which can take a minute or two. It reports a few calls of `panic`, guards and a loop, and says that the package's claims may rule those out. They do.
 
 ## What's only tested
 - That the printed sheet says what its data says. Sheets of generated cabinets, and one of 4,320 routes, are read back cell by cell. With the routes listed in a random order, each is printed once, and each new splice has one line. Turning a line's route numbers into ranges is proved to add none and lose none, but gathering its rows and writing them out is only tested.
 - Which tray and position a splice gets, including a broken-out ribbon's return to its own tray, and which ribbons get the room when it's short. Also the order of the rows within a mass fusion and after the new work, and of the live fibers in a mark. These are compared with a plain model, on generated cabinets with and without existing splices, on 4,096 ways to fit three ribbons in three trays, and on 1,296 ways to fit a ribbon's spares.
-- The order of the next visit's list, that it has each new splice at the sheet's place, and which fault is given for an entry that has several.
+- That the next visit's list has your old entries as you gave them, and then each new splice, in order, at the sheet's place.
+- Which fault is given for an entry that has several.
 - That a route which names a missing fiber changes nothing else on the sheet, such as another route's position. Generated cabinets are planned with and without each such route, and the sheets are compared.
 - The names and order of the standard colors.
 - That nothing is cut that the lookup called live, even if your records change during the call. No fiber is asked about twice, so the sheet is the one that a table of the answers would get.
