@@ -79,6 +79,19 @@ pub fn plan<E>(job: Job, status_of: readonly fn(Fiber) -> Status fails E) -> She
     }
   }
 
+  // Traffic that's found at either end of an existing splice runs through the ribbon, so it's
+  // marked DO NOT CUT.
+  claim if succeeds and list_is_right(job) {
+    every route: Route {
+      if is_made(job, route) and result.ribbons[route.from.ribbon - 1] is not :live(_) {
+        (status_of(:in_ribbon(route.from)) returns :dark
+            and status_of(:in_tube(route.to)) returns :dark)
+          or (result.ribbons[route.from.ribbon - 1] is :already_broken_out(fibers)
+            and any live in fibers { live.fiber == :in_ribbon(route.from) })
+      }
+    }
+  }
+
   // It's only marked as live for a fiber of its own: the first that's live, with its circuit.
   claim if succeeds {
     every at, handling in result.ribbons {
