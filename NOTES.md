@@ -11,7 +11,7 @@
 5. No fiber is spliced twice.
 6. The colors on the sheet are those of the fibers that I routed.
 7. A route is only called unplannable for a reason that's true.
-8. A ribbon is only marked DO NOT CUT for a live fiber of its own, with the right circuit.
+8. A ribbon is only marked DO NOT CUT for a fiber of its own that counts as live, with the right circuit.
 9. The printed sheet says what the rows say, and leaves none out. A new mass fusion's rows share one line, which covers just their routes and fibers.
 10. No job makes `plan` panic or run forever.
 11. Nothing is cut that the lookup called live, even if the records change during the call.
@@ -21,6 +21,7 @@
 15. A new splice never takes a position or a fiber that an existing one has.
 16. Planning the same job again, with the next visit's list and the same answers from the lookup, orders no work.
 17. Adding the package to a project as README.md says passes, with no claim reported as unproved, even on a machine that has never proved it.
+18. If the list of existing splices is right, a ribbon is marked DO NOT CUT whenever either end of one of its existing splices is live.
 
 ## Other rules
 - A mass fusion takes one position in a tray. So a tray that's rated in fibers ("144 mass-fused") has to be declared by its positions (12).
@@ -50,4 +51,4 @@
 - If a program drops or reorders a mass fusion's rows and then prints the sheet, rows only share a line while each has the next fiber at both ends.
 - The next visit's list is the old entries as given, even if they're wrong, and then each new splice in tray order, with one entry for a mass fusion.
 - A tube's colors repeat after 12 fibers, with one more stripe each time around.
-- The lookup is asked about each ribbon's fibers up to its first live one, or all of them if it's already broken out, even if the ribbon has no route. It's asked about each route's tube fiber, even if the route's ribbon fiber is missing, the route is already spliced or the list is wrong. No fiber is asked about twice.
+- The lookup is asked about each ribbon's fibers up to the first that it calls live, or all of them if it's already broken out, even if the ribbon has no route. It's asked about each route's tube fiber, even if the route's ribbon fiber is missing, the route is already spliced or the list is wrong. If the list is right, it's also asked about every tube fiber that an existing splice takes. No fiber is asked about twice.

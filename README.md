@@ -52,6 +52,8 @@ Ribbons, tubes, trays, routes, existing splices and positions are numbered from 
 
 The lookup answers `:dark` or `:live(circuit)`. It may read your records, even through a port, but the compiler won't let it change them. If it can't tell, have it fail: `plan` then fails in the same way, and makes no sheet.
 
+If your list of existing splices is right, a ribbon fiber that it joins to a live tube fiber counts as live on that circuit, in marks and reasons alike. So the lookup is asked about those tube fibers even if they have no route. If it calls both ends live, the ribbon fiber keeps its own circuit. A tube fiber only counts as live if the lookup says so of that very fiber.
+
 ## The sheet
 Print it as above. Each new splice has one line, so a mass fusion's has the range of its routes and fibers, and the colors of each end's first and last fibers. If you listed other routes among its own, it has several ranges of routes, as in "1-2, 5, 7". A mass fusion from an earlier visit has a line for each route, under "Already spliced".
 
@@ -108,12 +110,13 @@ An entry is wrong if it names a tray, position or fiber that the job lacks, shar
 ## What's proved
 These hold for every sheet that `plan` returns, as data. Its printed text is only tested.
 
-The proofs take your records not to change during the call. They can't know whether those records and your list of existing splices are true to the closure, or still will be on the day of the work. A fiber only counts as live if the lookup says so of that very fiber, so have it answer `:live` for both ends of a live splice.
+The proofs take your records not to change during the call. They can't know whether those records and your list of existing splices are true to the closure, or still will be on the day of the work.
 
 Live fibers:
 - Both ends of every new splice are dark.
 - A ribbon with a live fiber is never marked to be fused or broken out. It gets no new splice, unless it's already broken out.
 - A ribbon is marked DO NOT CUT just when it has a live fiber. The mark names its first live fiber, or all of them if it's marked as already broken out, with the right circuits.
+- If the list of existing splices is right, a ribbon is marked DO NOT CUT whenever either end of one of its existing splices is live. The fiber is named with its own circuit if the lookup gives it one, and otherwise with its tube fiber's.
 
 New splices:
 - Every route is on the sheet exactly once, and no fiber is spliced twice.

@@ -14,7 +14,7 @@ import ./planner
 import ./rules
 import ./screening
 import ./sheet
-import ./survey
+import ./survey { counts_as_dark, counts_as_live }
 
 // What a planner describes.
 pub type Job = job.Job
@@ -50,7 +50,8 @@ pub type Fault = inventory.Fault
 // Returns the splice sheet for a job. A route that can't be made is on it too, with the reason.
 //
 // `status_of` says whether a fiber carries traffic. It's only asked about fibers that the job has.
-// If it can't tell, have it fail, and the plan fails in the same way.
+// If it can't tell, have it fail, and the plan fails in the same way. A ribbon fiber also counts as
+// live if an existing splice joins it to a live tube fiber.
 pub fn plan<E>(job: Job, status_of: readonly fn(Fiber) -> Status fails E) -> Sheet fails E {
   // Both ends of a new splice are dark, and so is all of its ribbon, unless that's already loose.
   claim if succeeds {
@@ -60,7 +61,7 @@ pub fn plan<E>(job: Job, status_of: readonly fn(Fiber) -> Status fails E) -> She
           if end.ribbon == row.route.from.ribbon
               and job.has(:in_ribbon(end))
               and (end == row.route.from or not is_broken_out(job.existing, end.ribbon)) {
-            status_of(:in_ribbon(end)) returns :dark
+            counts_as_dark(job, status_of, end)
           }
         }
       }
@@ -72,7 +73,7 @@ pub fn plan<E>(job: Job, status_of: readonly fn(Fiber) -> Status fails E) -> She
   claim if succeeds {
     result.ribbons.size == job.ribbons.size and every end: RibbonFiber {
       if job.has(:in_ribbon(end)) and result.ribbons[end.ribbon - 1] is not :live(_) {
-        status_of(:in_ribbon(end)) returns :dark
+        counts_as_dark(job, status_of, end)
           or (result.ribbons[end.ribbon - 1] is :already_broken_out(fibers)
             and any live in fibers { live.fiber == :in_ribbon(end) })
       }
@@ -99,11 +100,10 @@ pub fn plan<E>(job: Job, status_of: readonly fn(Fiber) -> Status fails E) -> She
         job.has(live.fiber)
           and live.fiber is :in_ribbon(end)
           and end.ribbon == at + 1
-          and status_of(live.fiber) returns :live(circuit)
-          and circuit == live.circuit
+          and counts_as_live(job, status_of, live)
           and every earlier: RibbonFiber {
             if earlier.ribbon == end.ribbon and 1 <= earlier.position < end.position {
-              status_of(:in_ribbon(earlier)) returns :dark
+              counts_as_dark(job, status_of, earlier)
             }
           }
       }
@@ -118,8 +118,7 @@ pub fn plan<E>(job: Job, status_of: readonly fn(Fiber) -> Status fails E) -> She
           job.has(live.fiber)
             and live.fiber is :in_ribbon(end)
             and end.ribbon == at + 1
-            and status_of(live.fiber) returns :live(circuit)
-            and circuit == live.circuit
+            and counts_as_live(job, status_of, live)
         }
       }
     }
@@ -139,9 +138,7 @@ pub fn plan<E>(job: Job, status_of: readonly fn(Fiber) -> Status fails E) -> She
   // A fiber that's given as a reason really is live, on that circuit.
   claim if succeeds {
     every row in result.rows {
-      if row.outcome is :unplannable(:live(live)) {
-        status_of(live.fiber) returns :live(circuit) and circuit == live.circuit
-      }
+      if row.outcome is :unplannable(:live(live)) { counts_as_live(job, status_of, live) }
     }
   }
 
@@ -159,7 +156,7 @@ pub fn plan<E>(job: Job, status_of: readonly fn(Fiber) -> Status fails E) -> She
         row.outcome is :unplannable(:no_such_fiber(:in_tube(_)))
       } else if result.ribbons[row.route.from.ribbon - 1] is :live(live) {
         row.outcome == :unplannable(:live(live))
-      } else if not (status_of(:in_ribbon(row.route.from)) returns :dark) {
+      } else if not counts_as_dark(job, status_of, row.route.from) {
         row.outcome is :unplannable(:live(live)) and live.fiber == :in_ribbon(row.route.from)
       } else if not (status_of(:in_tube(row.route.to)) returns :dark) {
         row.outcome is :unplannable(:live(_))
@@ -208,7 +205,7 @@ pub fn plan<E>(job: Job, status_of: readonly fn(Fiber) -> Status fails E) -> She
   }
 
   existing = inventory.of(job)
-  found = survey.of(job, existing.broken_out, status_of)
+  found = survey.of(job, existing, status_of)
   rows = match existing.wrong {
     some(wrong) => planner.refuse_all(job, wrong)
     none => planner.plan_rows(job, existing, found)
@@ -227,9 +224,9 @@ pub fn plan<E>(job: Job, status_of: readonly fn(Fiber) -> Status fails E) -> She
         if ribbons[end.ribbon - 1] is :live(live) {
           found.at_risk(end) == live
         } else if found.at_risk(end) is some(live) {
-          live.fiber == :in_ribbon(end) and status_of(live.fiber) returns :live(_)
+          live.fiber == :in_ribbon(end) and not counts_as_dark(job, status_of, end)
         } else {
-          status_of(:in_ribbon(end)) returns :dark
+          counts_as_dark(job, status_of, end)
         }
       }
     }

@@ -137,6 +137,40 @@ pub fn Inventory.place_of_route(self, job: Job, route: Route) -> Place? {
   if made == route { splice.place } else { none }
 }
 
+// Returns the routes that the existing splices make, or none of them if the list is wrong.
+pub fn Inventory.made_routes(self, job: Job) -> List<Route> {
+  proved require (@wrong is none) == list_is_right(job)
+  claim every route: Route {
+    result.has(route) == (list_is_right(job) and is_made(job, route))
+  }
+
+  claim every route in result {
+    job.has(:in_ribbon(route.from)) and job.has(:in_tube(route.to))
+  }
+
+  if @wrong is not none { return [] }
+  job.existing.flat_map(splice => routes_of(job, splice))
+}
+
+fn routes_of(job: Job, splice: ExistingSplice) -> List<Route> {
+  proved require is_possible(job, splice)
+  claim every route: Route { result.has(route) == makes(job, splice, route) }
+
+  match splice.kind {
+    :single(route) => [route]
+    :mass(fusion) => {
+      size = job.ribbons[fusion.ribbon - 1].fibers.size
+      routes = List.filled_by(size, at => fusion.route_at(at + 1))
+      prove every route: Route {
+        if makes(job, splice, route) { routes[route.from.position - 1] == route }
+      }
+
+      routes
+    }
+    :other => []
+  }
+}
+
 fn stopped_at(at: Size, fault: Fault) -> Inventory {
   Inventory { wrong: WrongEntry { number: at + 1, fault } }
 }

@@ -4,7 +4,8 @@ import ./samples { job_of, route, straight }
 import ./survey
 
 fn outcomes(job: Job) -> List<Outcome> {
-  draft_rows(job, inventory.of(job), survey.of(job, Set(), _ => :dark)).map(row => row.outcome)
+  existing = inventory.of(job)
+  draft_rows(job, existing, survey.of(job, existing, _ => :dark)).map(row => row.outcome)
 }
 
 test "a single fusion has its place, and the color at each end" {

@@ -6,11 +6,12 @@ import ./survey
 // Screens some routes between two ribbons and two tubes, of four fibers each.
 fn refusals(routes: [Route], live: [Fiber] = []) -> List<Reason?> {
   job = job_of([4, 4], [4, 4], [], routes)
-  screen(
-    job,
-    inventory.of(job),
-    survey.of(job, Set(), fiber => if live.has(fiber) { :live("C-1") } else { :dark }),
-  )
+  existing = inventory.of(job)
+  screen(job, existing, survey.of(job, existing, fiber => if live.has(fiber) {
+    :live("C-1")
+  } else {
+    :dark
+  }))
 }
 
 test "a route needs a fiber at each end" {

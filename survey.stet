@@ -2,7 +2,8 @@
 // the rest of the plan is made from these answers, so it's consistent even if the records change
 // meanwhile.
 
-import ./job { Fiber, Job, RibbonFiber, TubeFiber }
+import ./inventory { Inventory, is_made, list_is_right }
+import ./job { Fiber, Job, RibbonFiber, Route, TubeFiber }
 
 // A live fiber has the name of its circuit.
 pub type Status = dark | live(Text)
@@ -21,35 +22,30 @@ pub type Finding =
 
 pub data Survey {
   ribbons: List<Finding>,
-  tube_ends: Map<TubeFiber, LiveFiber>,  // The routes' tube fibers that are live.
+  tube_ends: Map<TubeFiber, LiveFiber>,  // The live tube fibers that have a route or a splice.
 }
 
-// Asks about every ribbon, whether or not it has a route, and about the tube fibers that have one.
-// It never asks about a fiber that doesn't exist.
-pub fn of<E>(job: Job, broken_out: Set<Int>, lookup: readonly fn(Fiber) -> Status fails E) -> Survey
+// Finds the live fibers. Records may only name a circuit at the tube's end of an existing splice,
+// so the ribbon fiber at its other end counts as live too.
+pub fn of<E>(job: Job, existing: Inventory, lookup: readonly fn(Fiber) -> Status fails E) -> Survey
     fails E {
+  proved require (existing.wrong is none) == list_is_right(job)
   claim if succeeds {
-    result.covers(job, broken_out)
+    result.covers(job, existing.broken_out)
   } else {
     any fiber: Fiber { job.has(fiber) and not (lookup(fiber) returns _) }
   }
 
-  // What it calls live is what the lookup said, and the rest is dark.
   claim if succeeds {
-    every found in result.ribbons {
-      if found is :live(live) {
-        lookup(live.fiber) returns :live(circuit) and circuit == live.circuit
-      }
+    every end: RibbonFiber {
+      if job.has(:in_ribbon(end)) and result.calls_dark(end) { counts_as_dark(job, lookup, end) }
     }
   }
 
   claim if succeeds {
     every end: RibbonFiber {
-      if job.has(:in_ribbon(end)) {
-        match result.at_risk(end) {
-          some(live) => lookup(live.fiber) returns :live(circuit) and circuit == live.circuit
-          none => lookup(:in_ribbon(end)) returns :dark
-        }
+      if job.has(:in_ribbon(end)) and result.at_risk(end) is some(live) {
+        counts_as_live(job, lookup, live)
       }
     }
   }
@@ -60,23 +56,106 @@ pub fn of<E>(job: Job, broken_out: Set<Int>, lookup: readonly fn(Fiber) -> Statu
     }
   }
 
-  // A ribbon's live fiber is its first.
   claim if succeeds {
-    every found in result.ribbons {
-      if found is :live(live) and live.fiber is :in_ribbon(end) {
-        every earlier: RibbonFiber {
-          if earlier.ribbon == end.ribbon and 1 <= earlier.position < end.position {
-            lookup(:in_ribbon(earlier)) returns :dark
-          }
-        }
+    every route in job.routes {
+      if job.has(:in_tube(route.to)) and not result.tube_ends.has(route.to) {
+        lookup(:in_tube(route.to)) returns :dark
+      }
+    }
+  }
+
+  made = existing.made_routes(job)
+  ends = Set.of(job.routes.map(route => route.to) + made.map(route => route.to))
+  var found = ask(job, existing.broken_out, ends, lookup)
+  spec asked = found
+
+  // What the lookup said of each splice's tube end. This keeps the proof short for `stet add`.
+  prove every route in made {
+    match asked.tube_ends.get(route.to) {
+      some(far) => lookup(:in_tube(route.to)) returns :live(circuit) and circuit == far.circuit
+      none => ends.has(route.to) and lookup(:in_tube(route.to)) returns :dark
+    }
+  }
+
+  found.follow(made)
+  proof still_covers(found, asked, made, job, existing.broken_out)
+  found
+}
+
+// Passes each live tube fiber's circuit on to the ribbon fiber that's spliced to it.
+fn Survey.follow(edit self, made: [Route]) {
+  proved require every route in made { 1 <= route.from.ribbon <= @ribbons.size }
+  claim @follows(old self, made)
+
+  for at, route in made {
+    invariant @follows(old self, made[..at])
+
+    live = @tube_ends.get(route.to) else continue
+    @ribbons[route.from.ribbon - 1].add_live(route.from, live.circuit)
+  }
+}
+
+// A fiber that's already known to be live keeps its own circuit.
+fn Finding.add_live(edit self, end: RibbonFiber, circuit: Str) {
+  if not @calls_dark(end.position) { return }
+
+  live = LiveFiber { fiber: :in_ribbon(end), circuit }
+  match edit self {
+    :loose(fibers) => fibers[end.position - 1] = live
+    :dark | :live(_) => self = :live(live)
+  }
+}
+
+// Nothing is known of the fibers after a whole ribbon's first live one.
+fn Finding.calls_dark(self, position: Int) -> Bool {
+  match self {
+    :dark => true
+    :live(first) => first.fiber is :in_ribbon(end) and position < end.position
+    :loose(fibers) => 1 <= position <= fibers.size and fibers[position - 1] is none
+  }
+}
+
+// Asks about every ribbon, whether or not it has a route, and about these tube fibers. It never
+// asks about a fiber that doesn't exist.
+fn ask<E>(
+  job: Job,
+  broken_out: Set<Int>,
+  ends: Set<TubeFiber>,
+  lookup: readonly fn(Fiber) -> Status fails E,
+) -> Survey fails E {
+  claim if succeeds {
+    result.covers(job, broken_out)
+  } else {
+    any fiber: Fiber { job.has(fiber) and not (lookup(fiber) returns _) }
+  }
+
+  // What it calls live or dark is what the lookup said.
+  claim if succeeds {
+    every end: RibbonFiber {
+      if job.has(:in_ribbon(end)) and result.at_risk(end) is some(live) {
+        lookup(live.fiber) returns :live(circuit) and circuit == live.circuit
       }
     }
   }
 
   claim if succeeds {
-    every route in job.routes {
-      if job.has(:in_tube(route.to)) and not result.tube_ends.has(route.to) {
-        lookup(:in_tube(route.to)) returns :dark
+    every end: RibbonFiber {
+      if job.has(:in_ribbon(end)) and result.calls_dark(end) {
+        lookup(:in_ribbon(end)) returns :dark
+      }
+    }
+  }
+
+  claim if succeeds {
+    every _, live in result.tube_ends {
+      lookup(live.fiber) returns :live(circuit) and circuit == live.circuit
+    }
+  }
+
+  claim if succeeds {
+    every end in ends {
+      if job.has(:in_tube(end)) and not result.tube_ends.has(end) {
+        lookup(:in_tube(end)) returns :dark
       }
     }
   }
@@ -126,7 +205,6 @@ pub fn of<E>(job: Job, broken_out: Set<Int>, lookup: readonly fn(Fiber) -> Statu
     )
   }
 
-  ends = Set.of(job.routes.map(route => route.to))
   for end in ends {
     // What it said of each tube fiber that's live.
     invariant every asked, live in tube_ends {
@@ -224,6 +302,90 @@ fn if_live<E>(fiber: Fiber, lookup: readonly fn(Fiber) -> Status fails E) -> Liv
     :dark => none
     :live(circuit) => LiveFiber { fiber, circuit }
   }
+}
+
+// Whether the lookup calls a ribbon fiber dark, and also any tube fiber that's spliced to it.
+pub spec fn counts_as_dark<E>(
+  job: Job,
+  lookup: readonly fn(Fiber) -> Status fails E,
+  end: RibbonFiber,
+) -> Bool {
+  lookup(:in_ribbon(end)) returns :dark and every route: Route {
+    if list_is_right(job) and is_made(job, route) and route.from == end {
+      lookup(:in_tube(route.to)) returns :dark
+    }
+  }
+}
+
+// Whether the lookup gives a fiber this circuit, or calls it dark and gives the circuit to a tube
+// fiber that's spliced to it.
+pub spec fn counts_as_live<E>(
+  job: Job,
+  lookup: readonly fn(Fiber) -> Status fails E,
+  live: LiveFiber,
+) -> Bool {
+  (lookup(live.fiber) returns :live(circuit) and circuit == live.circuit)
+    or (lookup(live.fiber) returns :dark and list_is_right(job) and any route: Route {
+      is_made(job, route)
+        and live.fiber == :in_ribbon(route.from)
+        and lookup(:in_tube(route.to)) returns :live(circuit)
+        and circuit == live.circuit
+    })
+}
+
+// Whether this is an earlier survey, with its live tube fibers followed along these routes.
+spec fn Survey.follows(self, asked: Survey, made: [Route]) -> Bool {
+  identical(@tube_ends, asked.tube_ends)
+    and @ribbons.size == asked.ribbons.size
+    and (every at, found in @ribbons { found.has_shape_of(asked.ribbons[at]) })
+    and (every end: RibbonFiber {
+      if @calls_dark(end) {
+        asked.calls_dark(end)
+          and every route in made { route.from != end or not @tube_ends.has(route.to) }
+      }
+    })
+    and every end: RibbonFiber {
+      if @at_risk(end) is some(live) {
+        asked.at_risk(end) == live or any route in made {
+          route.from.ribbon == end.ribbon
+            and (route.from == end or @ribbons[end.ribbon - 1] is :live(_))
+            and live.fiber == :in_ribbon(route.from)
+            and asked.calls_dark(route.from)
+            and @tube_ends.get(route.to) is some(far)
+            and far.circuit == live.circuit
+        }
+      }
+    }
+}
+
+proof fn still_covers(found: Survey, asked: Survey, made: [Route], job: Job, broken_out: Set<Int>) {
+  require asked.covers(job, broken_out), found.follows(asked, made)
+  require every route in made { job.has(:in_ribbon(route.from)) }
+  claim found.covers(job, broken_out)
+
+  prove every at, finding in found.ribbons { finding.suits(job, broken_out, at + 1) } by {
+    match finding {
+      :dark => {}
+      :live(live) => prove found.at_risk(RibbonFiber { ribbon: at + 1, position: 1 }) == live
+      :loose(fibers) => prove every index, fiber in fibers {
+        if fiber is some(live) {
+          found.at_risk(RibbonFiber { ribbon: at + 1, position: index + 1 }) == live
+            and live.fiber == :in_ribbon(RibbonFiber { ribbon: at + 1, position: index + 1 })
+        }
+      }
+    }
+  }
+}
+
+spec fn Finding.has_shape_of(self, other: Finding) -> Bool {
+  match other {
+    :loose(before) => self is :loose(fibers) and fibers.size == before.size
+    :dark | :live(_) => self is not :loose(_)
+  }
+}
+
+pub spec fn Survey.calls_dark(self, end: RibbonFiber) -> Bool {
+  @ribbons.get(end.ribbon - 1) is some(found) and found.calls_dark(end.position)
 }
 
 // Returns the live fiber that would be cut to splice a ribbon fiber. Any splice cuts the whole of a

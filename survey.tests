@@ -1,6 +1,10 @@
-import ./samples { job_of, route }
+import ./samples { fused, job_of, mass_fused, route, something_else }
 
 data RecordsDown {}
+
+fn survey_of<E>(job: Job, lookup: readonly fn(Fiber) -> Status fails E) -> Survey fails E {
+  of(job, inventory.of(job), lookup)
+}
 
 test "it finds each ribbon's first live fiber, and each route's live tube fiber" {
   job = job_of([4, 4], [4], [], [route((1, 1), (1, 1)), route((1, 2), (1, 3))])
@@ -9,7 +13,7 @@ test "it finds each ribbon's first live fiber, and each route's live tube fiber"
   in_tube = Fiber.in_tube(job.routes[1].to)
 
   found =
-    of(job, Set(), fiber => if [third, last, in_tube].has(fiber) { :live("C-1") } else { :dark })
+    survey_of(job, fiber => if [third, last, in_tube].has(fiber) { :live("C-1") } else { :dark })
   expect found.ribbons == [:dark, :live(LiveFiber { fiber: third, circuit: "C-1" })]
   expect found.tube_ends
     == Map.of_pairs([(job.routes[1].to, LiveFiber { fiber: in_tube, circuit: "C-1" })])
@@ -18,7 +22,7 @@ test "it finds each ribbon's first live fiber, and each route's live tube fiber"
 test "it never asks about a fiber that doesn't exist" {
   job = job_of([2], [2], [], [route((1, 3), (1, 3)), route((2, 1), (2, 1))])
   found =
-    of(job, Set(), fiber => if job.color_of(fiber) is none { fail RecordsDown {} } else { :dark })
+    survey_of(job, fiber => if job.color_of(fiber) is none { fail RecordsDown {} } else { :dark })
   expect found.tube_ends.is_empty()
 }
 
@@ -42,7 +46,7 @@ test "it asks about each ribbon up to its first live fiber, and each route's tub
     [],
     [route((1, 4), (1, 3)), route((9, 9), (1, 1)), route((2, 1), (1, 3))],
   )
-  _ = of(job, Set(), fiber => Records.status(fiber))
+  _ = survey_of(job, fiber => Records.status(fiber))
 
   expect Records.status.calls.map(call => "{call.args.fiber}") == [
     "ribbon 1 fiber 1",
@@ -56,11 +60,28 @@ test "it asks about each ribbon up to its first live fiber, and each route's tub
 
 test "it asks about all the fibers of a ribbon that's already broken out"
     with Records = FakeRecords {} {
-  _ = of(job_of([3], [], [], []), Set.of([1]), fiber => Records.status(fiber))
+  job = job_of([3], [1], [1], [], [fused((1, 1), (1, 1), (1, 1))])
+  _ = survey_of(job, fiber => Records.status(fiber))
   expect Records.status.calls.map(call => "{call.args.fiber}")
-    == ["ribbon 1 fiber 1", "ribbon 1 fiber 2", "ribbon 1 fiber 3"]
+    == ["ribbon 1 fiber 1", "ribbon 1 fiber 2", "ribbon 1 fiber 3", "East tube 1 fiber 1"]
+}
+
+test "it asks once about each tube fiber that's spliced, unless the list is wrong"
+    with Records = FakeRecords {} {
+  existing = [mass_fused(1, 1, (1, 1)), fused((2, 1), (2, 2), (1, 2))]
+  var job = job_of([3, 2], [3, 2], [2], [route((2, 2), (1, 2))], existing)
+  var wanted: List<Text> = ["East tube 1 fiber 2"]
+  if each(false, true) {
+    job.existing.push(something_else((2, 1)))
+  } else {
+    wanted.extend(["East tube 1 fiber 1", "East tube 1 fiber 3", "East tube 2 fiber 2"])
+  }
+
+  _ = survey_of(job, fiber => Records.status(fiber))
+  asked = Records.status.calls.map(call => call.args.fiber)
+  expect asked.filter(fiber => fiber is :in_tube(_)).map(fiber => "{fiber}") == wanted
 }
 
 test "a lookup that fails isn't taken to mean dark" {
-  expect of(job_of([2], [], [], []), Set(), _ => fail RecordsDown {}) fails RecordsDown {}
+  expect survey_of(job_of([2], [], [], []), _ => fail RecordsDown {}) fails RecordsDown {}
 }

@@ -39,7 +39,9 @@ proof fn refused_routes_are_closed(job: Job, records: Map<Fiber, Status>, rows: 
   require list_is_right(job), rules.lists_each_route_once(job, rows)
   require rules.has_true_reasons(job, rows), rules.finds_the_routes_that_are_made(job, rows)
   require every row in rows {
-    if row.outcome is :unplannable(:live(live)) { not is_dark(records, live.fiber) }
+    if row.outcome is :unplannable(:live(live)) {
+      not is_dark(records, live.fiber) or is_spliced(job, live.fiber)
+    }
   }
 
   claim every row in rows {

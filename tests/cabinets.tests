@@ -1,8 +1,8 @@
 // Small cabinets, for tests to generate.
 
 import breakout {
-  ExistingSplice, Fiber, Job, MassFusion, Place, Ribbon, RibbonFiber, Route, Sheet, Tray, Tube,
-  TubeFiber,
+  ExistingSplice, Fiber, Job, MassFusion, Place, Ribbon, RibbonFiber, Route, Sheet, Status, Tray,
+  Tube, TubeFiber,
 }
 
 import ./entries { is_wrong }
@@ -26,6 +26,7 @@ pub data Cabinet {
   live_in_tube: (Small, Small)?,
   leftovers: List<Leftover> = [],
   also_live: List<(Small, Small)> = [],  // More ribbon fibers.
+  also_live_in_tubes: List<(Small, Small)> = [],
 }
 
 // Tubes 1 and 2 are in one cable, and the others are tubes 1 and 2 of another.
@@ -85,13 +86,18 @@ pub fn Cabinet.is_live(self, fiber: Fiber) -> Bool {
     :in_ribbon(end) => @also_live.any(
       ((ribbon, position)) => end == RibbonFiber { ribbon, position }
     ) or (@live_in_ribbon is some((ribbon, position)) and end == RibbonFiber { ribbon, position })
-    :in_tube(end) => @live_in_tube is some((tube, position)) and end == tube_fiber(tube, position)
+    :in_tube(end) => @also_live_in_tubes.any(
+      ((tube, position)) => end == tube_fiber(tube, position)
+    ) or (@live_in_tube is some((tube, position)) and end == tube_fiber(tube, position))
   }
 }
 
-pub fn Cabinet.plan(self) -> Sheet {
-  breakout.plan(@job(), fiber => if @is_live(fiber) { :live("C-1") } else { :dark })
+// Each live fiber has a circuit of its own, so that a mark can't pass with another's.
+pub fn Cabinet.status(self, fiber: Fiber) -> Status {
+  if @is_live(fiber) { :live("of {fiber}") } else { :dark }
 }
+
+pub fn Cabinet.plan(self) -> Sheet { breakout.plan(@job(), fiber => @status(fiber)) }
 
 // Most of a generated cabinet's leftovers miss its trays or its fibers. Here most of them hit.
 pub data Revisit {

@@ -36,7 +36,14 @@ fn cuts_nothing_live(job: Job) {
 
 // This is what lets the proofs speak for such a sheet too.
 test "the sheet is the one that a table of the lookup's answers would get" (cabinet: Cabinet) {
-  job = cabinet.job()
+  is_as_from_a_table(cabinet.job())
+}
+
+test "so is that of a cabinet that has many existing splices" (revisit: Revisit) {
+  is_as_from_a_table(revisit.cabinet().job())
+}
+
+fn is_as_from_a_table(job: Job) {
   sheet = breakout.plan(job, fiber => Records.status(fiber))
 
   answers = Map.of(Records.status.calls, call => (call.args.fiber, call.result))

@@ -5,13 +5,21 @@ import breakout { Fiber, Handling, Job, LiveFiber, Place, RibbonFiber, Route, Tu
 import ./cabinets { Cabinet, Capacity, Leftover, Revisit, Small, Wish }
 import ./entries { has_both_fibers, homes_of, is_wrong, routes_of, share_a_fiber, tube_at }
 
+// A ribbon fiber has its own circuit, or else that of the tube fiber that it's spliced to.
+fn circuit_on(cabinet: Cabinet, job: Job, end: RibbonFiber) -> Text? {
+  if cabinet.status(:in_ribbon(end)) is :live(circuit) { return circuit }
+  made = job.existing.flat_map(entry => routes_of(job, entry))
+  route = try made.first_where(route => route.from == end)
+  if cabinet.status(:in_tube(route.to)) is :live(circuit) { circuit } else { none }
+}
+
 // Whether a route could be made if the trays were large enough.
 fn is_possible(cabinet: Cabinet, job: Job, at: Size) -> Bool {
   route = job.routes[at]
   if not has_both_fibers(job, route) { return false }
   for position in 1..=job.ribbons[route.from.ribbon - 1].fibers.size {
     is_cut = position == route.from.position or homes_of(job, route.from.ribbon).is_empty()
-    if is_cut and cabinet.is_live(:in_ribbon(RibbonFiber { ..route.from, position })) {
+    if is_cut and circuit_on(cabinet, job, RibbonFiber { ..route.from, position }) is not none {
       return false
     }
   }
@@ -66,10 +74,11 @@ fn places_for(groups: [(Int, Int)], job: Job) -> List<Place> {
 // Returns a ribbon's mark, given the new splices that are made, each as its routes.
 fn mark_for(cabinet: Cabinet, job: Job, ribbon: Int, made: [List<Route>]) -> Handling {
   live = List
-    .filled_by(job.ribbons[ribbon - 1].fibers.size, at => at + 1)
-    .map(position => Fiber.in_ribbon(RibbonFiber { ribbon, position }))
-    .filter(fiber => cabinet.is_live(fiber))
-    .map(fiber => LiveFiber { fiber, circuit: "C-1" })
+    .filled_by(job.ribbons[ribbon - 1].fibers.size, at => RibbonFiber { ribbon, position: at + 1 })
+    .filter_map(end => LiveFiber {
+      fiber: :in_ribbon(end),
+      circuit: try circuit_on(cabinet, job, end),
+    })
 
   if not homes_of(job, ribbon).is_empty() { return :already_broken_out(live) }
   if live.first() is some(first) { return :live(first) }
@@ -159,7 +168,7 @@ fn agrees_with_the_model(cabinet: Cabinet) {
   // The next visit finds this one's work done, and nothing more to do.
   next = Job { ..job, existing: sheet.existing_after(job) }
   expect next.existing.size == job.existing.size + made.size
-  again = breakout.plan(next, fiber => if cabinet.is_live(fiber) { :live("C-1") } else { :dark })
+  again = breakout.plan(next, fiber => cabinet.status(fiber))
   expect again.rows.all(row => row.outcome is not :spliced(_) | :unplannable(:wrong_entry(_)))
   for (place, route) in work {
     expect again.rows.all(row => row.route != route or row.outcome == :already_spliced(place))
@@ -232,6 +241,33 @@ test "so is every way to fit the spares of a ribbon that has splices in two tray
     live_in_ribbon: (1, each(1, 2)),
     live_in_tube: none,
     leftovers: copy leftovers[..],
+  })
+}
+
+// Few of a generated cabinet's splices have a live tube end.
+test "so is every way for the ends of a ribbon's existing splices to be live" {
+  crossed: List<Wish> = [:one(1, 3, 1, 1), :one(1, 1, 1, 2), :one(1, 2, 1, 3)]
+  spliced = each(crossed, [:straight(1, 1)])
+  var in_ribbon = List<(Small, Small)>(), in_tube = List<(Small, Small)>()
+  for position in 1..=3 {
+    if each(false, true) { in_ribbon.push((1, position)) }
+    if each(false, true) { in_tube.push((1, position)) }
+  }
+
+  agrees_with_the_model(Cabinet {
+    ribbon_sizes: [4; 3],
+    tubes: [(4, true); 3],
+    capacities: [5],
+    wishes: [:straight(1, 2), :one(2, 1, 1, 1)],
+    live_in_ribbon: none,
+    live_in_tube: none,
+    leftovers: List.filled_by(spliced.size, at => Leftover {
+      tray: 1,
+      position: at + 1,
+      wish: spliced[at],
+    }),
+    also_live: in_ribbon,
+    also_live_in_tubes: in_tube,
   })
 }
 
