@@ -156,3 +156,14 @@ test "the next visit's list has the old entries as given, and then the new splic
       fused((1, 3), (1, 3), (2, 3)),
     ]
 }
+
+test "a third visit finds the splices of both earlier ones" {
+  first = job_of([4, 4, 4], [4, 4, 4], [12], straight(1, 1, 4))
+  second = Job { ..first, existing: plan(first).existing_after(first), routes: straight(2, 2, 4) }
+  third = Job { ..first, existing: plan(second).existing_after(first), routes: straight(3, 3, 4) }
+
+  expect verdicts(plan(third)) == List<Text>.filled(4, "mass 1.3")
+  expect marks(plan(third)) == ["already mass-fused", "already mass-fused", "mass-fuse whole"]
+  expect plan(third).existing_after(third)
+    == [mass_fused(1, 1, (1, 1)), mass_fused(2, 2, (1, 2)), mass_fused(3, 3, (1, 3))]
+}
