@@ -204,6 +204,11 @@ pub fn plan<E>(job: Job, status_of: readonly fn(Fiber) -> Status fails E) -> She
       == rules.fibers_to_mass_fuse(job, result.ribbons, job.ribbons.size)
   }
 
+  // The next visit's list starts with every existing splice of the job that was planned.
+  claim if succeeds {
+    every handed: Job { job.existing.is_prefix_of(result.existing_after(handed)) }
+  }
+
   existing = inventory.of(job)
   found = survey.of(job, existing, status_of)
   rows = match existing.wrong {
