@@ -72,10 +72,10 @@ Or read it as data, where a mass fusion has a row for each fiber. `ribbons` says
 A ribbon needs one position if it's to be mass-fused, and otherwise one for each of its routes that isn't already spliced, or refused for another reason. Mass fusions get room first, and then the other ribbons, by number. One that doesn't fit takes none, so a later one may get the room.
 
 ## A return visit
-List what's in the trays as the job's `existing`. If the last visit's work was done as its sheet said, `existing_after` gives you that list:
+List what's in the trays as the job's `existing`. If the last visit's work was done as its sheet said, that sheet's `existing_after()` gives you the list:
 
 ```stet
-next = Job { ..job, existing: sheet.existing_after(job), routes: wanted_now }
+next = Job { ..job, existing: sheet.existing_after(), routes: wanted_now }
 ```
 
 Or write the entries yourself:
@@ -141,6 +141,7 @@ Return visits:
 - If the list of existing splices is wrong, every route is refused for its first wrong entry, with a fault that the entry has. No ribbon is then marked as already broken out or already mass-fused, so a DO NOT CUT mark names just one live fiber.
 - If the list is right, a route is called already spliced just when an existing splice makes it, and it has that splice's place.
 - If the list is right, a ribbon is marked as already broken out just when it has an existing single fusion. It's marked as already mass-fused just when it has an existing mass fusion and no live fiber.
+- The next visit's list starts with every existing splice of the job that was planned, as you gave them.
 - Planning the same job again, with the next visit's list and the same records, orders no work. That list is only wrong if the first one was.
 
 If the lookup can answer for every fiber that the job has, you get a sheet. Planning, printing and making the next visit's list always finish, and never panic, for any job. That leaves out running out of memory, and whatever your lookup does.
@@ -150,7 +151,7 @@ If the lookup can answer for every fiber that the job has, you get a sheet. Plan
 ## What's only tested
 - That the printed sheet says what its data says. Sheets of generated cabinets, and one of 4,320 routes, are read back cell by cell. With the routes listed in a random order, each is printed once, and each new splice has one line. Turning a line's route numbers into ranges is proved to add none and lose none, but gathering its rows and writing them out is only tested.
 - Which tray and position a splice gets, including a broken-out ribbon's return to its own tray, and which ribbons get the room when it's short. Also the order of the rows within a mass fusion and after the new work, and of the live fibers in a mark. These are compared with a plain model, on generated cabinets with and without existing splices, on 4,096 ways to fit three ribbons in three trays, and on 1,296 ways to fit a ribbon's spares.
-- That the next visit's list has your old entries as you gave them, and then each new splice, in order, at the sheet's place.
+- That the next visit's list goes on with each new splice, in order, at the sheet's place.
 - Which fault is given for an entry that has several.
 - That a route which names a missing fiber changes nothing else on the sheet, such as another route's position. Generated cabinets are planned with and without each such route, and the sheets are compared.
 - The names and order of the standard colors.

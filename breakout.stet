@@ -205,9 +205,8 @@ pub fn plan<E>(job: Job, status_of: readonly fn(Fiber) -> Status fails E) -> She
   }
 
   // The next visit's list starts with every existing splice of the job that was planned.
-  claim if succeeds {
-    every handed: Job { job.existing.is_prefix_of(result.existing_after(handed)) }
-  }
+  claim if succeeds { result.existing == job.existing }
+  claim if succeeds { job.existing.is_prefix_of(result.existing_after()) }
 
   existing = inventory.of(job)
   found = survey.of(job, existing, status_of)
@@ -243,5 +242,5 @@ pub fn plan<E>(job: Job, status_of: readonly fn(Fiber) -> Status fails E) -> She
     }
   }
 
-  Sheet { ribbons, rows }
+  Sheet { ribbons, rows, existing: job.existing }
 }

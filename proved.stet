@@ -59,7 +59,7 @@ pub fn plan_again(job: Job, records: Map<Fiber, Status>) -> Sheet {
   }
 
   sheet = visit(job, records)
-  next = Job { ..job, existing: sheet.existing_after(job) }
+  next = Job { ..job, existing: sheet.existing_after() }
   again = visit(next, records)
   proof if list_is_right(job) {
     list_stays_right(next, job, sheet.rows)
@@ -73,6 +73,7 @@ pub fn plan_again(job: Job, records: Map<Fiber, Status>) -> Sheet {
 
 // This is `plan_from`, with what `plan_again` has to know of a sheet.
 fn visit(job: Job, records: Map<Fiber, Status>) -> Sheet {
+  claim if succeeds { result.existing == job.existing }
   claim if succeeds { is_sound(job, result.rows) }
   claim if succeeds { rules.gives_room_to_all_or_none(result.rows) }
   claim if succeeds { rules.refuses_room_only_when_short(job, result.rows) }

@@ -5,7 +5,7 @@ part sheet_text
 import unicode
 
 import ./color { Color }
-import ./job { ExistingSplice, Job, MassFusion, Place, Route }
+import ./job { ExistingSplice, MassFusion, Place, Route }
 import ./screening { Reason }
 import ./spans
 import ./survey { LiveFiber }
@@ -16,6 +16,8 @@ pub data Sheet {
   // One for each route: the new work by tray and position, then the routes that are already
   // spliced, and then the unplannable ones.
   rows: List<Row>,
+
+  existing: List<ExistingSplice>,  // The job's existing splices, as they were given.
 }
 
 // What the splicer does with a ribbon.
@@ -42,10 +44,10 @@ pub fn Sheet.single_fusions_saved(self) -> Size {
   @rows.count(row => row.outcome is :spliced(Joint { fusion: :mass, .. }))
 }
 
-// Returns the existing splices for the next visit's job, once this sheet's work is done: the job's
-// own as they were given, and then each new one in tray order.
-pub fn Sheet.existing_after(self, job: Job) -> List<ExistingSplice> {
-  job.existing + @rows.filter_map(new_splice)
+// Returns the existing splices for the next visit's job, once this sheet's work is done: the
+// planned job's own as they were given, and then each new one in tray order.
+pub fn Sheet.existing_after(self) -> List<ExistingSplice> {
+  @existing + @rows.filter_map(new_splice)
 }
 
 // A mass fusion is listed once, at the row of its first fiber.

@@ -221,6 +221,6 @@ test "however the routes are listed, each is printed once, and each new splice h
   expect lines.flat_map(numbers => numbers).sorted()
     == List.filled_by(job.routes.size, at => at + 1)
 
-  new_splices = sheet.existing_after(job).size - job.existing.size
+  new_splices = sheet.existing_after().size - job.existing.size
   expect lines.size == new_splices + sheet.rows.count(row => row.outcome is not :spliced(_))
 }

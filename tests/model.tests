@@ -166,7 +166,7 @@ fn agrees_with_the_model(cabinet: Cabinet) {
   expect sheet.single_fusions_saved() == fused.sum(routes => routes.size)
 
   // The next visit finds this one's work done, and nothing more to do.
-  next = Job { ..job, existing: sheet.existing_after(job) }
+  next = Job { ..job, existing: sheet.existing_after() }
   expect next.existing.size == job.existing.size + made.size
   again = breakout.plan(next, fiber => cabinet.status(fiber))
   expect again.rows.all(row => row.outcome is not :spliced(_) | :unplannable(:wrong_entry(_)))

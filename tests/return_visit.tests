@@ -22,8 +22,8 @@ test "the routes of an existing mass fusion need no room, save nothing, and foll
   expect sheet.rows.map(row => row.number) == [5, 6, 7, 8, 1, 2, 3, 4]
   expect sheet.single_fusions_saved() == 4
 
-  expect sheet.existing_after(job) == job.existing + [mass_fused(2, 2, (1, 3))]
-  next = plan(Job { ..job, existing: sheet.existing_after(job) })
+  expect sheet.existing_after() == job.existing + [mass_fused(2, 2, (1, 3))]
+  next = plan(Job { ..job, existing: sheet.existing_after() })
   expect verdicts(next) == List<Text>.filled(4, "already 1.2") + List<Text>.filled(4, "already 1.3")
   expect next.single_fusions_saved() == 0
 }
@@ -148,7 +148,7 @@ test "the next visit's list has the old entries as given, and then the new splic
   routes = straight(1, 1, 3) + [route((2, 2), (1, 4))] + straight(3, 2, 2).reversed()
   job = job_of([4, 2, 2], [4, 2], [3, 3], routes, existing)
 
-  expect plan(job).existing_after(job)
+  expect plan(job).existing_after()
     == job.existing + [
       mass_fused(3, 2, (1, 2)),
       fused((2, 2), (1, 4), (1, 3)),
@@ -159,11 +159,11 @@ test "the next visit's list has the old entries as given, and then the new splic
 
 test "a third visit finds the splices of both earlier ones" {
   first = job_of([4, 4, 4], [4, 4, 4], [12], straight(1, 1, 4))
-  second = Job { ..first, existing: plan(first).existing_after(first), routes: straight(2, 2, 4) }
-  third = Job { ..first, existing: plan(second).existing_after(first), routes: straight(3, 3, 4) }
+  second = Job { ..first, existing: plan(first).existing_after(), routes: straight(2, 2, 4) }
+  third = Job { ..first, existing: plan(second).existing_after(), routes: straight(3, 3, 4) }
 
   expect verdicts(plan(third)) == List<Text>.filled(4, "mass 1.3")
   expect marks(plan(third)) == ["already mass-fused", "already mass-fused", "mass-fuse whole"]
-  expect plan(third).existing_after(third)
+  expect plan(third).existing_after()
     == [mass_fused(1, 1, (1, 1)), mass_fused(2, 2, (1, 2)), mass_fused(3, 3, (1, 3))]
 }

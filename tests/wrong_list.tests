@@ -25,7 +25,7 @@ test "every route is unplannable for the wrong entry, and no ribbon is touched" 
   expect verdicts(sheet)
     == List<Text>.filled(4, "entry 2 of the existing splices is wrong: {fault}")
   expect marks(sheet) == ["DO NOT CUT: ribbon 1 fiber 1 carries circuit HOSP-114", "leave whole"]
-  expect sheet.existing_after(job) == job.existing
+  expect sheet.existing_after() == job.existing
 }
 
 // Returns what's said of a stray route, in a job whose third tube can't be ribbonized.
