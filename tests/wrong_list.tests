@@ -72,3 +72,37 @@ test "a right list stops nothing" {
   existing = [mass_fused(1, 1, (1, 4)), fused((2, 1), (3, 4), (1, 1)), something_else((1, 2))]
   expect verdict_with(existing) == "there's no ribbon 9 fiber 1"
 }
+
+test "the sheet begins by saying that the list is wrong, with routes or without" {
+  existing = [fused((1, 1), (1, 1), (1, 1)), mass_fused(2, 2, (1, 2)), something_else((2, 1))]
+  var job = job_of([4, 4], [4, 4], [12], [], existing)
+  expect "{breakout.plan(job, _ => :dark)}" == """
+    NO WORK: entry 3 of the existing splices is wrong: there's no tray 2
+
+    Ribbons
+    Ribbon  Work
+    1       leave whole
+    2       leave whole
+
+    Single-fusion splices saved: 0
+    """
+
+  job.routes.push(route((1, 2), (1, 2)))
+  expect "{breakout.plan(job, _ => :dark)}" == """
+    NO WORK: entry 3 of the existing splices is wrong: there's no tray 2
+
+    Ribbons
+    Ribbon  Work
+    1       leave whole
+    2       leave whole
+
+    Unplannable
+    Route  From              To                   Why
+    1      ribbon 1 fiber 2  East tube 1 fiber 2  entry 3 of the existing splices is wrong: there's no tray 2
+
+    Single-fusion splices saved: 0
+    """
+
+  job.existing.truncate(2)
+  expect "{breakout.plan(job, _ => :dark)}".starts_with("Ribbons\n")
+}
