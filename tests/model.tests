@@ -282,6 +282,13 @@ test "a list is wrong just when the model says" (revisit: Revisit, extras: [Left
     named = if row.outcome is :unplannable(:wrong_entry(wrong)) { wrong.number } else { none }
     expect named == first.map(at => at + 1)
   }
+
+  // The printed sheet says so too, whether or not there's a route to refuse.
+  if each(false, true) { job.routes.clear() }
+  expect "{breakout.plan(job, _ => :dark)}".starts_with(match first {
+    some(at) => "NO WORK: entry {at + 1} of the existing splices is wrong: "
+    none => "Ribbons\n"
+  })
 }
 
 test "any job at all gets a sheet that can be printed" (job: Job, live: List<Fiber>) {

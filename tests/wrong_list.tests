@@ -106,3 +106,23 @@ test "the sheet begins by saying that the list is wrong, with routes or without"
   job.existing.truncate(2)
   expect "{breakout.plan(job, _ => :dark)}".starts_with("Ribbons\n")
 }
+
+test "that takes one line, in a route's words, whatever a cable is called" (letters: Text) {
+  name = letters + each("", "\nTray 9", "\r", "\u{200E}", "\u{202E}", "\u{2028}")
+  var existing = [fused((1, 1), (1, 1), (1, 1)), fused((1, 2), (1, 1), (1, 2))]
+  for edit entry in existing {
+    if edit entry.kind is :single(made) { made.to.cable = name }
+  }
+
+  // The fault is a missing cable, a missing tube or a shared tube fiber, each of which has the
+  // name.
+  var job = job_of([2], [2], [2], straight(1, 1, 1), existing)
+  if each(false, true) { job.cables[name] = each(job.cables["East"], []) }
+
+  lines = "{breakout.plan(job, _ => :dark)}".lines().map(line => "{line}")
+  why = lines[lines.size - 3].strip_prefix("1      ribbon 1 fiber 1  East tube 1 fiber 1  ")
+  expect lines[..3] == ["NO WORK: {try why}", "", "Ribbons"]
+
+  job.routes.clear()
+  expect "{breakout.plan(job, _ => :dark)}".starts_with("{lines[0]}\n\nRibbons\n")
+}
