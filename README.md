@@ -105,10 +105,10 @@ Route  From              To                   Tray  Position
 Single-fusion splices saved: 0
 ```
 
-An entry is wrong if it names a tray, position or fiber that the job lacks, shares a position or fiber with an earlier entry, or is a mass fusion without a matching tube and a ribbon of two or more fibers. One wrong entry stops all work.
+An entry is wrong if it names a tray, position or fiber that the job lacks, shares a position or fiber with an earlier entry, or is a mass fusion without a matching tube and a ribbon of two or more fibers. One wrong entry stops all work. The sheet's `wrong_entry` then has its number and fault, even if the job has no routes, and the printed sheet begins with a line such as "NO WORK: entry 3 of the existing splices is wrong: there's no tray 2".
 
 ## What's proved
-These hold for every sheet that `plan` returns, as data. Its printed text is only tested.
+These hold for every sheet that `plan` returns, as data. Its printed text is only tested, except where this says otherwise.
 
 The proofs take your records not to change during the call. They can't know whether those records and your list of existing splices are true to the closure, or still will be on the day of the work.
 
@@ -138,7 +138,7 @@ Unplannable routes:
 - A route with several faults gets the first of: a wrong list of existing splices, a missing fiber, a live fiber in its ribbon, a live tube fiber, a spliced ribbon fiber, a spliced tube fiber, a clash or a repeat, and no tray room.
 
 Return visits:
-- If the list of existing splices is wrong, every route is refused for its first wrong entry, with a fault that the entry has. No ribbon is then marked as already broken out or already mass-fused, so a DO NOT CUT mark names just one live fiber.
+- The sheet has a `wrong_entry` just when the list of existing splices is wrong, and its printed text then begins with "NO WORK: ". It's the first wrong entry, with a fault that it has, and every route is refused for it. No ribbon is then marked as already broken out or already mass-fused, so a DO NOT CUT mark names just one live fiber.
 - If the list is right, a route is called already spliced just when an existing splice makes it, and it has that splice's place.
 - If the list is right, a ribbon is marked as already broken out just when it has an existing single fusion. It's marked as already mass-fused just when it has an existing mass fusion and no live fiber.
 - The next visit's list starts with every existing splice of the job that was planned, as you gave them.

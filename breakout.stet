@@ -204,6 +204,13 @@ pub fn plan<E>(job: Job, status_of: readonly fn(Fiber) -> Status fails E) -> She
       == rules.fibers_to_mass_fuse(job, result.ribbons, job.ribbons.size)
   }
 
+  // A wrong list is reported even if there's no route to refuse, and its routes get the same entry.
+  claim if succeeds { (result.wrong_entry is none) == list_is_right(job) }
+  claim if succeeds and result.wrong_entry is some(wrong) {
+    wrong.applies_to(job)
+      and every row in result.rows { row.outcome == :unplannable(:wrong_entry(wrong)) }
+  }
+
   // The next visit's list starts with every existing splice of the job that was planned.
   claim if succeeds { result.existing == job.existing }
   claim if succeeds { job.existing.is_prefix_of(result.existing_after()) }
@@ -242,5 +249,5 @@ pub fn plan<E>(job: Job, status_of: readonly fn(Fiber) -> Status fails E) -> She
     }
   }
 
-  Sheet { ribbons, rows, existing: job.existing }
+  Sheet { ribbons, rows, existing: job.existing, wrong_entry: existing.wrong }
 }

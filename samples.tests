@@ -60,7 +60,8 @@ pub fn status_in(circuits: [(Int, Int, Str)], fiber: Fiber) -> Status {
 
 // Returns what the printed sheet says to do with each ribbon.
 pub fn marks(sheet: Sheet) -> List<Text> {
-  "{sheet}".lines()[2..2 + sheet.ribbons.size].map(line => "{line["Ribbon  ".size..]}")
+  start = if sheet.wrong_entry is none { 2 } else { 4 }
+  "{sheet}".lines()[start..start + sheet.ribbons.size].map(line => "{line["Ribbon  ".size..]}")
 }
 
 // Returns what a sheet says about each route, by number: a splice as in "mass 2.1", for the first

@@ -5,6 +5,7 @@ part sheet_text
 import unicode
 
 import ./color { Color }
+import ./inventory { WrongEntry }
 import ./job { ExistingSplice, MassFusion, Place, Route }
 import ./screening { Reason }
 import ./spans
@@ -18,6 +19,7 @@ pub data Sheet {
   rows: List<Row>,
 
   existing: List<ExistingSplice>,  // The job's existing splices, as they were given.
+  wrong_entry: WrongEntry?,        // The first of those that's wrong, which stops all work.
 }
 
 // What the splicer does with a ribbon.

@@ -1,26 +1,35 @@
 // A sheet as plain text, to print and take to the cabinet.
 //
-// Cable and circuit names only appear inside tables, which replace control characters. So a name
-// with a line break in it can't pass for a line of the sheet.
+// Cable and circuit names only appear as a table writes them, with control characters replaced. So
+// a name with a line break in it can't pass for a line of the sheet.
 
 part of sheet
 
 Sheet is Shown {
   fn text(self) -> Text {
-    var sections = List<Text>()
-    if not @ribbons.is_empty() { sections.push(section("Ribbons", ribbon_table(@ribbons))) }
+    claim if @wrong_entry is not none { result.starts_with("NO WORK: ") }
 
-    for rows in @rows.chunks_by(heading_of) {
-      sections.push(match heading_of(rows[0]) {
-        :tray(tray) => section("Tray {tray}", work_table(rows))
-        :already_spliced => section("Already spliced", already_spliced_table(rows))
-        :unplannable => section("Unplannable", unplannable_table(rows))
-      })
-    }
-
-    sections.push("Single-fusion splices saved: {@single_fusions_saved()}")
-    sections.join("\n\n")
+    wrong = @wrong_entry else return @body()
+    "NO WORK: {as_in_a_table("{wrong}")}\n\n{@body()}"
   }
+}
+
+fn as_in_a_table(words: Str) -> Text { unicode.format_table([[words]], []).trim_end() }
+
+fn Sheet.body(self) -> Text {
+  var sections = List<Text>()
+  if not @ribbons.is_empty() { sections.push(section("Ribbons", ribbon_table(@ribbons))) }
+
+  for rows in @rows.chunks_by(heading_of) {
+    sections.push(match heading_of(rows[0]) {
+      :tray(tray) => section("Tray {tray}", work_table(rows))
+      :already_spliced => section("Already spliced", already_spliced_table(rows))
+      :unplannable => section("Unplannable", unplannable_table(rows))
+    })
+  }
+
+  sections.push("Single-fusion splices saved: {@single_fusions_saved()}")
+  sections.join("\n\n")
 }
 
 type Heading = tray(Int) | already_spliced | unplannable

@@ -129,6 +129,10 @@ fn mass_cells(rows: [Row]) -> List<Text> {
 
 fn prints_what_it_holds(sheet: Sheet, tray_count: Size) {
   var lines: List<List<Text>> = [["Ribbons"], ["Ribbon", "Work"]]
+  if sheet.wrong_entry is some(wrong) {
+    lines.insert(0, ["NO WORK: {reason_words(:wrong_entry(wrong))}"])
+  }
+
   for at, handling in sheet.ribbons { lines.push(["{at + 1}", handling_words(handling)]) }
 
   for tray in 1..=tray_count {

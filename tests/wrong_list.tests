@@ -1,6 +1,6 @@
 // A wrong entry in the list of existing splices stops all work.
 
-import breakout { ExistingSplice, Job }
+import breakout { ExistingSplice, Job, WrongEntry }
 
 import ../samples {
   fused, job_of, marks, mass_fused, route, something_else, status_in, straight, verdicts,
@@ -76,6 +76,9 @@ test "a right list stops nothing" {
 test "the sheet begins by saying that the list is wrong, with routes or without" {
   existing = [fused((1, 1), (1, 1), (1, 1)), mass_fused(2, 2, (1, 2)), something_else((2, 1))]
   var job = job_of([4, 4], [4, 4], [12], [], existing)
+  expect breakout.plan(job, _ => :dark).rows.is_empty()
+  expect breakout.plan(job, _ => :dark).wrong_entry
+    == WrongEntry { number: 3, fault: :no_such_tray(2) }
   expect "{breakout.plan(job, _ => :dark)}" == """
     NO WORK: entry 3 of the existing splices is wrong: there's no tray 2
 
