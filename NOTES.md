@@ -22,7 +22,7 @@
 16. Planning the same job again, with the next visit's list and the same answers from the lookup, orders no work.
 17. Adding the package to a project as README.md says passes, with no claim reported as unproved, even on a machine that has never proved it.
 18. If the list of existing splices is right, a ribbon is marked DO NOT CUT whenever either end of one of its existing splices is live.
-19. The next visit's list has every existing splice of the job that was planned.
+19. The next visit's list has every existing splice of the job that was planned, and reads back the same once it's saved.
 20. A sheet for a wrong list always says so.
 
 ## Other rules

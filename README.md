@@ -78,6 +78,22 @@ List what's in the trays as the job's `existing`. If the last visit's work was d
 next = Job { ..job, existing: sheet.existing_after(), routes: wanted_now }
 ```
 
+To keep the list until then, save it as JSON. Any list reads back the same, even a wrong one, and a file that's cut short fails to load.
+
+```stet
+import io
+import json
+
+import splicing/breakout { ExistingSplice, Sheet }
+
+fn save_list(sheet: Sheet) { io.save("closure.json", json.encode(sheet.existing_after())) }
+
+fn load_list() -> List<ExistingSplice> {
+  json.decode<List<ExistingSplice>>(io.read("closure.json"))
+}
+```
+`stet needs src/main.stet --fix` lets your program use that file. Before a release, `stet accept` records the list's format, so that no upgrade can leave your old files unreadable.
+
 Or write the entries yourself:
 
 ```stet
@@ -142,6 +158,7 @@ Return visits:
 - If the list is right, a route is called already spliced just when an existing splice makes it, and it has that splice's place.
 - If the list is right, a ribbon is marked as already broken out just when it has an existing single fusion. It's marked as already mass-fused just when it has an existing mass fusion and no live fiber.
 - The next visit's list starts with every existing splice of the job that was planned, as you gave them.
+- Any list of existing splices reads back the same from its JSON.
 - Planning the same job again, with the next visit's list and the same records, orders no work. That list is only wrong if the first one was.
 
 If the lookup can answer for every fiber that the job has, you get a sheet. Planning, printing and making the next visit's list always finish, and never panic, for any job. That leaves out running out of memory, and whatever your lookup does.
@@ -154,6 +171,7 @@ If the lookup can answer for every fiber that the job has, you get a sheet. Plan
 - That the next visit's list goes on with each new splice, in order, at the sheet's place.
 - Which fault is given for an entry that has several.
 - That a route which names a missing fiber changes nothing else on the sheet, such as another route's position. Generated cabinets are planned with and without each such route, and the sheets are compared.
+- That a saved list which is cut short fails to load.
 - The names and order of the standard colors.
 - That nothing is cut that the lookup called live, even if your records change during the call. No fiber is asked about twice, so the sheet is the one that a table of the answers would get.
 - Just which fibers the lookup is asked about, and that `plan` fails with the lookup's own failure.

@@ -3,6 +3,8 @@
 // Ribbons, tubes, trays, routes, existing splices and positions are all numbered from 1, as
 // splicers count them.
 
+import json { Json }
+
 import ./color { Color }
 
 pub data Job {
@@ -41,6 +43,11 @@ pub type SpliceKind =
 
 // A whole ribbon, fused in order to a tube.
 pub data MassFusion { ribbon: Int, cable: Text, tube: Int }
+
+// Users save their lists for months, so a change to these types has to keep the old ones readable.
+ExistingSplice is Json { is_saved = true }
+RibbonFiber is Json
+TubeFiber is Json
 
 RibbonFiber is Shown {
   fn text(self) -> Text { "ribbon {@ribbon} fiber {@position}" }

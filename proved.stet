@@ -4,6 +4,8 @@
 
 part proofs/proved
 
+import json
+
 import ./breakout {
   ExistingSplice, Fiber, Job, Joint, Place, RibbonFiber, Route, Row, Sheet, Status,
 }
@@ -69,6 +71,11 @@ pub fn plan_again(job: Job, records: Map<Fiber, Status>) -> Sheet {
   }
 
   again
+}
+
+// Any list of existing splices, right or wrong, reads back as it was saved.
+pub proof fn list_reads_back(list: List<ExistingSplice>) {
+  claim json.try_decode<List<ExistingSplice>>(json.encode(list)) == list
 }
 
 // This is `plan_from`, with what `plan_again` has to know of a sheet.

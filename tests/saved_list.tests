@@ -40,3 +40,16 @@ test "three visits get the same sheets if the list is saved between them" {
 
   expect job.existing.size == 3
 }
+
+test "a list that was saved earlier still opens, unless it's cut short" {
+  saved = `[{"place":{"tray":1,"position":1},"kind":{"single":{"from":{"ribbon":1,"position":2},`
+    + `"to":{"cable":"East","tube":3,"position":4}}}},`
+    + `{"place":{"tray":1,"position":2},"kind":{"mass":{"ribbon":2,"cable":"East","tube":1}}},`
+    + `{"place":{"tray":2,"position":1},"kind":"other"}]`
+
+  expect json.decode<List<ExistingSplice>>(saved)
+    == [fused((1, 2), (3, 4), (1, 1)), mass_fused(2, 1, (1, 2)), something_else((2, 1))]
+  for size in 0..saved.size {
+    expect json.try_decode<List<ExistingSplice>>(saved[..size]) is none
+  }
+}
