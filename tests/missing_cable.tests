@@ -1,0 +1,43 @@
+// A cable that the job lacks is reported by its name, with every character in plain view.
+
+import breakout { ExistingSplice, MassFusion, Route }
+
+import ../samples { job_of, route, something_else, straight, verdicts }
+
+fn route_to(cable: Str, position: Int) -> Route {
+  var wanted = route((1, position), (1, 4))
+  wanted.to.cable = cable
+  wanted
+}
+
+fn mass_fused_to(cable: Str) -> ExistingSplice {
+  ExistingSplice { ..something_else((1, 1)), kind: :mass(MassFusion { ribbon: 1, cable, tube: 1 }) }
+}
+
+test "a route to a missing cable names it, unless its ribbon fiber is missing too" {
+  routes = straight(1, 1, 3) + [
+    route_to("East\u{200E}", 4),
+    route_to("East ", 4),
+    route_to("Eats", 4),
+    route((1, 4), (2, 4)),
+    route_to("Eats", 5),
+  ]
+
+  sheet = breakout.plan(job_of([4], [4], [12], routes), _ => :dark)
+  expect verdicts(sheet)[..3] == ["single 1.1", "single 1.2", "single 1.3"]
+  expect "{sheet}".split_text("\n\n").get(2) == """
+    Unplannable
+    Route  From              To                    Why
+    4      ribbon 1 fiber 4  East tube 1 fiber 4   there's no cable named "East<U+200E>"
+    5      ribbon 1 fiber 4  East  tube 1 fiber 4  there's no cable named "East "
+    6      ribbon 1 fiber 4  Eats tube 1 fiber 4   there's no cable named "Eats"
+    7      ribbon 1 fiber 4  East tube 2 fiber 4   there's no East tube 2 fiber 4
+    8      ribbon 1 fiber 5  Eats tube 1 fiber 4   there's no ribbon 1 fiber 5
+    """
+}
+
+test "so does an existing splice" {
+  job = job_of([4], [4], [12], [], [mass_fused_to("East\n")])
+  expect "{breakout.plan(job, _ => :dark)}".lines()[0]
+    == `NO WORK: entry 1 of the existing splices is wrong: there's no cable named "East<U+000A>"`
+}
