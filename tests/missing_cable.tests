@@ -41,3 +41,42 @@ test "so does an existing splice" {
   expect "{breakout.plan(job, _ => :dark)}".lines()[0]
     == `NO WORK: entry 1 of the existing splices is wrong: there's no cable named "East<U+000A>"`
 }
+
+// Spells a character as README.md says, without the package's way of writing a number.
+fn spelling(letter: Char) -> Text {
+  if letter is ' '..='~' { return "{letter}" }
+
+  var digits: Text = "", left = Int(letter)
+  while left > 0 or digits.size < 4 {
+    digits.insert(0, "0123456789ABCDEF"[left % 16..left % 16 + 1])
+    left /= 16
+  }
+
+  "<U+{digits}>"
+}
+
+test "any missing cable's name is printed with no character hidden" (letters: Text) {
+  name = letters + each("", "\u{0}\u{1F} ~\u{7F}", "\"Ö\u{A0}\u{200B}", "\u{1F600}\u{10FFFF}")
+  words = "there's no cable named \"{name.char_list().map(spelling).join("")}\""
+
+  // It's named by a route, an existing single fusion or an existing mass fusion.
+  wanted = route_to(name, 1)
+  single = ExistingSplice { ..something_else((1, 1)), kind: :single(wanted) }
+  var job = job_of(
+    [4],
+    [4],
+    [12],
+    [wanted],
+    each<List<ExistingSplice>>([], [single], [mass_fused_to(name)]),
+  )
+  job.cables = Map.of_pairs([("{name} 2", job.cables["East"])])
+
+  printed = "{breakout.plan(job, _ => :dark)}"
+  expect printed.ends_with(" {words}\n\nSingle-fusion splices saved: 0")
+  expect job.existing.is_empty() or printed.lines()[0].ends_with(": {words}")
+}
+
+test "a cable that the job has isn't called missing, even if it has no tubes" {
+  sheet = breakout.plan(job_of([4], [], [12], straight(1, 1, 1)), _ => :dark)
+  expect verdicts(sheet) == ["there's no East tube 1 fiber 1"]
+}
