@@ -26,6 +26,7 @@
 20. A sheet for a wrong list always says so.
 
 ## Other rules
+- A missing cable's name is quoted as it is, apart from the characters that are shown by their codes, in four or more upper-case hex digits. So a quotation mark in it isn't escaped. An existing splice's fault has the same words, and no other name on the sheet is shown that way.
 - A mass fusion takes one position in a tray. So a tray that's rated in fibers ("144 mass-fused") has to be declared by its positions (12).
 - A mass fusion saves all the single fusions that it replaces, so 12 for a ribbon of 12.
 - A matching tube has exactly the ribbon's fiber count, and can be ribbonized. So two ribbons of 12 that fill a tube of 24 are broken out.
@@ -33,7 +34,7 @@
 - A route that names a missing fiber, at either end, is reported for that fiber. It clashes with no route, and is never named as the other route of a clash. The others are planned as if it weren't listed, and keep their numbers.
 - If two different routes whose fibers all exist name one fiber, both are refused, even if one of them is refused for a live fiber. A route that's only repeated is planned once.
 - An entry in the list of existing splices is wrong if it names a tray, position or fiber that the job lacks, shares a position or fiber with an earlier entry, or is a mass fusion without a matching tube and a ribbon of two or more fibers. Every route is then unplannable, even one that names a missing fiber, with the first wrong entry's number and what's wrong with it. None of the list is believed, so every ribbon is "leave whole", or DO NOT CUT for its first live fiber. The "NO WORK" line writes a cable's name as the tables do, so a line break in one can't split it.
-- An entry with several faults gets the first of: a missing tray, a missing position, a missing ribbon fiber, a missing tube fiber, a mass fusion of one fiber, a tube that doesn't match, a shared position, and a shared fiber. A mass fusion whose ribbon or tube is missing is reported for fiber 1 of it.
+- An entry with several faults gets the first of: a missing tray, a missing position, a missing ribbon fiber, a missing tube fiber, a mass fusion of one fiber, a tube that doesn't match, a shared position, and a shared fiber. A mass fusion whose ribbon or tube is missing is reported for fiber 1 of it, unless the whole cable is missing.
 - A route that an existing splice makes is already spliced, even if it's live, listed twice or in a clash. It needs no room, and saves nothing.
 - Any other route that needs a spliced fiber is unplannable, as "ribbon 1 fiber 3 is already spliced at tray 1 position 4". If both ends are spliced, the ribbon fiber is named. It still clashes with other routes.
 - A ribbon with an existing single fusion is marked "already broken out", whether or not it gets new splices, followed by DO NOT CUT and each of its live fibers, in order, if it has any. Its dark spares can be spliced, and a route from a live fiber is refused for that fiber's own circuit.

@@ -62,7 +62,8 @@ Or read it as data, where a mass fusion has a row for each fiber. `ribbons` says
 | Reason | Meaning |
 |-|-|
 | `:wrong_entry(wrong)` | Existing splice `wrong.number` is the first that's wrong, as `wrong.fault` says. Every route gets this reason. |
-| `:no_such_fiber(fiber)` | The job has no such ribbon, cable, tube or position. The other routes are planned as if this one weren't listed. |
+| `:no_such_fiber(fiber)` | The job has no such ribbon, tube or position. The other routes are planned as if this one weren't listed. |
+| `:no_such_cable(name)` | The job has no cable of that name. It's printed as in `there's no cable named "East<U+200E>"`, with each character outside ASCII's space to tilde shown by its code. In every other rule it's a missing tube fiber. |
 | `:live(live)` | A fiber in the route's ribbon, or its tube fiber, carries `live.circuit`. In a ribbon that's already broken out, only the route's own fiber counts. |
 | `:spliced_fiber(fiber, place)` | The existing splice at that place takes one of its fibers somewhere else. |
 | `:conflicts_with(number)` | That route takes one of the same fibers somewhere else. |
@@ -121,7 +122,7 @@ Route  From              To                   Tray  Position
 Single-fusion splices saved: 0
 ```
 
-An entry is wrong if it names a tray, position or fiber that the job lacks, shares a position or fiber with an earlier entry, or is a mass fusion without a matching tube and a ribbon of two or more fibers. One wrong entry stops all work. The sheet's `wrong_entry` then has its number and fault, even if the job has no routes, and the printed sheet begins with a line such as "NO WORK: entry 3 of the existing splices is wrong: there's no tray 2".
+An entry is wrong if it names a tray, position, cable or fiber that the job lacks, shares a position or fiber with an earlier entry, or is a mass fusion without a matching tube and a ribbon of two or more fibers. One wrong entry stops all work. The sheet's `wrong_entry` then has its number and fault, even if the job has no routes, and the printed sheet begins with a line such as "NO WORK: entry 3 of the existing splices is wrong: there's no tray 2".
 
 ## What's proved
 These hold for every sheet that `plan` returns, as data. Its printed text is only tested, except where this says otherwise.
@@ -149,7 +150,7 @@ Ribbons:
 - The count of single fusions saved is the number of fibers in the ribbons that are marked to be mass-fused.
 
 Unplannable routes:
-- The reason is true: the fiber is missing, the circuit is live, the fiber is spliced at that place, the other route does clash or is the same, or the sheet leaves fewer positions free than the ribbon needs.
+- The reason is true: the fiber or its cable is missing, the circuit is live, the fiber is spliced at that place, the other route does clash or is the same, or the sheet leaves fewer positions free than the ribbon needs.
 - A route from a broken-out ribbon is never refused because another of that ribbon's fibers is live.
 - A route with several faults gets the first of: a wrong list of existing splices, a missing fiber, a live fiber in its ribbon, a live tube fiber, a spliced ribbon fiber, a spliced tube fiber, a clash or a repeat, and no tray room.
 
@@ -172,6 +173,7 @@ If the lookup can answer for every fiber that the job has, you get a sheet. Plan
 - Which fault is given for an entry that has several.
 - That a route which names a missing fiber changes nothing else on the sheet, such as another route's position. Generated cabinets are planned with and without each such route, and the sheets are compared.
 - That a saved list which is cut short fails to load.
+- That a missing cable's name is printed with no character hidden, on generated names.
 - The names and order of the standard colors.
 - That nothing is cut that the lookup called live, even if your records change during the call. No fiber is asked about twice, so the sheet is the one that a table of the answers would get.
 - Just which fibers the lookup is asked about, and that `plan` fails with the lookup's own failure.

@@ -152,6 +152,8 @@ pub fn plan<E>(job: Job, status_of: readonly fn(Fiber) -> Status fails E) -> She
         row.outcome is :already_spliced(_)
       } else if not job.has(:in_ribbon(row.route.from)) {
         row.outcome is :unplannable(:no_such_fiber(:in_ribbon(_)))
+      } else if not job.cables.has(row.route.to.cable) {
+        row.outcome is :unplannable(:no_such_cable(_))
       } else if not job.has(:in_tube(row.route.to)) {
         row.outcome is :unplannable(:no_such_fiber(:in_tube(_)))
       } else if result.ribbons[row.route.from.ribbon - 1] is :live(live) {

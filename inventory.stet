@@ -2,6 +2,7 @@
 
 import ./fusion { has_matching_tube }
 import ./job { ExistingSplice, Fiber, Job, Place, Route, Tube }
+import ./quoting { quoted }
 
 // The number is the entry's place in the job's list of existing splices.
 pub data WrongEntry { number: Int, fault: Fault }
@@ -9,6 +10,7 @@ pub data WrongEntry { number: Int, fault: Fault }
 pub type Fault =
   | no_such_tray(Int)
   | no_such_position(Place)
+  | no_such_cable(Text)
   | no_such_fiber(Fiber)
   | ribbon_of_one             // It's a mass fusion, but its ribbon has only one fiber.
   | tube_doesnt_match         // It's a mass fusion, but its tube couldn't take that ribbon whole.
@@ -24,6 +26,7 @@ Fault is Shown {
     match self {
       :no_such_tray(tray) => "there's no tray {tray}"
       :no_such_position(place) => "there's no tray {place.tray} position {place.position}"
+      :no_such_cable(name) => "there's no cable named {quoted(name)}"
       :no_such_fiber(fiber) => "there's no {fiber}"
       :ribbon_of_one => "a mass fusion needs a ribbon of two or more fibers"
       :tube_doesnt_match => "a mass fusion needs a tube of its ribbon's size that can be ribbonized"
@@ -195,7 +198,11 @@ fn own_fault(job: Job, splice: ExistingSplice) -> Fault? {
   from = Fiber.in_ribbon(route.from)
   to = Fiber.in_tube(route.to)
   if job.color_of(from) is none { return :no_such_fiber(from) }
-  if job.color_of(to) is none { return :no_such_fiber(to) }
+  if job.color_of(to) is none {
+    cable = route.to.cable
+    return if job.cables.has(cable) { :no_such_fiber(to) } else { :no_such_cable(cable) }
+  }
+
   if splice.kind is not :mass(_) { return none }
 
   size = job.ribbons[route.from.ribbon - 1].fibers.size
@@ -311,7 +318,12 @@ spec fn Fault.is_true_of(
   match self {
     :no_such_tray(tray) => tray == splice.place.tray and not (1 <= tray <= job.trays.size)
     :no_such_position(place) => place == splice.place and not place.is_in(job.trays)
-    :no_such_fiber(fiber) => not job.has(fiber) and match splice.kind {
+    :no_such_cable(name) => not job.cables.has(name) and match splice.kind {
+      :single(route) => name == route.to.cable
+      :mass(fusion) => name == fusion.cable
+      :other => false
+    }
+    :no_such_fiber(fiber) => not job.has(fiber) and job.has_cable_of(fiber) and match splice.kind {
       :single(_) => takes(job, splice, fiber)
       :mass(fusion) =>
         fiber == :in_ribbon(fusion.route_at(1).from) or fiber == :in_tube(fusion.route_at(1).to)

@@ -113,6 +113,11 @@ pub spec fn Job.has(self, fiber: Fiber) -> Bool {
   }
 }
 
+// There's only one ribbon cable, which every job has.
+pub spec fn Job.has_cable_of(self, fiber: Fiber) -> Bool {
+  if fiber is :in_tube(end) { @cables.has(end.cable) } else { true }
+}
+
 // A ribbon that doesn't exist has no fibers.
 pub spec fn Job.ribbon_size(self, ribbon: Int) -> Int {
   if 1 <= ribbon <= @ribbons.size { @ribbons[ribbon - 1].fibers.size } else { 0 }

@@ -48,6 +48,8 @@ pub spec fn has_its_first_fault(job: Job, survey: Survey, row: Row) -> Bool {
     row.outcome is :already_spliced(_)
   } else if not job.has(:in_ribbon(from)) {
     row.outcome is :unplannable(:no_such_fiber(:in_ribbon(_)))
+  } else if not job.cables.has(to.cable) {
+    row.outcome is :unplannable(:no_such_cable(_))
   } else if not job.has(:in_tube(to)) {
     row.outcome is :unplannable(:no_such_fiber(:in_tube(_)))
   } else if survey.at_risk(from) is some(live) {

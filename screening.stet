@@ -2,11 +2,13 @@
 
 import ./inventory { Inventory, WrongEntry, is_broken_out, takes }
 import ./job { Fiber, Job, Place, Route }
+import ./quoting { quoted }
 import ./survey { LiveFiber, Survey }
 
 // Why a route is unplannable.
 pub type Reason =
   | wrong_entry(WrongEntry)  // The list of existing splices is wrong, so no route is planned.
+  | no_such_cable(Text)      // Its tube fiber is missing, since the job has no cable of this name.
   | no_such_fiber(Fiber)
   | live(LiveFiber)              // Making the route would cut this fiber.
   | spliced_fiber(Fiber, Place)  // An existing splice takes one of its fibers somewhere else.
@@ -18,6 +20,7 @@ Reason is Shown {
   fn text(self) -> Text {
     match self {
       :wrong_entry(wrong) => "{wrong}"
+      :no_such_cable(name) => "there's no cable named {quoted(name)}"
       :no_such_fiber(fiber) => "there's no {fiber}"
       :live(live) => "{live}"
       :spliced_fiber(fiber, place) =>
@@ -101,7 +104,10 @@ fn find_obstacle(job: Job, existing: Inventory, survey: Survey, at: Size) -> Rea
   from = Fiber.in_ribbon(route.from)
   to = Fiber.in_tube(route.to)
   if job.color_of(from) is none { return :no_such_fiber(from) }
-  if job.color_of(to) is none { return :no_such_fiber(to) }
+  if job.color_of(to) is none {
+    cable = route.to.cable
+    return if job.cables.has(cable) { :no_such_fiber(to) } else { :no_such_cable(cable) }
+  }
 
   if survey.find_at_risk(route.from) is some(live) { return :live(live) }
   if survey.tube_ends.get(route.to) is some(live) { return :live(live) }
@@ -185,8 +191,10 @@ fn find_clashes(routes: [Route], fibers: [Fiber], strays: [Bool]) -> List<Reason
 pub spec fn Reason.applies_to(self, job: Job, at: Int) -> Bool {
   route = job.routes.get(at) else return false
   match self {
-    :no_such_fiber(fiber) =>
-      not job.has(fiber) and (fiber == :in_ribbon(route.from) or fiber == :in_tube(route.to))
+    :no_such_cable(name) => name == route.to.cable and not job.cables.has(name)
+    :no_such_fiber(fiber) => not job.has(fiber)
+      and job.has_cable_of(fiber)
+      and (fiber == :in_ribbon(route.from) or fiber == :in_tube(route.to))
     :live(live) => job.has(live.fiber) and match live.fiber {
       :in_ribbon(end) => end == route.from
         or (end.ribbon == route.from.ribbon and not is_broken_out(job.existing, end.ribbon))
@@ -209,6 +217,8 @@ pub spec fn first_obstacle(job: Job, existing: Inventory, survey: Survey, at: In
   route = try job.routes.get(at)
   if not job.has(:in_ribbon(route.from)) {
     :no_such_fiber(:in_ribbon(route.from))
+  } else if not job.cables.has(route.to.cable) {
+    :no_such_cable(route.to.cable)
   } else if not job.has(:in_tube(route.to)) {
     :no_such_fiber(:in_tube(route.to))
   } else if survey.at_risk(route.from) is some(live) {

@@ -57,6 +57,7 @@ fn fault_words(fault: Fault) -> Text {
   match fault {
     :no_such_tray(tray) => "there's no tray {tray}"
     :no_such_position(place) => "there's no tray {place.tray} position {place.position}"
+    :no_such_cable(name) => "there's no cable named \"{name}\""
     :no_such_fiber(fiber) => "there's no {fiber_words(fiber)}"
     :ribbon_of_one => "a mass fusion needs a ribbon of two or more fibers"
     :tube_doesnt_match => "a mass fusion needs a tube of its ribbon's size that can be ribbonized"
@@ -69,6 +70,7 @@ fn reason_words(reason: Reason) -> Text {
   match reason {
     :wrong_entry(wrong) =>
       "entry {wrong.number} of the existing splices is wrong: {fault_words(wrong.fault)}"
+    :no_such_cable(name) => "there's no cable named \"{name}\""
     :no_such_fiber(fiber) => "there's no {fiber_words(fiber)}"
     :live(live) => live_words(live)
     :spliced_fiber(fiber, place) =>

@@ -22,7 +22,7 @@ test "a route to a misspelled cable blocks nothing, and the real routes still cl
 
   expect sheet.ribbons == [:break_out]
   expect verdicts(sheet) == [
-    "there's no Esat tube 1 fiber 1",
+    `there's no cable named "Esat"`,
     "single 1.1",
     "route 4 wants one of the same fibers",
     "route 3 wants one of the same fibers",
