@@ -1,22 +1,7 @@
 #!/bin/sh
 # Follows README.md from a user's project, and replaces an older copy of the package in another.
 # Run it from the package's folder. It takes a few minutes, and needs the history in git.
-. slow/helpers/projects.sh
-
-# Prints a block of README.md, given its language and its number among the blocks in that language.
-readme_block() {
-  awk -v opener="\`\`\`$1" -v wanted="$2" '
-    /^```/ { inside = ($0 == opener && ++seen == wanted); next }
-    inside
-  ' "$package/README.md"
-}
-
-# Builds the project, and expects it to print the sheet that has this number in README.md.
-expect_sheet() {
-  stet build
-  tmp/main > "$scratch/sheet"
-  readme_block text "$1" | diff - "$scratch/sheet"
-}
+. test/helpers/projects.sh
 
 echo "The first example prints its sheet, and the project and its packages are proved."
 new_project example

@@ -26,3 +26,18 @@ expect_add_passes() {
     exit 1
   fi
 }
+
+# Prints a block of README.md, given its language and its number among the blocks in that language.
+readme_block() {
+  awk -v opener="\`\`\`$1" -v wanted="$2" '
+    /^```/ { inside = ($0 == opener && ++seen == wanted); next }
+    inside
+  ' "$package/README.md"
+}
+
+# Builds the project, and expects it to print the sheet that has this number in README.md.
+expect_sheet() {
+  stet build
+  tmp/main > "$scratch/sheet"
+  readme_block text "$1" | diff - "$scratch/sheet"
+}
