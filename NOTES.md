@@ -1,7 +1,7 @@
 # Notes
 
 ## Open questions about the spec
-- What should a mass fusion's Route cell say when other routes are listed among its own? The ticket asks for "the range of its route numbers", but "1-7" for routes 1, 2, 5 and 7 would also name routes 3, 4 and 6, against rules 2 and 9. So it prints "1-2, 5, 7", still on one line. Is that the form that you want?
+- What if the invisible character is in the job's own name for a cable, and a route spells it plainly? The sheet then says `there's no cable named "East"`, which is true, but the To column shows the job's cable as East too. The ticket keeps that column as it is, so I left this. Should the reason also list the names that the job has?
 
 ## Rules that must always hold
 1. No live fiber is cut, in a ribbon or in a tube. A ribbon with one is never cut or broken out, and only gets new splices if it's already broken out. A route that needs such a cut is reported as unplannable.

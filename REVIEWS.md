@@ -1,4 +1,5 @@
 # Reviews
+The owner has answered questions 1 to 13. The package was changed for 5, 8, 9 and 12, and for the first half of 2. The rest are settled as it answers them.
 
 ## 2027-01-07, at e6126fd
 No bug found.
