@@ -31,6 +31,7 @@ fn spans_of(numbers: [Int]) -> List<Span> {
       any span in spans { span.has(done) }
     }
 
+    // No span is empty, so one that's extended has its new last number.
     invariant every span in spans { span.first <= span.last }
 
     if edit spans.last() is some(span) and span.last.checked_add(1) == number {

@@ -88,6 +88,7 @@ fn Survey.follow(edit self, made: [Route]) {
   claim @follows(old self, made)
 
   for at, route in made {
+    // The splices so far have been followed, and a later one can only make more fibers live.
     invariant @follows(old self, made[..at])
 
     live = @tube_ends.get(route.to) else continue
