@@ -214,7 +214,7 @@ pub fn plan<E>(job: Job, status_of: readonly fn(Fiber) -> Status fails E) -> She
   }
 
   // The next visit's list starts with every existing splice of the job that was planned.
-  claim if succeeds { result.existing == job.existing }
+  claim if succeeds { result.existing_before == job.existing }
   claim if succeeds { job.existing.is_prefix_of(result.existing_after()) }
 
   existing = inventory.of(job)
@@ -251,5 +251,5 @@ pub fn plan<E>(job: Job, status_of: readonly fn(Fiber) -> Status fails E) -> She
     }
   }
 
-  Sheet { ribbons, rows, existing: job.existing, wrong_entry: existing.wrong }
+  Sheet { ribbons, rows, existing_before: job.existing, wrong_entry: existing.wrong }
 }

@@ -80,7 +80,7 @@ pub proof fn list_reads_back(list: List<ExistingSplice>) {
 
 // This is `plan_from`, with what `plan_again` has to know of a sheet.
 fn visit(job: Job, records: Map<Fiber, Status>) -> Sheet {
-  claim if succeeds { result.existing == job.existing }
+  claim if succeeds { result.existing_before == job.existing }
   claim if succeeds { is_sound(job, result.rows) }
   claim if succeeds { rules.gives_room_to_all_or_none(result.rows) }
   claim if succeeds { rules.refuses_room_only_when_short(job, result.rows) }

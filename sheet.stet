@@ -18,8 +18,8 @@ pub data Sheet {
   // spliced, and then the unplannable ones.
   rows: List<Row>,
 
-  existing: List<ExistingSplice>,  // The job's existing splices, as they were given.
-  wrong_entry: WrongEntry?,        // The first of those that's wrong, which stops all work.
+  existing_before: List<ExistingSplice>,  // The job's existing splices, as they were given.
+  wrong_entry: WrongEntry?,               // The first of those that's wrong, which stops all work.
 }
 
 // What the splicer does with a ribbon.
@@ -49,7 +49,7 @@ pub fn Sheet.single_fusions_saved(self) -> Size {
 // Returns the existing splices for the next visit's job, once this sheet's work is done: the
 // planned job's own as they were given, and then each new one in tray order.
 pub fn Sheet.existing_after(self) -> List<ExistingSplice> {
-  @existing + @rows.filter_map(new_splice)
+  @existing_before + @rows.filter_map(new_splice)
 }
 
 // A mass fusion is listed once, at the row of its first fiber.
