@@ -133,7 +133,7 @@ Live fibers:
 - Both ends of every new splice are dark.
 - A ribbon with a live fiber is never marked to be fused or broken out. It gets no new splice, unless it's already broken out.
 - A ribbon is marked DO NOT CUT just when it has a live fiber. The mark names its first live fiber, or all of them if it's marked as already broken out, with the right circuits.
-- If the list of existing splices is right, a ribbon is marked DO NOT CUT whenever either end of one of its existing splices is live. The fiber is named with its own circuit if the lookup gives it one, and otherwise with its tube fiber's.
+- If the list of existing splices is right, a ribbon is marked DO NOT CUT whenever either end of one of its existing splices is live. A ribbon fiber that's named has its own circuit if the lookup gives it one, and otherwise its tube fiber's.
 
 New splices:
 - Every route is on the sheet exactly once, and no fiber is spliced twice.
