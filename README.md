@@ -177,7 +177,7 @@ If the lookup can answer for every fiber that the job has, you get a sheet. Plan
 - The names and order of the standard colors.
 - That nothing is cut that the lookup called live, even if your records change during the call. No fiber is asked about twice, so the sheet is the one that a table of the answers would get.
 - Just which fibers the lookup is asked about, and that `plan` fails with the lookup's own failure.
-- That adding the package to a new project passes. The whole add takes over a minute, which is too long to run with every change, so test/add.sh runs in its place. On an empty cache, it adds a copy that lacks the lines `must not panic` and `must terminate`, builds the first example, and saves and loads a list as above. `stet prove` proves the same claims for an unknown lookup, and the script checks that none needed a saved search. **That misses the add's own search for the proofs,** which could fail where `stet prove` succeeds, and its own check of those two lines. So run slow/add.sh, which is the whole add, by hand after a change to code or proofs.
+- That adding the package to a new project passes. The whole add usually takes over a minute, which is too long to run with every change, so test/add.sh runs in its place. On an empty cache, it adds a copy that lacks the lines `must not panic` and `must terminate`, builds the first example, and saves and loads a list as above. `stet prove` proves the same claims for an unknown lookup, and the script checks that none needed a saved search. **That misses the add's own search for the proofs,** which could fail where `stet prove` succeeds, and its own check of those two lines. So run slow/add.sh, which is the whole add, by hand after a change to code or proofs.
 - That a project which has added the package can be proved, prints both sheets above, and can replace an older copy (slow/use_from_a_project.sh, which is also run by hand).
 
 Tests also plan a cable of 6,912 fibers, and a return visit to one. No rule rests on a check at run time.
