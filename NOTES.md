@@ -1,33 +1,22 @@
 # Notes
 
-## Open questions about the spec
-- What if the invisible character is in the job's own name for a cable, and a route spells it plainly? The sheet then says `there's no cable named "East"`, which is true, but the To column shows the job's cable as East too. The ticket keeps that column as it is, so I left this. Should the reason also list the names that the job has?
-
 ## Rules that must always hold
-1. No live fiber is cut, in a ribbon or in a tube. A ribbon with one is never cut or broken out, and only gets new splices if it's already broken out. A route that needs such a cut is reported as unplannable.
-2. Every route that I ask for is on the sheet exactly once. In print, a range counts as each route in it.
-3. No tray holds more splices than its capacity, counting the existing ones, and no two splices share a position.
+1. Nothing that the lookup called live is cut, in a ribbon or in a tube, even if the records change during the call. A ribbon with a live fiber is never cut or broken out, and only gets new splices if it's already broken out. A route that needs such a cut is reported as unplannable.
+2. A ribbon is only marked DO NOT CUT for a fiber of its own that counts as live, with the right circuit. If the list of existing splices is right, it's marked so whenever either end of one of its existing splices is live.
+3. Counting the existing splices with the new ones, no tray holds more than its capacity, no two share a position, and no fiber is spliced twice.
 4. A ribbon is mass-fused only when all of its positions land in order on one tube of its size.
-5. No fiber is spliced twice.
-6. The colors on the sheet are those of the fibers that I routed.
-7. A route is only called unplannable for a reason that's true.
-8. A ribbon is only marked DO NOT CUT for a fiber of its own that counts as live, with the right circuit.
-9. The printed sheet says what the rows say, and leaves none out. A new mass fusion's rows share one line, which covers just their routes and fibers.
-10. No job makes `plan` panic or run forever.
-11. Nothing is cut that the lookup called live, even if the records change during the call.
-12. A route that names a missing fiber never changes what the sheet says about another route.
-13. No ribbon is cut while one of its routes is unplannable for lack of room.
-14. A route is only refused for lack of room if the positions that the sheet leaves free are fewer than its ribbon needs.
-15. A new splice never takes a position or a fiber that an existing one has.
-16. Planning the same job again, with the next visit's list and the same answers from the lookup, orders no work.
-17. Adding the package to a project as README.md says passes, with no claim reported as unproved, even on a machine that has never proved it.
-18. If the list of existing splices is right, a ribbon is marked DO NOT CUT whenever either end of one of its existing splices is live.
-19. The next visit's list has every existing splice of the job that was planned, and reads back the same once it's saved.
-20. A sheet for a wrong list always says so.
+5. No ribbon is cut while one of its routes is unplannable for lack of room.
+6. Every route that's asked for is on the sheet exactly once, and a new splice has the colors of that route's fibers.
+7. The printed sheet says what the rows say, and leaves none out. A range counts as each route in it, and a new mass fusion's one line covers just its own routes and fibers.
+8. A route is only called unplannable for a reason that's true. For a lack of room, that means that the sheet leaves fewer positions free than its ribbon needs.
+9. A route that names a missing fiber never changes what the sheet says about another route.
+10. A sheet for a wrong list of existing splices always says so.
+11. The next visit's list has every existing splice of the job that was planned, and reads back the same once it's saved. Planning the same job again, with that list and the same answers from the lookup, orders no work.
+12. No job makes `plan` panic or run forever.
+13. Adding the package to a project as README.md says passes, with no claim reported as unproved, even on a machine that has never proved it.
 
 ## Other rules
 - A missing cable's name is quoted as it is, apart from the characters that are shown by their codes, in four or more upper-case hex digits. So a quotation mark in it isn't escaped. An existing splice's fault has the same words, and no other name on the sheet is shown that way.
-- A mass fusion takes one position in a tray. So a tray that's rated in fibers ("144 mass-fused") has to be declared by its positions (12).
 - A mass fusion saves all the single fusions that it replaces, so 12 for a ribbon of 12.
 - A matching tube has exactly the ribbon's fiber count, and can be ribbonized. So two ribbons of 12 that fill a tube of 24 are broken out.
 - A live tube fiber is never cut, so its route is unplannable. The tube's dark fibers can still be spliced.

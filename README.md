@@ -50,7 +50,7 @@ Ribbons, tubes, trays, routes, existing splices and positions are numbered from 
 | `Route` | A ribbon fiber, and the tube fiber to join it to. |
 | `ExistingSplice` | Its `place` in the trays, and its `kind`: `:single(route)`, `:mass(fusion)` for a whole ribbon and its tube, or `:other` for something that only takes its position. Leave out `existing` if the trays are empty. |
 
-The lookup answers `:dark` or `:live(circuit)`. It may read your records, even through a port, but the compiler won't let it change them. If it can't tell, have it fail: `plan` then fails in the same way, and makes no sheet.
+The lookup answers `:dark` or `:live(circuit)`. It may read your records, but the compiler won't let it change them. If it can't tell, have it fail: `plan` then fails in the same way, and makes no sheet.
 
 If your list of existing splices is right, a ribbon fiber that it joins to a live tube fiber counts as live on that circuit, in marks and reasons alike. So the lookup is asked about those tube fibers even if they have no route. If it calls both ends live, the ribbon fiber keeps its own circuit. A tube fiber only counts as live if the lookup says so of that very fiber.
 
@@ -123,6 +123,13 @@ Single-fusion splices saved: 0
 ```
 
 An entry is wrong if it names a tray, position, cable or fiber that the job lacks, shares a position or fiber with an earlier entry, or is a mass fusion without a matching tube and a ribbon of two or more fibers. One wrong entry stops all work. The sheet's `wrong_entry` then has its number and fault, even if the job has no routes, and the printed sheet begins with a line such as "NO WORK: entry 3 of the existing splices is wrong: there's no tray 2".
+
+## Limits
+- **A lookup can't call a web service or query a database,** even behind a port of your own. Load such records first, into a Map for example, and have the lookup read that.
+- **A ribbon is broken out for its good routes even if its others are refused.** One mistyped route can turn a mass fusion into single fusions, and the cut can't be undone. So mend the unplannable routes and plan again before you cut.
+- **A tray that's rated in fibers has to be declared by its positions.** One that's sold as "144 mass-fused" holds 12 fusions of 12 fibers each, so its capacity is 12.
+- **A ribbon counts as whole again if you take its last splice off the list.** The list is all that tells the package that a ribbon is broken out, so the sheet may then order a mass fusion of fibers that are already loose.
+- **Cable names have to match exactly.** A route is refused if its name for a cable differs from the job's by a space, a capital or an invisible character. The reason shows hidden characters in the route's name, but doesn't list the job's names. So if it says `there's no cable named "East"` and that looks right, the job's own name may be the one with the hidden character.
 
 ## What's proved
 These hold for every sheet that `plan` returns, as data. Its printed text is only tested, except where this says otherwise.
