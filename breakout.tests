@@ -1,3 +1,4 @@
+import ./records { live_in_ribbon, live_in_tube, sheet_for }
 import ./samples { fused, job_of, route, something_else, straight }
 
 test "the sheet is in tray order, with the unplannable routes last" {
@@ -10,14 +11,11 @@ test "the sheet is in tray order, with the unplannable routes last" {
 }
 
 test "a live ribbon isn't cut, even for a mass fusion that would fit" {
-  lit = Fiber.in_ribbon(RibbonFiber { ribbon: 1, position: each(1..=12) })
-  job = job_of([12], [12], [12], straight(1, 1, 12))
+  live = live_in_ribbon(1, each(1..=12), "911 trunk")
+  rows = sheet_for(job_of([12], [12], [12], straight(1, 1, 12)), [live]).rows
 
-  rows = plan(job, fiber => if fiber == lit { :live("911 trunk") } else { :dark }).rows
   expect rows.size == 12
-  expect rows.all(row => {
-    row.outcome == :unplannable(:live(LiveFiber { fiber: lit, circuit: "911 trunk" }))
-  })
+  expect rows.all(row => row.outcome == :unplannable(:live(live)))
 }
 
 test "a route with several faults gets the first of them" {
@@ -25,11 +23,9 @@ test "a route with several faults gets the first of them" {
   lacks_to = each(false, true)
   wanted = route((1, if lacks_from { 9 } else { 1 }), (1, if lacks_to { 9 } else { 1 }))
 
-  in_ribbon = LiveFiber { fiber: :in_ribbon(RibbonFiber { ribbon: 1, position: 2 }), circuit: "R" }
-  in_tube = LiveFiber { fiber: :in_tube(wanted.to), circuit: "T" }
-  var lit = List<LiveFiber>()
-  if each(false, true) { lit.push(in_ribbon) }
-  if each(false, true) { lit.push(in_tube) }
+  var live = List<LiveFiber>()
+  if each(false, true) { live.push(live_in_ribbon(1, 2, "R")) }
+  if each(false, true) { live.push(live_in_tube(1, wanted.to.position, "T")) }
 
   // The other route is the same, shares one end or the other, or has nothing to do with this one.
   apart = route((2, 1), (2, 1))
@@ -37,18 +33,12 @@ test "a route with several faults gets the first of them" {
     each(wanted, Route { ..wanted, to: apart.to }, Route { ..wanted, from: apart.from }, apart)
 
   // There are no trays, so there's never room.
-  sheet = plan(job_of([2, 2], [2, 2], [], [other, wanted]), fiber => {
-    if lit.first_where(live => live.fiber == fiber) is some(live) {
-      :live(live.circuit)
-    } else {
-      :dark
-    }
-  })
+  sheet = sheet_for(job_of([2, 2], [2, 2], [], [other, wanted]), live)
 
   var faults = List<Reason>()
   if lacks_from { faults.push(:no_such_fiber(:in_ribbon(wanted.from))) }
   if lacks_to { faults.push(:no_such_fiber(:in_tube(wanted.to))) }
-  for live in lit { faults.push(:live(live)) }
+  for fiber in live { faults.push(:live(fiber)) }
   if other == wanted { faults.push(:repeats(1)) }
   if other != apart { faults.push(:conflicts_with(1)) }
   faults.push(:no_tray_room)
@@ -57,13 +47,12 @@ test "a route with several faults gets the first of them" {
 }
 
 test "the sheet says what to do with each ribbon, and how many single fusions that saves" {
-  lit = Fiber.in_ribbon(RibbonFiber { ribbon: 5, position: 7 })
+  live = live_in_ribbon(5, 7, "C-1")
   routes = straight(1, 1, 12) + straight(2, 2, 11) + straight(3, 3, 4)
   job = job_of([12, 12, 4, 12, 12], [12, 12, 4], [24], routes)
 
-  planned = plan(job, fiber => if fiber == lit { :live("C-1") } else { :dark })
-  live = Handling.live(LiveFiber { fiber: lit, circuit: "C-1" })
-  expect planned.ribbons == [:mass_fuse, :break_out, :mass_fuse, :leave_whole, live]
+  planned = sheet_for(job, [live])
+  expect planned.ribbons == [:mass_fuse, :break_out, :mass_fuse, :leave_whole, :live(live)]
   expect planned.single_fusions_saved() == 16
 }
 

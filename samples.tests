@@ -1,10 +1,9 @@
 // Short ways for the tests to write jobs.
 
 import ./job {
-  ExistingSplice, Fiber, Job, MassFusion, Place, Ribbon, RibbonFiber, Route, Tray, Tube, TubeFiber,
+  ExistingSplice, Job, MassFusion, Place, Ribbon, RibbonFiber, Route, Tray, Tube, TubeFiber,
 }
 import ./sheet { Sheet }
-import ./survey { Status }
 
 // Returns a job with standard ribbons, and one loose-tube cable that's called East.
 pub fn job_of(
@@ -47,15 +46,6 @@ pub fn mass_fused(ribbon: Int, tube: Int, at: (Int, Int)) -> ExistingSplice {
 
 pub fn something_else(at: (Int, Int)) -> ExistingSplice {
   ExistingSplice { place: Place { tray: at.0, position: at.1 }, kind: :other }
-}
-
-// Answers from a list of live ribbon fibers, each as its ribbon, its position and its circuit.
-pub fn status_in(circuits: [(Int, Int, Str)], fiber: Fiber) -> Status {
-  for (ribbon, position, circuit) in circuits {
-    if fiber == :in_ribbon(RibbonFiber { ribbon, position }) { return :live(circuit) }
-  }
-
-  :dark
 }
 
 // Returns what the printed sheet says to do with each ribbon.

@@ -1,17 +1,13 @@
 import ./inventory
-import ./job { RibbonFiber }
+import ./records { live_in_ribbon, live_in_tube, status_in }
 import ./samples { job_of, route }
 import ./survey
 
 // Screens some routes between two ribbons and two tubes, of four fibers each.
-fn refusals(routes: [Route], live: [Fiber] = []) -> List<Reason?> {
+fn refusals(routes: [Route], live: [LiveFiber] = []) -> List<Reason?> {
   job = job_of([4, 4], [4, 4], [], routes)
   existing = inventory.of(job)
-  screen(job, existing, survey.of(job, existing, fiber => if live.has(fiber) {
-    :live("C-1")
-  } else {
-    :dark
-  }))
+  screen(job, existing, survey.of(job, existing, fiber => status_in(live, fiber)))
 }
 
 test "a route needs a fiber at each end" {
@@ -21,16 +17,15 @@ test "a route needs a fiber at each end" {
 }
 
 test "a live fiber stops every route from its ribbon, even if it has no route itself" {
-  fiber = Fiber.in_ribbon(RibbonFiber { ribbon: 1, position: each(1..=4) })
-  live = Reason.live(LiveFiber { fiber, circuit: "C-1" })
+  live = live_in_ribbon(1, each(1..=4), "C-1")
   routes = [route((1, 1), (1, 1)), route((1, 2), (1, 2)), route((2, 1), (1, 3))]
-  expect refusals(routes, [fiber]) == [live, live, none]
+  expect refusals(routes, [live]) == [:live(live), :live(live), none]
 }
 
 test "a live tube fiber stops only its own route" {
   routes = [route((1, 1), (1, 1)), route((1, 2), (1, 2))]
-  fiber = Fiber.in_tube(routes[0].to)
-  expect refusals(routes, [fiber]) == [:live(LiveFiber { fiber, circuit: "C-1" }), none]
+  live = live_in_tube(1, 1, "C-1")
+  expect refusals(routes, [live]) == [:live(live), none]
 }
 
 test "routes that disagree about a fiber are both refused" {

@@ -1,9 +1,8 @@
 import ./breakout { plan }
-import ./job { Fiber, RibbonFiber }
+import ./records { live_in_ribbon, sheet_for }
 import ./samples { fused, job_of, route, straight }
 
 test "a printed sheet has the ribbons, each tray's work, and then what can't be done" {
-  lit = Fiber.in_ribbon(RibbonFiber { ribbon: 3, position: 2 })
   routes = straight(1, 1, 2) + [
     route((2, 1), (2, 13)),
     route((2, 1), (2, 13)),
@@ -15,7 +14,7 @@ test "a printed sheet has the ribbons, each tray's work, and then what can't be 
   ]
 
   job = job_of([2, 2, 2, 2, 2], [2, 24], [1, 1], routes)
-  expect "{plan(job, fiber => if fiber == lit { :live("C-1") } else { :dark })}" == """
+  expect "{sheet_for(job, [live_in_ribbon(3, 2, "C-1")])}" == """
     Ribbons
     Ribbon  Work
     1       mass-fuse whole

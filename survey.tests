@@ -1,3 +1,4 @@
+import ./records { live_in_ribbon, live_in_tube, status_in }
 import ./samples { fused, job_of, mass_fused, route, something_else }
 
 data RecordsDown {}
@@ -8,15 +9,13 @@ fn survey_of<E>(job: Job, lookup: readonly fn(Fiber) -> Status fails E) -> Surve
 
 test "it finds each ribbon's first live fiber, and each route's live tube fiber" {
   job = job_of([4, 4], [4], [], [route((1, 1), (1, 1)), route((1, 2), (1, 3))])
-  third = Fiber.in_ribbon(RibbonFiber { ribbon: 2, position: 3 })
-  last = Fiber.in_ribbon(RibbonFiber { ribbon: 2, position: 4 })
-  in_tube = Fiber.in_tube(job.routes[1].to)
+  first = live_in_ribbon(2, 3, "C-1")
+  in_tube = live_in_tube(1, 3, "C-3")
+  live = [first, live_in_ribbon(2, 4, "C-2"), in_tube]
 
-  found =
-    survey_of(job, fiber => if [third, last, in_tube].has(fiber) { :live("C-1") } else { :dark })
-  expect found.ribbons == [:dark, :live(LiveFiber { fiber: third, circuit: "C-1" })]
-  expect found.tube_ends
-    == Map.of_pairs([(job.routes[1].to, LiveFiber { fiber: in_tube, circuit: "C-1" })])
+  found = survey_of(job, fiber => status_in(live, fiber))
+  expect found.ribbons == [:dark, :live(first)]
+  expect found.tube_ends == Map.of_pairs([(job.routes[1].to, in_tube)])
 }
 
 test "it never asks about a fiber that doesn't exist" {

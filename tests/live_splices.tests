@@ -1,26 +1,19 @@
 // A ribbon fiber that's spliced to a live tube fiber carries that fiber's circuit.
 
-import breakout { Fiber, Job, Sheet, Status }
+import breakout { Fiber, Status }
 
+import ../records { live_in_ribbon, live_in_tube, sheet_for }
 import ../samples { fused, job_of, marks, mass_fused, route, something_else, straight, verdicts }
-
-// Each live fiber is named as it's printed, with its circuit.
-fn plan(job: Job, circuits: [(Str, Str)]) -> Sheet {
-  breakout.plan(job, fiber => match circuits.first_where(((name, _)) => name == "{fiber}") {
-    some((_, circuit)) => :live(circuit)
-    none => :dark
-  })
-}
 
 test "a broken-out ribbon is marked for a splice whose tube end is live, with routes or without" {
   var job = job_of([4], [4], [12], straight(1, 1, 2), [fused((1, 1), (1, 1), (1, 1))])
-  circuits = [("East tube 1 fiber 1", "HOSP-114")]
+  live = [live_in_tube(1, 1, "HOSP-114")]
   mark = "already broken out, DO NOT CUT: ribbon 1 fiber 1 carries circuit HOSP-114"
-  expect verdicts(plan(job, circuits)) == ["already 1.1", "single 1.2"]
-  expect marks(plan(job, circuits)) == [mark]
+  expect verdicts(sheet_for(job, live)) == ["already 1.1", "single 1.2"]
+  expect marks(sheet_for(job, live)) == [mark]
 
   job.routes.clear()
-  expect marks(plan(job, circuits)) == [mark]
+  expect marks(sheet_for(job, live)) == [mark]
 }
 
 data NoRecord {}
@@ -39,7 +32,7 @@ test "there's no sheet if the lookup fails for a spliced tube fiber, even one wi
 test "a mass-fused ribbon is marked for its first fiber that's live at either end" {
   routes = [route((1, 4), (2, 1)), route((2, 1), (1, 3))]
   job = job_of([4, 4], [4, 4], [12], routes, [mass_fused(1, 1, (1, 1))])
-  sheet = plan(job, [("East tube 1 fiber 2", "RAIL-9"), ("ribbon 1 fiber 3", "BANK-7")])
+  sheet = sheet_for(job, [live_in_tube(1, 2, "RAIL-9"), live_in_ribbon(1, 3, "BANK-7")])
 
   expect marks(sheet) == ["DO NOT CUT: ribbon 1 fiber 2 carries circuit RAIL-9", "leave whole"]
   expect verdicts(sheet) == [
@@ -51,10 +44,10 @@ test "a mass-fused ribbon is marked for its first fiber that's live at either en
 test "a ribbon fiber keeps its own circuit if both ends are live" {
   existing = [fused((1, 1), (1, 4), (1, 1)), fused((1, 2), (1, 3), (1, 2))]
   job = job_of([4], [4, 4], [12], [route((1, 1), (2, 1)), route((1, 4), (2, 4))], existing)
-  sheet = plan(job, [
-    ("East tube 1 fiber 4", "CCTV-2"),
-    ("East tube 1 fiber 3", "OLD-1"),
-    ("ribbon 1 fiber 2", "SCHOOL-5"),
+  sheet = sheet_for(job, [
+    live_in_tube(1, 4, "CCTV-2"),
+    live_in_tube(1, 3, "OLD-1"),
+    live_in_ribbon(1, 2, "SCHOOL-5"),
   ])
 
   expect verdicts(sheet) == ["ribbon 1 fiber 1 carries circuit CCTV-2", "single 1.3"]
@@ -66,5 +59,5 @@ test "a ribbon fiber keeps its own circuit if both ends are live" {
 
 test "a wrong list makes no ribbon fiber live" {
   job = job_of([4], [4], [12], [], [fused((1, 1), (1, 1), (1, 1)), something_else((2, 1))])
-  expect plan(job, [("East tube 1 fiber 1", "HOSP-114")]).ribbons == [:leave_whole]
+  expect sheet_for(job, [live_in_tube(1, 1, "HOSP-114")]).ribbons == [:leave_whole]
 }

@@ -3,6 +3,7 @@
 import breakout { Color, Ribbon, RibbonFiber, Route, Sheet, Tray, Tube, TubeFiber, plan }
 import random
 
+import ../records { live_in_ribbon, sheet_for }
 import ../samples { job_of, mass_fused, route, straight }
 import ./cabinets { Cabinet }
 
@@ -10,10 +11,8 @@ import ./cabinets { Cabinet }
 fn work_of(sheet: Sheet) -> Text { "{sheet}".lines()[sheet.ribbons.size + 3..].join("\n") }
 
 test "a ribbon of two fibers has one line, and still has two rows" {
-  sheet = plan(job_of([2, 2], [2], [12], straight(1, 1, 2)), fiber => match fiber {
-    :in_ribbon(RibbonFiber { ribbon: 2, position: 1 }) => :live("HOSP-114")
-    else => :dark
-  })
+  sheet =
+    sheet_for(job_of([2, 2], [2], [12], straight(1, 1, 2)), [live_in_ribbon(2, 1, "HOSP-114")])
 
   expect sheet.rows.size == 2
   expect "{sheet}" == """

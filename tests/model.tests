@@ -2,6 +2,7 @@
 
 import breakout { Fiber, Handling, Job, LiveFiber, Place, RibbonFiber, Route, Tube, TubeFiber }
 
+import ../records { sheet_for }
 import ./cabinets { Cabinet, Capacity, Leftover, Revisit, Small, Wish }
 import ./entries { has_both_fibers, homes_of, is_wrong, routes_of, share_a_fiber, tube_at }
 
@@ -292,7 +293,7 @@ test "a list is wrong just when the model says" (revisit: Revisit, extras: [Left
 }
 
 test "any job at all gets a sheet that can be printed" (job: Job, live: List<Fiber>) {
-  sheet = breakout.plan(job, fiber => if live.has(fiber) { :live("C-1") } else { :dark })
+  sheet = sheet_for(job, live.map(fiber => LiveFiber { fiber, circuit: "C-1" }))
   expect sheet.rows.size == job.routes.size
   expect "{sheet}".ends_with("saved: {sheet.single_fusions_saved()}")
 }

@@ -1,21 +1,16 @@
 // Plans for a closure that already has splices.
 
-import breakout { Fiber, Job, Sheet, TubeFiber }
+import breakout { Job }
 
-import ../samples {
-  fused, job_of, marks, mass_fused, route, something_else, status_in, straight, verdicts,
-}
+import ../records { live_in_ribbon, live_in_tube, sheet_for }
+import ../samples { fused, job_of, marks, mass_fused, route, something_else, straight, verdicts }
 
 const no_room = "the trays have too little room for its ribbon"
-
-fn plan(job: Job, circuits: [(Int, Int, Str)] = []) -> Sheet {
-  breakout.plan(job, fiber => status_in(circuits, fiber))
-}
 
 test "the routes of an existing mass fusion need no room, save nothing, and follow the new work" {
   existing = [mass_fused(1, 1, (1, 2)), something_else((1, 1))]
   job = job_of([4, 4], [4, 4], [4], straight(1, 1, 4) + straight(2, 2, 4), existing)
-  sheet = plan(job)
+  sheet = sheet_for(job)
 
   expect verdicts(sheet) == List<Text>.filled(4, "already 1.2") + List<Text>.filled(4, "mass 1.3")
   expect marks(sheet) == ["already mass-fused", "mass-fuse whole"]
@@ -23,14 +18,14 @@ test "the routes of an existing mass fusion need no room, save nothing, and foll
   expect sheet.single_fusions_saved() == 4
 
   expect sheet.existing_after() == job.existing + [mass_fused(2, 2, (1, 3))]
-  next = plan(Job { ..job, existing: sheet.existing_after() })
+  next = sheet_for(Job { ..job, existing: sheet.existing_after() })
   expect verdicts(next) == List<Text>.filled(4, "already 1.2") + List<Text>.filled(4, "already 1.3")
   expect next.single_fusions_saved() == 0
 }
 
 test "a route that needs a spliced fiber is refused, and still clashes" {
   routes = [route((1, 3), (2, 1)), route((2, 1), (1, 3)), route((2, 2), (2, 1))]
-  sheet = plan(job_of([4, 4], [4, 4], [6], routes, [fused((1, 3), (1, 3), (1, 4))]))
+  sheet = sheet_for(job_of([4, 4], [4, 4], [6], routes, [fused((1, 3), (1, 3), (1, 4))]))
 
   expect verdicts(sheet) == [
     "ribbon 1 fiber 3 is already spliced at tray 1 position 4",
@@ -44,29 +39,28 @@ test "a route that needs a spliced fiber is refused, and still clashes" {
 test "if both ends are spliced the ribbon fiber is named, even if one mass fusion has both" {
   existing = [mass_fused(1, 1, (1, 2)), fused((2, 1), (2, 1), (1, 1))]
   wanted = route((1, 1), each((1, 2), (2, 1)))
-  expect verdicts(plan(job_of([2, 2], [2, 2], [4], [wanted], existing)))
+  expect verdicts(sheet_for(job_of([2, 2], [2, 2], [4], [wanted], existing)))
     == ["ribbon 1 fiber 1 is already spliced at tray 1 position 2"]
 }
 
 test "a route is already spliced even if it's live or listed twice, and others to it are live" {
-  lit = Fiber.in_tube(TubeFiber { cable: "East", tube: 1, position: 1 })
   routes = [route((1, 1), (1, 1)), route((2, 1), (1, 1)), route((1, 1), (1, 1))]
   job = job_of([2, 2], [2], [1], routes, [fused((1, 1), (1, 1), (1, 1))])
 
-  expect verdicts(breakout.plan(job, fiber => if fiber == lit { :live("C-1") } else { :dark }))
+  expect verdicts(sheet_for(job, [live_in_tube(1, 1, "C-1")]))
     == ["already 1.1", "East tube 1 fiber 1 carries circuit C-1", "already 1.1"]
 }
 
 test "a mass fusion makes no route past the end of its ribbon" {
   job = job_of([2], [2], [1], straight(1, 1, 3), [mass_fused(1, 1, (1, 1))])
-  expect verdicts(plan(job)) == ["already 1.1", "already 1.1", "there's no ribbon 1 fiber 3"]
+  expect verdicts(sheet_for(job)) == ["already 1.1", "already 1.1", "there's no ribbon 1 fiber 3"]
 }
 
 test "the routes that are already spliced are printed by number, before the unplannable ones" {
   existing = [fused((1, 1), (1, 1), (1, 1)), fused((1, 2), (1, 2), (2, 3))]
   routes = [route((1, 9), (1, 4))] + straight(1, 1, 3).reversed()
 
-  expect "{plan(job_of([4], [4], [2, 3], routes, existing))}".lines()[4..].join("\n") == """
+  expect "{sheet_for(job_of([4], [4], [2, 3], routes, existing))}".lines()[4..].join("\n") == """
     Tray 1
     Position  Fusion  Route  From              Color  To                   Color
     2         single  2      ribbon 1 fiber 3  green  East tube 1 fiber 3  green
@@ -87,7 +81,7 @@ test "the routes that are already spliced are printed by number, before the unpl
 test "a broken-out ribbon's dark spares are spliced beside its live fibers" {
   existing = [fused((1, 1), (1, 1), (1, 1)), fused((1, 3), (1, 3), (1, 3))]
   job = job_of([4], [4], [6], straight(1, 1, 4), existing)
-  sheet = plan(job, [(1, 1, "HOSP-114"), (1, 3, "BANK-7")])
+  sheet = sheet_for(job, [live_in_ribbon(1, 1, "HOSP-114"), live_in_ribbon(1, 3, "BANK-7")])
 
   expect verdicts(sheet) == ["already 1.1", "single 1.2", "already 1.3", "single 1.4"]
   expect marks(sheet) == [
@@ -108,8 +102,13 @@ test "a live fiber stops only its own route in a broken-out ribbon, and all rout
     route((3, 2), (3, 2)),
   ]
 
-  circuits = [(1, 1, "HOSP-114"), (1, 4, "CCTV-2"), (2, 4, "BANK-7"), (3, 2, "RAIL-9")]
-  sheet = plan(job_of([4, 4, 4], [4, 4, 4], [6], routes, existing), circuits)
+  live = [
+    live_in_ribbon(1, 1, "HOSP-114"),
+    live_in_ribbon(1, 4, "CCTV-2"),
+    live_in_ribbon(2, 4, "BANK-7"),
+    live_in_ribbon(3, 2, "RAIL-9"),
+  ]
+  sheet = sheet_for(job_of([4, 4, 4], [4, 4, 4], [6], routes, existing), live)
 
   expect verdicts(sheet) == [
     "ribbon 1 fiber 4 carries circuit CCTV-2",
@@ -128,7 +127,7 @@ test "a live fiber stops only its own route in a broken-out ribbon, and all rout
 test "a broken-out ribbon gets room for all of its new splices or none, and keeps its mark" {
   existing = [fused((1, 1), (1, 1), (1, 4)), something_else((1, 1))]
   routes = straight(1, 1, 4)[1..] + straight(2, 2, 2)
-  sheet = plan(job_of([4, 4], [4, 4], [4], routes, existing))
+  sheet = sheet_for(job_of([4, 4], [4, 4], [4], routes, existing))
 
   expect verdicts(sheet) == [no_room, no_room, no_room, "single 1.2", "single 1.3"]
   expect marks(sheet) == ["already broken out", "break out"]
@@ -139,8 +138,8 @@ test "a broken-out ribbon goes back to a tray of its own, if one has room for al
   two_more = job_of([12], [12], [12, 2, 4], straight(1, 1, 4)[2..], existing)
   four_more = job_of([12], [12], [12, 2, 4], straight(1, 1, 6)[2..], existing)
 
-  expect verdicts(plan(two_more)) == ["single 3.1", "single 3.3"]
-  expect verdicts(plan(four_more)) == ["single 1.1", "single 1.2", "single 1.3", "single 1.4"]
+  expect verdicts(sheet_for(two_more)) == ["single 3.1", "single 3.3"]
+  expect verdicts(sheet_for(four_more)) == ["single 1.1", "single 1.2", "single 1.3", "single 1.4"]
 }
 
 test "the next visit's list has the old entries as given, and then the new splices in tray order" {
@@ -148,7 +147,7 @@ test "the next visit's list has the old entries as given, and then the new splic
   routes = straight(1, 1, 3) + [route((2, 2), (1, 4))] + straight(3, 2, 2).reversed()
   job = job_of([4, 2, 2], [4, 2], [3, 3], routes, existing)
 
-  expect plan(job).existing_after()
+  expect sheet_for(job).existing_after()
     == job.existing + [
       mass_fused(3, 2, (1, 2)),
       fused((2, 2), (1, 4), (1, 3)),
@@ -159,11 +158,11 @@ test "the next visit's list has the old entries as given, and then the new splic
 
 test "a third visit finds the splices of both earlier ones" {
   first = job_of([4, 4, 4], [4, 4, 4], [12], straight(1, 1, 4))
-  second = Job { ..first, existing: plan(first).existing_after(), routes: straight(2, 2, 4) }
-  third = Job { ..first, existing: plan(second).existing_after(), routes: straight(3, 3, 4) }
+  second = Job { ..first, existing: sheet_for(first).existing_after(), routes: straight(2, 2, 4) }
+  third = Job { ..first, existing: sheet_for(second).existing_after(), routes: straight(3, 3, 4) }
 
-  expect verdicts(plan(third)) == List<Text>.filled(4, "mass 1.3")
-  expect marks(plan(third)) == ["already mass-fused", "already mass-fused", "mass-fuse whole"]
-  expect plan(third).existing_after()
+  expect verdicts(sheet_for(third)) == List<Text>.filled(4, "mass 1.3")
+  expect marks(sheet_for(third)) == ["already mass-fused", "already mass-fused", "mass-fuse whole"]
+  expect sheet_for(third).existing_after()
     == [mass_fused(1, 1, (1, 1)), mass_fused(2, 2, (1, 2)), mass_fused(3, 3, (1, 3))]
 }

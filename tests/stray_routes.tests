@@ -1,9 +1,10 @@
 // A stray route is one that names a fiber that the job doesn't have. It blocks no other.
 
-import breakout { Fiber, Job, Reason, RibbonFiber, Route, Row, Sheet, Status }
+import breakout { Fiber, Job, Route, Row, Sheet, Status }
 
+import ../records { live_in_ribbon, sheet_for }
 import ../samples { job_of, route, straight, verdicts }
-import ./cabinets { Cabinet, Small }
+import ./cabinets { Cabinet }
 
 test "a route from a missing fiber doesn't stop a mass fusion" {
   routes = straight(1, 1, 12) + [route((2, 13), (1, 5))]
@@ -30,9 +31,8 @@ test "a route to a misspelled cable blocks nothing, and the real routes still cl
 }
 
 test "a route that's refused for a live fiber still clashes" {
-  lit = Fiber.in_ribbon(RibbonFiber { ribbon: 2, position: 3 })
   job = job_of([4, 4], [4], [4], straight(1, 1, 4) + [route((2, 1), (1, 2))])
-  sheet = breakout.plan(job, fiber => if fiber == lit { :live("HOSP-114") } else { :dark })
+  sheet = sheet_for(job, [live_in_ribbon(2, 3, "HOSP-114")])
 
   expect sheet.ribbons is [:break_out, :live(_)]
   expect verdicts(sheet) == [

@@ -1,7 +1,8 @@
 // A ribbon gets room for all of its splices, or for none.
 
-import breakout { Fiber, Sheet, TubeFiber }
+import breakout { Sheet }
 
+import ../records { live_in_tube, sheet_for }
 import ../samples { job_of, route, straight, verdicts }
 
 const no_room = "the trays have too little room for its ribbon"
@@ -26,9 +27,7 @@ test "a ribbon that doesn't fit is passed over, and one that does may take sever
 
 // Plans a ribbon of 4 straight to a tube whose second fiber is live.
 fn around_a_live_fiber(capacity: Size) -> Sheet {
-  lit = Fiber.in_tube(TubeFiber { cable: "East", tube: 1, position: 2 })
-  job = job_of([4], [4], [capacity], straight(1, 1, 4))
-  breakout.plan(job, fiber => if fiber == lit { :live("BANK-7") } else { :dark })
+  sheet_for(job_of([4], [4], [capacity], straight(1, 1, 4)), [live_in_tube(1, 2, "BANK-7")])
 }
 
 test "a ribbon needs no room for a route that's refused" {

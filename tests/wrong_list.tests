@@ -2,9 +2,8 @@
 
 import breakout { ExistingSplice, Job, WrongEntry }
 
-import ../samples {
-  fused, job_of, marks, mass_fused, route, something_else, status_in, straight, verdicts,
-}
+import ../records { live_in_ribbon, sheet_for }
+import ../samples { fused, job_of, marks, mass_fused, route, something_else, straight, verdicts }
 
 const mismatch = "a mass fusion needs a tube of its ribbon's size that can be ribbonized"
 
@@ -20,7 +19,7 @@ test "every route is unplannable for the wrong entry, and no ribbon is touched" 
   )
 
   job = job_of([4, 4], [4, 6], [4], straight(2, 2, 4), [fused((1, 1), (1, 1), (1, 1)), entry])
-  sheet = breakout.plan(job, fiber => status_in([(1, 1, "HOSP-114")], fiber))
+  sheet = sheet_for(job, [live_in_ribbon(1, 1, "HOSP-114")])
 
   expect verdicts(sheet)
     == List<Text>.filled(4, "entry 2 of the existing splices is wrong: {fault}")
