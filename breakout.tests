@@ -1,4 +1,7 @@
-import ./records { live_in_ribbon, live_in_tube, sheet_for }
+import ./records {
+  FakeRecords, NoRecord, Records, live_in_ribbon, live_in_tube, questions, ribbon_fiber, sheet_for,
+  sheet_from_records, tube_fiber,
+}
 import ./samples { fused, job_of, route, something_else, straight }
 
 test "the sheet is in tray order, with the unplannable routes last" {
@@ -107,49 +110,27 @@ test "so is a return visit to one, with every other fiber in service" {
   }
 }
 
-data RecordsDown {}
-
-port Records {
-  status(fiber: Fiber) readonly -> Status fails RecordsDown
-}
-
-type FakeRecords { is_down: Bool }
-
-FakeRecords is Records {
-  fn status(self, _fiber: Fiber) -> Status fails RecordsDown {
-    if @is_down { fail RecordsDown {} }
-    :dark
-  }
-}
-
-test "the lookup may consult records through a port" with Records = FakeRecords { is_down: false } {
+test "the lookup may consult records through a port" with Records = FakeRecords {} {
   job = job_of([2], [2], [1], straight(1, 1, 2))
-  expect plan(job, fiber => Records.status(fiber)).rows.all(row => row.outcome is :spliced(_))
-  expect Records.status.calls.size == 4
+  expect sheet_from_records(job).rows.all(row => row.outcome is :spliced(_))
+  expect questions().size == 4
 }
 
 test "it's asked about an existing splice's fibers too, whether or not the list is right"
-    with Records = FakeRecords { is_down: false } {
+    with Records = FakeRecords {} {
   existing = [fused((1, 1), (1, 1), (1, 1)), something_else((1, each(1, 2)))]
-  _ = plan(job_of([2], [2], [2], straight(1, 1, 1), existing), fiber => Records.status(fiber))
-  expect Records.status.calls.map(call => "{call.args.fiber}")
-    == ["ribbon 1 fiber 1", "ribbon 1 fiber 2", "East tube 1 fiber 1"]
+  _ = sheet_from_records(job_of([2], [2], [2], straight(1, 1, 1), existing))
+  expect questions() == ["ribbon 1 fiber 1", "ribbon 1 fiber 2", "East tube 1 fiber 1"]
 }
 
 test "there's no sheet if the records are down" with Records = FakeRecords { is_down: true } {
   job = job_of([2], [2], [1], straight(1, 1, 2))
-  expect plan(job, fiber => Records.status(fiber)) fails RecordsDown {}
+  expect sheet_from_records(job) fails NoRecord { .. }
 }
-
-data NoRecord { fiber: Fiber }
 
 test "one fiber that the lookup can't tell about fails the plan, with the lookup's own failure" {
   job = job_of([2, 2], [2], [1], straight(1, 1, 2))
-  unknown = each(
-    Fiber.in_ribbon(job.routes[1].from),
-    Fiber.in_ribbon(RibbonFiber { ribbon: 2, position: 2 }),
-    Fiber.in_tube(job.routes[1].to),
-  )
+  unknown = each(ribbon_fiber(1, 2), ribbon_fiber(2, 2), tube_fiber(1, 2))
 
   _ = plan(job, fiber => if fiber == unknown { fail NoRecord { fiber } } else { :dark }) catch e {
     expect e.fiber == unknown

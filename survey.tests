@@ -1,7 +1,7 @@
-import ./records { live_in_ribbon, live_in_tube, status_in }
+import ./records {
+  FakeRecords, NoRecord, Records, live_in_ribbon, live_in_tube, questions, status_in,
+}
 import ./samples { fused, job_of, mass_fused, route, something_else }
-
-data RecordsDown {}
 
 fn survey_of<E>(job: Job, lookup: readonly fn(Fiber) -> Status fails E) -> Survey fails E {
   of(job, inventory.of(job), lookup)
@@ -20,25 +20,17 @@ test "it finds each ribbon's first live fiber, and each route's live tube fiber"
 
 test "it never asks about a fiber that doesn't exist" {
   job = job_of([2], [2], [], [route((1, 3), (1, 3)), route((2, 1), (2, 1))])
-  found =
-    survey_of(job, fiber => if job.color_of(fiber) is none { fail RecordsDown {} } else { :dark })
+  found = survey_of(job, fiber => if job.color_of(fiber) is none {
+    fail NoRecord { fiber }
+  } else {
+    :dark
+  })
+
   expect found.tube_ends.is_empty()
 }
 
-port Records {
-  status(fiber: Fiber) readonly -> Status
-}
-
-type FakeRecords {}
-
-FakeRecords is Records {
-  fn status(self, fiber: Fiber) -> Status {
-    if fiber == :in_ribbon(RibbonFiber { ribbon: 1, position: 2 }) { :live("C-1") } else { :dark }
-  }
-}
-
 test "it asks about each ribbon up to its first live fiber, and each route's tube fiber once"
-    with Records = FakeRecords {} {
+    with Records = FakeRecords { live: [live_in_ribbon(1, 2, "C-1")] } {
   job = job_of(
     [4, 2],
     [4],
@@ -47,7 +39,7 @@ test "it asks about each ribbon up to its first live fiber, and each route's tub
   )
   _ = survey_of(job, fiber => Records.status(fiber))
 
-  expect Records.status.calls.map(call => "{call.args.fiber}") == [
+  expect questions() == [
     "ribbon 1 fiber 1",
     "ribbon 1 fiber 2",
     "ribbon 2 fiber 1",
@@ -58,15 +50,15 @@ test "it asks about each ribbon up to its first live fiber, and each route's tub
 }
 
 test "it asks about all the fibers of a ribbon that's already broken out"
-    with Records = FakeRecords {} {
+    with Records = FakeRecords { live: [live_in_ribbon(1, 2, "C-1")] } {
   job = job_of([3], [1], [1], [], [fused((1, 1), (1, 1), (1, 1))])
   _ = survey_of(job, fiber => Records.status(fiber))
-  expect Records.status.calls.map(call => "{call.args.fiber}")
+  expect questions()
     == ["ribbon 1 fiber 1", "ribbon 1 fiber 2", "ribbon 1 fiber 3", "East tube 1 fiber 1"]
 }
 
 test "it asks once about each tube fiber that's spliced, unless the list is wrong"
-    with Records = FakeRecords {} {
+    with Records = FakeRecords { live: [live_in_ribbon(1, 2, "C-1")] } {
   existing = [mass_fused(1, 1, (1, 1)), fused((2, 1), (2, 2), (1, 2))]
   var job = job_of([3, 2], [3, 2], [2], [route((2, 2), (1, 2))], existing)
   var wanted: List<Text> = ["East tube 1 fiber 2"]
@@ -77,10 +69,9 @@ test "it asks once about each tube fiber that's spliced, unless the list is wron
   }
 
   _ = survey_of(job, fiber => Records.status(fiber))
-  asked = Records.status.calls.map(call => call.args.fiber)
-  expect asked.filter(fiber => fiber is :in_tube(_)).map(fiber => "{fiber}") == wanted
+  expect questions().filter(fiber => not fiber.starts_with("ribbon ")) == wanted
 }
 
 test "a lookup that fails isn't taken to mean dark" {
-  expect survey_of(job_of([2], [], [], []), _ => fail RecordsDown {}) fails RecordsDown {}
+  expect survey_of(job_of([2], [], [], []), fiber => fail NoRecord { fiber }) fails NoRecord { .. }
 }

@@ -6,8 +6,9 @@ import breakout { Fiber, Job, Status }
 import ./cabinets { Cabinet, Revisit }
 import ./entries { homes_of }
 
-// Nothing provides this port, so its answers are generated.
-port Records {
+// Nothing provides this port, so its answers are generated. Unlike the one in records.tests it
+// can't fail, so every generated run gets a sheet.
+port ChangingRecords {
   status(fiber: Fiber) readonly -> Status
 }
 
@@ -20,10 +21,10 @@ test "nor in a cabinet that has many existing splices" (revisit: Revisit) {
 }
 
 fn cuts_nothing_live(job: Job) {
-  sheet = breakout.plan(job, fiber => Records.status(fiber))
+  sheet = breakout.plan(job, fiber => ChangingRecords.status(fiber))
   spliced = sheet.rows.filter(row => row.outcome is :spliced(_)).map(row => row.route)
 
-  for call in Records.status.calls {
+  for call in ChangingRecords.status.calls {
     if call.result is :dark { continue }
     expect match call.args.fiber {
       :in_ribbon(end) if not homes_of(job, end.ribbon).is_empty() =>
@@ -44,9 +45,9 @@ test "so is that of a cabinet that has many existing splices" (revisit: Revisit)
 }
 
 fn is_as_from_a_table(job: Job) {
-  sheet = breakout.plan(job, fiber => Records.status(fiber))
+  sheet = breakout.plan(job, fiber => ChangingRecords.status(fiber))
 
-  answers = Map.of(Records.status.calls, call => (call.args.fiber, call.result))
-  expect answers.size == Records.status.calls.size
+  answers = Map.of(ChangingRecords.status.calls, call => (call.args.fiber, call.result))
+  expect answers.size == ChangingRecords.status.calls.size
   expect sheet == breakout.plan(job, fiber => answers[fiber] else panic("each call returned"))
 }

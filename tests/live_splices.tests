@@ -1,8 +1,9 @@
 // A ribbon fiber that's spliced to a live tube fiber carries that fiber's circuit.
 
-import breakout { Fiber, Status }
-
-import ../records { live_in_ribbon, live_in_tube, sheet_for }
+import ../records {
+  FakeRecords, NoRecord, Records, live_in_ribbon, live_in_tube, sheet_for, sheet_from_records,
+  tube_fiber,
+}
 import ../samples { fused, job_of, marks, mass_fused, route, something_else, straight, verdicts }
 
 test "a broken-out ribbon is marked for a splice whose tube end is live, with routes or without" {
@@ -16,17 +17,10 @@ test "a broken-out ribbon is marked for a splice whose tube end is live, with ro
   expect marks(sheet_for(job, live)) == [mark]
 }
 
-data NoRecord {}
-
-fn dark_unless_unknown(fiber: Fiber, unknown: Fiber) -> Status {
-  if fiber == unknown { fail NoRecord {} }
-  :dark
-}
-
-test "there's no sheet if the lookup fails for a spliced tube fiber, even one with no route" {
+test "there's no sheet if the lookup fails for a spliced tube fiber, even one with no route"
+    with Records = FakeRecords { unknown: [tube_fiber(1, 1)] } {
   job = job_of([4], [4], [12], [], [fused((1, 1), (1, 1), (1, 1))])
-  unknown = Fiber.in_tube(route((1, 1), (1, 1)).to)
-  expect breakout.plan(job, fiber => dark_unless_unknown(fiber, unknown)) fails NoRecord {}
+  expect sheet_from_records(job) fails NoRecord { .. }
 }
 
 test "a mass-fused ribbon is marked for its first fiber that's live at either end" {
