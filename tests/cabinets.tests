@@ -11,6 +11,9 @@ import ./entries { is_wrong }
 pub type Small = Int where 1 <= it <= 4
 pub type Capacity = Int where 0 <= it <= 5
 
+// A ribbon's or a tube's number, and a position in it.
+pub type End = (Small, Small)
+
 // Routes at random would seldom line up, so one wish is for a whole ribbon, in order.
 pub type Wish = straight(Small, Small) | one(Small, Small, Small, Small)
 
@@ -22,11 +25,9 @@ pub data Cabinet {
   tubes: [(Small, Bool); 3],
   capacities: List<Capacity>,
   wishes: List<Wish>,
-  live_in_ribbon: (Small, Small)?,
-  live_in_tube: (Small, Small)?,
   leftovers: List<Leftover> = [],
-  also_live: List<(Small, Small)> = [],  // More ribbon fibers.
-  also_live_in_tubes: List<(Small, Small)> = [],
+  live_in_ribbons: List<End> = [],
+  live_in_tubes: List<End> = [],
 }
 
 // Tubes 1 and 2 are in one cable, and the others are tubes 1 and 2 of another.
@@ -83,12 +84,9 @@ pub fn Cabinet.job(self) -> Job {
 
 pub fn Cabinet.is_live(self, fiber: Fiber) -> Bool {
   match fiber {
-    :in_ribbon(end) => @also_live.any(
-      ((ribbon, position)) => end == RibbonFiber { ribbon, position }
-    ) or (@live_in_ribbon is some((ribbon, position)) and end == RibbonFiber { ribbon, position })
-    :in_tube(end) => @also_live_in_tubes.any(
-      ((tube, position)) => end == tube_fiber(tube, position)
-    ) or (@live_in_tube is some((tube, position)) and end == tube_fiber(tube, position))
+    :in_ribbon(end) =>
+      @live_in_ribbons.any(((ribbon, position)) => end == RibbonFiber { ribbon, position })
+    :in_tube(end) => @live_in_tubes.any(((tube, position)) => end == tube_fiber(tube, position))
   }
 }
 
@@ -105,8 +103,8 @@ pub data Revisit {
   capacities: [Capacity; 3],
   leftovers: [Leftover; 6],
   wishes: List<Wish>,
-  live: [(Small, Small); 3],
-  live_in_tube: (Small, Small)?,
+  live_in_ribbons: [End; 3],
+  live_in_tube: End?,
 }
 
 pub fn Revisit.cabinet(self) -> Cabinet {
@@ -119,9 +117,8 @@ pub fn Revisit.cabinet(self) -> Cabinet {
     tubes: [(4, true), (4, true), (@size, true)],
     capacities: copy @capacities[..],
     wishes: again + if @wishes.is_empty() { straight } else { @wishes },
-    live_in_ribbon: none,
-    live_in_tube: @live_in_tube,
     leftovers: copy @leftovers[..],
-    also_live: copy @live[..],
+    live_in_ribbons: copy @live_in_ribbons[..],
+    live_in_tubes: if @live_in_tube is some(end) { [end] } else { [] },
   }
 }

@@ -213,7 +213,7 @@ test "however the routes are listed, each is printed once, and each new splice h
   var rng = random.new(seed)
   rng.shuffle(edit job.routes)
 
-  sheet = plan(job, fiber => if cabinet.is_live(fiber) { :live("C-1") } else { :dark })
+  sheet = plan(job, fiber => cabinet.status(fiber))
   expect sheet.ribbons.last() == :mass_fuse
 
   lines = routes_by_line(sheet)

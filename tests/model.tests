@@ -3,7 +3,7 @@
 import breakout { Fiber, Handling, Job, LiveFiber, Place, RibbonFiber, Route, Tube, TubeFiber }
 
 import ../records { sheet_for }
-import ./cabinets { Cabinet, Capacity, Leftover, Revisit, Small, Wish }
+import ./cabinets { Cabinet, Capacity, End, Leftover, Revisit, Small, Wish }
 import ./entries { has_both_fibers, homes_of, is_wrong, routes_of, share_a_fiber, tube_at }
 
 // A ribbon fiber has its own circuit, or else that of the tube fiber that it's spliced to.
@@ -177,8 +177,13 @@ fn agrees_with_the_model(cabinet: Cabinet) {
 }
 
 test "any cabinet is planned as the model says" (cabinet: Cabinet) {
-  agrees_with_the_model(Cabinet { ..cabinet, leftovers: [], also_live: [] })
   agrees_with_the_model(cabinet)
+
+  // Live ribbons leave little to plan, so it's also tried as a first visit with none, and with one.
+  for count in 0..=1 {
+    live_in_ribbons = copy cabinet.live_in_ribbons.first_items(count)
+    agrees_with_the_model(Cabinet { ..cabinet, leftovers: [], live_in_ribbons })
+  }
 }
 
 test "so is one that has many existing splices" (revisit: Revisit) {
@@ -190,8 +195,8 @@ test "so is one whose ribbons nearly all line up" (
   size: Small,
   capacities: [Capacity; 2],
   extra: Wish?,
-  live_in_ribbon: (Small, Small)?,
-  live_in_tube: (Small, Small)?,
+  live_in_ribbon: End?,
+  live_in_tube: End?,
 ) {
   var wishes: List<Wish> = [:straight(1, 3), :straight(2, 1), :straight(3, 2)]
   if extra is some(wish) { wishes.push(wish) }
@@ -201,8 +206,8 @@ test "so is one whose ribbons nearly all line up" (
     tubes: [(size, true); 3],
     capacities: copy capacities[..],
     wishes,
-    live_in_ribbon,
-    live_in_tube,
+    live_in_ribbons: if live_in_ribbon is some(end) { [end] } else { [] },
+    live_in_tubes: if live_in_tube is some(end) { [end] } else { [] },
   })
 }
 
@@ -219,8 +224,6 @@ test "so is every way to fit three ribbons in three small trays" {
     tubes: [(4, true); 3],
     capacities: [each(0..=3), each(0..=3), each(0..=3)],
     wishes: wishes.reversed(),
-    live_in_ribbon: none,
-    live_in_tube: none,
   })
 }
 
@@ -239,8 +242,7 @@ test "so is every way to fit the spares of a ribbon that has splices in two tray
     tubes: [(4, true); 3],
     capacities: [each(1..=4), each(2..=4), each(2, 5)],
     wishes: [:straight(1, 1), :one(2, 1, 2, 1), :one(2, 2, 2, 2), :straight(3, 3)],
-    live_in_ribbon: (1, each(1, 2)),
-    live_in_tube: none,
+    live_in_ribbons: [(1, each(1, 2))],
     leftovers: copy leftovers[..],
   })
 }
@@ -249,7 +251,7 @@ test "so is every way to fit the spares of a ribbon that has splices in two tray
 test "so is every way for the ends of a ribbon's existing splices to be live" {
   crossed: List<Wish> = [:one(1, 3, 1, 1), :one(1, 1, 1, 2), :one(1, 2, 1, 3)]
   spliced = each(crossed, [:straight(1, 1)])
-  var in_ribbon = List<(Small, Small)>(), in_tube = List<(Small, Small)>()
+  var in_ribbon = List<End>(), in_tube = List<End>()
   for position in 1..=3 {
     if each(false, true) { in_ribbon.push((1, position)) }
     if each(false, true) { in_tube.push((1, position)) }
@@ -260,15 +262,13 @@ test "so is every way for the ends of a ribbon's existing splices to be live" {
     tubes: [(4, true); 3],
     capacities: [5],
     wishes: [:straight(1, 2), :one(2, 1, 1, 1)],
-    live_in_ribbon: none,
-    live_in_tube: none,
     leftovers: List.filled_by(spliced.size, at => Leftover {
       tray: 1,
       position: at + 1,
       wish: spliced[at],
     }),
-    also_live: in_ribbon,
-    also_live_in_tubes: in_tube,
+    live_in_ribbons: in_ribbon,
+    live_in_tubes: in_tube,
   })
 }
 

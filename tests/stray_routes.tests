@@ -77,11 +77,7 @@ fn ignores_each_stray(job: Job, status_of: readonly fn(Fiber) -> Status) {
 }
 
 test "any cabinet's other routes are planned as if a stray weren't listed" (cabinet: Cabinet) {
-  ignores_each_stray(cabinet.job(), fiber => if cabinet.is_live(fiber) {
-    :live("C-1")
-  } else {
-    :dark
-  })
+  ignores_each_stray(cabinet.job(), fiber => cabinet.status(fiber))
 }
 
 test "so are any three routes that meet, wherever the stray is listed" {
