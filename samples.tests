@@ -3,7 +3,6 @@
 import ./job {
   ExistingSplice, Job, MassFusion, Place, Ribbon, RibbonFiber, Route, Tray, Tube, TubeFiber,
 }
-import ./sheet { Sheet }
 
 // Returns a job with standard ribbons, and one loose-tube cable that's called East.
 pub fn job_of(
@@ -46,20 +45,4 @@ pub fn mass_fused(ribbon: Int, tube: Int, at: (Int, Int)) -> ExistingSplice {
 
 pub fn something_else(at: (Int, Int)) -> ExistingSplice {
   ExistingSplice { place: Place { tray: at.0, position: at.1 }, kind: :other }
-}
-
-// Returns what the printed sheet says to do with each ribbon.
-pub fn marks(sheet: Sheet) -> List<Text> {
-  start = if sheet.wrong_entry is none { 2 } else { 4 }
-  "{sheet}".lines()[start..start + sheet.ribbons.size].map(line => "{line["Ribbon  ".size..]}")
-}
-
-// Returns what a sheet says about each route, by number: a splice as in "mass 2.1", for the first
-// position of tray 2, or "already 2.1" if it exists, or else the reason as it's printed.
-pub fn verdicts(sheet: Sheet) -> List<Text> {
-  sheet.rows.sorted_by(row => row.number).map(row => match row.outcome {
-    :spliced(joint) => "{joint.fusion} {joint.place.tray}.{joint.place.position}"
-    :already_spliced(place) => "already {place.tray}.{place.position}"
-    :unplannable(reason) => "{reason}"
-  })
 }

@@ -1,3 +1,5 @@
+import ./reading { numbers_in }
+
 test "consecutive numbers are one range, in whatever order they come" {
   expect list([1, 2]) == "1-2"
   expect list([16, 15, 14, 13]) == "13-16"
@@ -16,11 +18,5 @@ test "any of the numbers from 1 to 10 read back as themselves" {
     if each(false, true) { numbers.push(number) }
   }
 
-  var named = List<Int>()
-  for part in list(numbers.reversed()).split_text(", ").filter(part => not part.is_empty()) {
-    ends = part.split('-').map(end => end.to_int() else panic("{part} isn't a range"))
-    for number in ends[0]..=ends[ends.size - 1] { named.push(number) }
-  }
-
-  expect named == numbers
+  expect numbers_in(list(numbers.reversed())) == numbers
 }

@@ -1,10 +1,11 @@
 // A ribbon fiber that's spliced to a live tube fiber carries that fiber's circuit.
 
+import ../reading { marks, verdicts }
 import ../records {
   FakeRecords, NoRecord, Records, live_in_ribbon, live_in_tube, sheet_for, sheet_from_records,
   tube_fiber,
 }
-import ../samples { fused, job_of, marks, mass_fused, route, something_else, straight, verdicts }
+import ../samples { fused, job_of, mass_fused, route, something_else, straight }
 
 test "a broken-out ribbon is marked for a splice whose tube end is live, with routes or without" {
   var job = job_of([4], [4], [12], straight(1, 1, 2), [fused((1, 1), (1, 1), (1, 1))])

@@ -3,12 +3,13 @@
 import breakout { Color, Ribbon, RibbonFiber, Route, Sheet, Tray, Tube, TubeFiber, plan }
 import random
 
+import ../reading { numbers_in }
 import ../records { live_in_ribbon, sheet_for }
 import ../samples { job_of, mass_fused, route, straight }
 import ./cabinets { Cabinet }
 
-// Returns what's printed after the table of ribbons.
-fn work_of(sheet: Sheet) -> Text { "{sheet}".lines()[sheet.ribbons.size + 3..].join("\n") }
+// Returns what's printed after the table of ribbons, which ends at the first blank line.
+fn work_of(sheet: Sheet) -> Text { "{sheet}".cut_text("\n\n").1 else panic("no blank line") }
 
 test "a ribbon of two fibers has one line, and still has two rows" {
   sheet =
@@ -180,15 +181,7 @@ fn routes_by_line(sheet: Sheet) -> List<List<Int>> {
     lines = section.lines()
     if lines.size < 2 { continue }
     column = lines[1].find_bytes("Route") else continue
-    for line in lines[2..] {
-      var numbers = List<Int>()
-      for range in line[column..].cut_text("  ").0.split_text(", ") {
-        ends = range.split('-').map(end => end.to_int() else panic("{range} isn't a range"))
-        for number in ends[0]..=ends[ends.size - 1] { numbers.push(number) }
-      }
-
-      named.push(numbers)
-    }
+    for line in lines[2..] { named.push(numbers_in(line[column..].cut_text("  ").0)) }
   }
 
   named

@@ -2,7 +2,8 @@
 
 import breakout { ExistingSplice, MassFusion, Route }
 
-import ../samples { job_of, route, something_else, straight, verdicts }
+import ../reading { verdicts }
+import ../samples { job_of, route, something_else, straight }
 
 fn route_to(cable: Str, position: Int) -> Route {
   var wanted = route((1, position), (1, 4))

@@ -2,10 +2,9 @@
 
 import breakout { Job }
 
+import ../reading { marks, no_room, verdicts }
 import ../records { live_in_ribbon, live_in_tube, sheet_for }
-import ../samples { fused, job_of, marks, mass_fused, route, something_else, straight, verdicts }
-
-const no_room = "the trays have too little room for its ribbon"
+import ../samples { fused, job_of, mass_fused, route, something_else, straight }
 
 test "the routes of an existing mass fusion need no room, save nothing, and follow the new work" {
   existing = [mass_fused(1, 1, (1, 2)), something_else((1, 1))]

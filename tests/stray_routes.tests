@@ -2,8 +2,9 @@
 
 import breakout { Fiber, Job, Route, Row, Sheet, Status }
 
+import ../reading { verdicts }
 import ../records { live_in_ribbon, sheet_for }
-import ../samples { job_of, route, straight, verdicts }
+import ../samples { job_of, route, straight }
 import ./cabinets { Cabinet }
 
 test "a route from a missing fiber doesn't stop a mass fusion" {

@@ -2,10 +2,9 @@
 
 import breakout { Sheet }
 
+import ../reading { no_room, verdicts }
 import ../records { live_in_tube, sheet_for }
-import ../samples { job_of, route, straight, verdicts }
-
-const no_room = "the trays have too little room for its ribbon"
+import ../samples { job_of, route, straight }
 
 test "one free position doesn't get a ribbon of 12 broken out" {
   reversed = List.filled_by(12, at => route((2, at + 1), (2, 12 - at)))

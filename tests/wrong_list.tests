@@ -2,8 +2,9 @@
 
 import breakout { ExistingSplice, Job, WrongEntry }
 
+import ../reading { marks, verdicts }
 import ../records { live_in_ribbon, sheet_for }
-import ../samples { fused, job_of, marks, mass_fused, route, something_else, straight, verdicts }
+import ../samples { fused, job_of, mass_fused, route, something_else, straight }
 
 const mismatch = "a mass fusion needs a tube of its ribbon's size that can be ribbonized"
 
