@@ -1,6 +1,8 @@
 // Compares the package, as its users see it, with a slow and plain reading of the spec.
 
-import breakout { Fiber, Handling, Job, LiveFiber, Place, RibbonFiber, Route, Tube, TubeFiber }
+import breakout {
+  Fiber, Handling, Job, LiveFiber, Place, RibbonFiber, Route, Sheet, Tube, TubeFiber,
+}
 
 import ../records { sheet_for }
 import ./cabinets { Cabinet, Capacity, End, Leftover, Revisit, Small, Wish }
@@ -91,13 +93,35 @@ fn mark_for(cabinet: Cabinet, job: Job, ribbon: Int, made: [List<Route>]) -> Han
   if routes.size > 1 { :mass_fuse } else { :break_out }
 }
 
-fn agrees_with_the_model(cabinet: Cabinet) {
-  job = cabinet.job()
-  sheet = cabinet.plan()
-  numbers = List.filled_by(job.routes.size, at => at + 1)
-  possible = numbers.filter(n => is_possible(cabinet, job, n - 1)).map(n => job.routes[n - 1])
+// What the model works out for a job.
+type ModelPlan {
+  possible: List<Route>,       // The routes that could be made if the trays were large enough.
+  made: List<List<Route>>,     // The new splices that get room, each as its routes.
+  work: List<(Place, Route)>,  // Those routes with their places, in the order of the work.
+}
 
-  // Each ribbon's splices, each as its routes.
+fn model_plan(cabinet: Cabinet, job: Job) -> ModelPlan {
+  indexes = List.filled_by(job.routes.size, at => at)
+  possible = indexes.filter(at => is_possible(cabinet, job, at)).map(at => job.routes[at])
+
+  // Each ribbon in turn gets all the positions that it needs, or none.
+  var made = List<List<Route>>(), groups = List<(Int, Int)>()
+  for splices in splices_by_ribbon(job, possible) {
+    if job.existing.size + made.size + splices.size > cabinet.capacities.sum() { continue }
+    made.extend(splices)
+    groups.push((splices[0][0].from.ribbon, splices.size))
+  }
+
+  var work = List<(Place, Route)>()
+  for at, place in places_for(groups, job) {
+    for route in made[at] { work.push((place, route)) }
+  }
+
+  ModelPlan { possible, made, work: work.sorted_by(((place, _)) => (place.tray, place.position)) }
+}
+
+// Returns each ribbon's splices, each as its routes. The ribbons to be mass-fused come first.
+fn splices_by_ribbon(job: Job, possible: [Route]) -> List<List<List<Route>>> {
   var mass = List<List<List<Route>>>(), loose = List<List<List<Route>>>()
   in_order = possible.sorted_by(route => (route.from.ribbon, route.from.position))
   for routes in in_order.chunks_by(route => route.from.ribbon) {
@@ -108,70 +132,84 @@ fn agrees_with_the_model(cabinet: Cabinet) {
     }
   }
 
-  // Each ribbon in turn gets all the positions that it needs, or none.
-  var made = List<List<Route>>(), groups = List<(Int, Int)>()
-  for splices in mass + loose {
-    if job.existing.size + made.size + splices.size > cabinet.capacities.sum() { continue }
-    made.extend(splices)
-    groups.push((splices[0][0].from.ribbon, splices.size))
-  }
+  mass + loose
+}
 
-  expect sheet.rows.map(row => row.number).sorted() == numbers
+fn agrees_with_the_model(cabinet: Cabinet) {
+  job = cabinet.job()
+  model = model_plan(cabinet, job)
+  sheet = cabinet.plan()
+
+  expect_outcomes(cabinet, job, model, sheet)
+  expect_room_in_trays(job, model, sheet)
+  expect_order_of_work(model, sheet)
+  expect_marks_and_savings(cabinet, job, model, sheet)
+  expect_nothing_left_to_do(cabinet, job, model, sheet)
+}
+
+fn expect_outcomes(cabinet: Cabinet, job: Job, model: ModelPlan, sheet: Sheet) {
+  expect sheet.rows.map(row => row.number).sorted() == List.filled_by(job.routes.size, at => at + 1)
+
   for row in sheet.rows {
     expect row.route == job.routes[row.number - 1]
     is_wanted = is_possible(cabinet, job, row.number - 1)
+    has_room = model.made.any(routes => routes.has(row.route))
     maker = job.existing.first_where(entry => routes_of(job, entry).has(row.route))
     expect (row.outcome is :already_spliced(_)) == (maker is not none)
     match row.outcome {
       :spliced(joint) => {
-        expect is_wanted and made.any(routes => routes.has(row.route))
-        expect (joint.fusion is :mass) == is_mass(job, possible, row.route)
+        expect is_wanted and has_room
+        expect (joint.fusion is :mass) == is_mass(job, model.possible, row.route)
       }
-      :unplannable(:no_tray_room) =>
-        expect is_wanted and not made.any(routes => routes.has(row.route))
+      :unplannable(:no_tray_room) => expect is_wanted and not has_room
       :already_spliced(place) => expect maker?.place == place
       :unplannable(_) => expect not is_wanted
     }
   }
+}
 
+fn expect_room_in_trays(job: Job, model: ModelPlan, sheet: Sheet) {
   places = Set.of(sheet.rows.filter_map(row => if row.outcome is :spliced(joint) {
     joint.place
   } else {
     none
   }))
 
-  expect places.size == made.size
+  expect places.size == model.made.size
   for at, tray in job.trays {
     expect places.count(place => place.tray == at + 1)
         + job.existing.count(entry => entry.place.tray == at + 1)
       <= tray.capacity
   }
+}
 
-  // The splices that are made are where the notes say, and the rows follow the order of the work.
-  var work = List<(Place, Route)>()
-  for at, place in places_for(groups, job) {
-    for route in made[at] { work.push((place, route)) }
-  }
-
-  for at, (place, route) in work.sorted_by(((place, _)) => (place.tray, place.position)) {
+// The splices that are made are where the notes say, and the rows follow the order of the work.
+fn expect_order_of_work(model: ModelPlan, sheet: Sheet) {
+  for at, (place, route) in model.work {
     expect sheet.rows[at].route == route
     expect sheet.rows[at].outcome is :spliced(joint) and joint.place == place
   }
 
-  expect sheet.rows[work.size..]
+  expect sheet.rows[model.work.size..]
     .map(row => (row.outcome is :unplannable(_), row.number))
     .is_sorted()
-  for at, mark in sheet.ribbons { expect mark == mark_for(cabinet, job, at + 1, made) }
+}
 
-  fused = made.filter(routes => is_mass(job, possible, routes[0]))
+fn expect_marks_and_savings(cabinet: Cabinet, job: Job, model: ModelPlan, sheet: Sheet) {
+  for at, mark in sheet.ribbons { expect mark == mark_for(cabinet, job, at + 1, model.made) }
+
+  fused = model.made.filter(routes => is_mass(job, model.possible, routes[0]))
   expect sheet.single_fusions_saved() == fused.sum(routes => routes.size)
+}
 
-  // The next visit finds this one's work done, and nothing more to do.
+// The next visit finds this one's work done, and nothing more to do.
+fn expect_nothing_left_to_do(cabinet: Cabinet, job: Job, model: ModelPlan, sheet: Sheet) {
   next = Job { ..job, existing: sheet.existing_after() }
-  expect next.existing.size == job.existing.size + made.size
+  expect next.existing.size == job.existing.size + model.made.size
+
   again = breakout.plan(next, fiber => cabinet.status(fiber))
   expect again.rows.all(row => row.outcome is not :spliced(_) | :unplannable(:wrong_entry(_)))
-  for (place, route) in work {
+  for (place, route) in model.work {
     expect again.rows.all(row => row.route != route or row.outcome == :already_spliced(place))
   }
 }
