@@ -2,8 +2,8 @@
 
 import breakout { ExistingSplice, MassFusion, Route }
 
-import ../reading { verdicts }
-import ../samples { job_of, route, something_else, straight }
+import ../reading { marks, verdicts }
+import ../samples { job_of, mass_fused, route, something_else, straight }
 
 fn route_to(cable: Str, position: Int) -> Route {
   var wanted = route((1, position), (1, 4))
@@ -80,4 +80,35 @@ test "any missing cable's name is printed with no character hidden" (letters: Te
 test "a cable that the job has isn't called missing, even if it has no tubes" {
   sheet = breakout.plan(job_of([4], [], [12], straight(1, 1, 1)), _ => :dark)
   expect verdicts(sheet) == ["there's no East tube 1 fiber 1"]
+}
+
+test "the job's own name for a cable may be the one with a hidden character" {
+  hidden = "East\u{200E}"
+  var job = job_of([4], [4], [12], straight(1, 1, 2))
+  job.cables = Map.of_pairs([(hidden, job.cables["East"])])
+  job.routes[1].to.cable = hidden
+
+  sheet = breakout.plan(job, _ => :dark)
+  expect verdicts(sheet) == [`there's no cable named "East"`, "single 1.1"]
+  expect marks(sheet) == ["break out"]
+}
+
+test "an entry's place is checked first, then its ribbon fiber, its cable and its tube fiber" {
+  var stray = route((9, 1), (1, 1))
+  stray.to.cable = "Eats"
+  (entry, fault) = each(
+    (
+      ExistingSplice { ..something_else((1, 13)), kind: :single(stray) },
+      "there's no tray 1 position 13",
+    ),
+    (
+      ExistingSplice { ..something_else((1, 1)), kind: :single(stray) },
+      "there's no ribbon 9 fiber 1",
+    ),
+    (mass_fused_to("Eats"), `there's no cable named "Eats"`),
+    (mass_fused(1, 2, (1, 1)), "there's no East tube 2 fiber 1"),
+  )
+
+  expect "{breakout.plan(job_of([1], [1], [12], [], [entry]), _ => :dark)}".lines()[0]
+    == "NO WORK: entry 1 of the existing splices is wrong: {fault}"
 }

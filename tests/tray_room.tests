@@ -4,7 +4,7 @@ import breakout { Sheet }
 
 import ../reading { no_room, verdicts }
 import ../records { live_in_tube, sheet_for }
-import ../samples { job_of, route, straight }
+import ../samples { fused, job_of, route, straight }
 
 test "one free position doesn't get a ribbon of 12 broken out" {
   reversed = List.filled_by(12, at => route((2, at + 1), (2, 12 - at)))
@@ -50,4 +50,30 @@ test "a mass fusion that lacks room gets the same reason" {
   expect sheet.ribbons == [:mass_fuse, :leave_whole]
   expect verdicts(sheet) == ["mass 1.1", "mass 1.1", no_room, no_room]
   expect sheet.single_fusions_saved() == 2
+}
+
+test "a mass fusion may take the room that a broken-out ribbon had in its own tray" {
+  routes = [route((1, 2), (1, 2))] + straight(2, 2, 4)
+  sheet = sheet_for(job_of([4, 4], [4, 4], [2, 2], routes, [fused((1, 1), (1, 1), (1, 1))]))
+
+  expect verdicts(sheet) == ["single 2.1", "mass 1.2", "mass 1.2", "mass 1.2", "mass 1.2"]
+  expect sheet.single_fusions_saved() == 4
+}
+
+test "two ribbons that fill one tube need single fusions, so a tray of 12 only takes the first" {
+  to_second_half = List.filled_by(12, at => route((1, at + 1), (1, at + 13)))
+  sheet = sheet_for(job_of([12, 12], [24], [12], to_second_half + straight(2, 1, 12)))
+
+  expect sheet.ribbons == [:break_out, :leave_whole]
+  expect verdicts(sheet)
+    == List.filled_by(12, at => "single 1.{at + 1}") + List<Text>.filled(12, no_room)
+  expect sheet.single_fusions_saved() == 0
+
+  colors = sheet.rows.filter_map(row => if row.outcome is :spliced(joint) {
+    "{joint.ribbon_color} to {joint.tube_color}"
+  } else {
+    none
+  })
+
+  expect colors[0] == "blue to blue (1 stripe)" and colors[11] == "aqua to aqua (1 stripe)"
 }
