@@ -8,13 +8,13 @@ must not panic
 must terminate
 
 import ./color
-import ./inventory { is_broken_out, is_made, is_mass_fused, is_spliced, list_is_right }
+import ./inventory { Inventory, is_broken_out, is_made, is_mass_fused, is_spliced, list_is_right }
 import ./job
 import ./planner
 import ./rules
 import ./screening
 import ./sheet
-import ./survey { counts_as_dark, counts_as_live }
+import ./survey { Survey, counts_as_dark, counts_as_live }
 
 // What a planner describes.
 pub type Job = job.Job
@@ -217,26 +217,26 @@ pub fn plan<E>(job: Job, status_of: readonly fn(Fiber) -> Status fails E) -> She
   claim if succeeds { result.existing_before == job.existing }
   claim if succeeds { job.existing.is_prefix_of(result.existing_after()) }
 
-  existing = inventory.of(job)
-  found = survey.of(job, existing, status_of)
-  rows = match existing.wrong {
+  inventory = Inventory.of(job)
+  survey = Survey.of(job, inventory, status_of)
+  rows = match inventory.wrong {
     some(wrong) => planner.refuse_all(job, wrong)
-    none => planner.plan_rows(job, existing, found)
+    none => planner.plan_rows(job, inventory, survey)
   }
 
-  proof if existing.wrong is none { rules.ribbons_keep_their_kind(job, rows) }
-  ribbons = planner.plan_ribbons(existing, found, rows)
+  proof if inventory.wrong is none { rules.ribbons_keep_their_kind(job, rows) }
+  ribbons = planner.plan_ribbons(inventory, survey, rows)
   proof rules.mass_rows_add_up(job, ribbons, rows)
 
   // Each route has its first fault by the survey, and the survey agrees with the ribbons' marks and
   // with the lookup, at both ends of a route.
   proof {
-    if existing.wrong is none { rules.faults_come_in_order(job, existing, found, rows) }
+    if inventory.wrong is none { rules.faults_come_in_order(job, inventory, survey, rows) }
     prove every end: RibbonFiber {
       if job.has(:in_ribbon(end)) {
         if ribbons[end.ribbon - 1] is :live(live) {
-          found.at_risk(end) == live
-        } else if found.at_risk(end) is some(live) {
+          survey.at_risk(end) == live
+        } else if survey.at_risk(end) is some(live) {
           live.fiber == :in_ribbon(end) and not counts_as_dark(job, status_of, end)
         } else {
           counts_as_dark(job, status_of, end)
@@ -246,10 +246,10 @@ pub fn plan<E>(job: Job, status_of: readonly fn(Fiber) -> Status fails E) -> She
 
     prove every row in rows {
       if job.has(:in_tube(row.route.to)) {
-        found.tube_ends.has(row.route.to) != (status_of(:in_tube(row.route.to)) returns :dark)
+        survey.tube_ends.has(row.route.to) != (status_of(:in_tube(row.route.to)) returns :dark)
       }
     }
   }
 
-  Sheet { ribbons, rows, existing_before: job.existing, wrong_entry: existing.wrong }
+  Sheet { ribbons, rows, existing_before: job.existing, wrong_entry: inventory.wrong }
 }

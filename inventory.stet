@@ -44,7 +44,7 @@ pub data Inventory {
   mass_fused: Set<Int> = Set(),
 }
 
-pub fn of(job: Job) -> Inventory {
+pub fn Inventory.of(job: Job) -> Inventory {
   claim (result.wrong is none) == list_is_right(job)
   claim match result.wrong {
     some(wrong) =>

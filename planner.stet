@@ -3,7 +3,7 @@
 part proofs/planner
 
 import ./fusion
-import ./inventory { Inventory, WrongEntry }
+import ./inventory { Inventory, WrongEntry, list_is_right }
 import ./job { Job, Place, Route }
 import ./rack { Splice }
 import ./rules { was_cleared }
@@ -12,11 +12,11 @@ import ./sheet { Handling, Joint, Outcome, Row }
 import ./survey { Survey }
 
 // Returns a row for each route, in the order of the work.
-pub fn plan_rows(job: Job, existing: Inventory, survey: Survey) -> List<Row> {
-  proved require inventory.list_is_right(job) and existing.describes(job, job.existing.size)
-  proved require survey.covers(job, existing.broken_out)
+pub fn plan_rows(job: Job, inventory: Inventory, survey: Survey) -> List<Row> {
+  proved require list_is_right(job) and inventory.describes(job, job.existing.size)
+  proved require survey.covers(job, inventory.broken_out)
   claim rules.follows_the_survey(survey, result)
-  claim rules.reports_obstacles_first(job, existing, survey, result)
+  claim rules.reports_obstacles_first(job, inventory, survey, result)
   claim rules.finds_the_routes_that_are_made(job, result)
   claim rules.spares_existing_splices(job, result)
   claim rules.lists_each_route_once(job, result)
@@ -32,7 +32,7 @@ pub fn plan_rows(job: Job, existing: Inventory, survey: Survey) -> List<Row> {
   claim rules.gives_room_to_all_or_none(result)
   claim rules.is_in_tray_order(result)
 
-  var rows = draft_rows(job, existing, survey)
+  var rows = draft_rows(job, inventory, survey)
   spec draft = rows
 
   rows.sort_by(sheet_order)
@@ -59,11 +59,11 @@ pub fn refuse_all(job: Job, wrong: WrongEntry) -> List<Row> {
 }
 
 // Returns what the rows call for doing with each ribbon.
-pub fn plan_ribbons(existing: Inventory, survey: Survey, rows: [Row]) -> List<Handling> {
+pub fn plan_ribbons(inventory: Inventory, survey: Survey, rows: [Row]) -> List<Handling> {
   proved require rules.follows_the_survey(survey, rows)
   proved require every row in rows {
     if row.outcome is :spliced(joint) {
-      not existing.mass_fused.has(row.route.from.ribbon)
+      not inventory.mass_fused.has(row.route.from.ribbon)
         and (joint.fusion is :single or survey.ribbons[row.route.from.ribbon - 1] is not :loose(_))
     }
   }
@@ -75,7 +75,7 @@ pub fn plan_ribbons(existing: Inventory, survey: Survey, rows: [Row]) -> List<Ha
       :loose(fibers) =>
         handling is :already_broken_out(live) and live == fibers.filter_map(found => found)
       :live(live) => handling == :live(live)
-      :dark => if existing.mass_fused.has(at + 1) {
+      :dark => if inventory.mass_fused.has(at + 1) {
         handling is :already_mass_fused
       } else {
         handling is :mass_fuse | :break_out | :leave_whole
@@ -86,7 +86,7 @@ pub fn plan_ribbons(existing: Inventory, survey: Survey, rows: [Row]) -> List<Ha
   var ribbons = List.filled_by(survey.ribbons.size, at => match survey.ribbons[at] {
     :loose(fibers) => Handling.already_broken_out(fibers.filter_map(found => found))
     :live(live) => :live(live)
-    :dark => if existing.mass_fused.has(at + 1) { :already_mass_fused } else { :leave_whole }
+    :dark => if inventory.mass_fused.has(at + 1) { :already_mass_fused } else { :leave_whole }
   })
 
   for row in rows {
@@ -111,11 +111,11 @@ fn sheet_order(row: Row) -> (Int, Int, Int, Int) {
 }
 
 // Returns a row for each route, in the order of the job's routes.
-fn draft_rows(job: Job, existing: Inventory, survey: Survey) -> List<Row> {
-  proved require inventory.list_is_right(job) and existing.describes(job, job.existing.size)
-  proved require survey.covers(job, existing.broken_out)
+fn draft_rows(job: Job, inventory: Inventory, survey: Survey) -> List<Row> {
+  proved require list_is_right(job) and inventory.describes(job, job.existing.size)
+  proved require survey.covers(job, inventory.broken_out)
   claim rules.follows_the_survey(survey, result)
-  claim rules.reports_obstacles_first(job, existing, survey, result)
+  claim rules.reports_obstacles_first(job, inventory, survey, result)
   claim rules.finds_the_routes_that_are_made(job, result)
   claim rules.spares_existing_splices(job, result)
   claim rules.lists_each_route_once(job, result)
@@ -130,7 +130,7 @@ fn draft_rows(job: Job, existing: Inventory, survey: Survey) -> List<Row> {
   claim rules.refuses_room_only_when_short(job, result)
   claim rules.gives_room_to_all_or_none(result)
 
-  refusals = screening.screen(job, existing, survey)
+  refusals = screening.screen(job, inventory, survey)
   cleared = cleared_routes(job.routes, refusals)
   whole = fusion.whole_ribbons(job, cleared)
   splices = Set.of(cleared.map(route => splice_of(route, whole)))
@@ -139,7 +139,7 @@ fn draft_rows(job: Job, existing: Inventory, survey: Survey) -> List<Row> {
   rows = List.filled_by(job.routes.size, at => {
     route = job.routes[at]
     outcome = match refusals[at] {
-      some(reason) => match existing.place_of_route(job, route) {
+      some(reason) => match inventory.place_of_route(job, route) {
         some(place) => Outcome.already_spliced(place)
         none => :unplannable(reason)
       }

@@ -1,11 +1,9 @@
 import ./color { Color }
-import ./inventory
 import ./samples { job_of, route, straight }
-import ./survey
 
 fn outcomes(job: Job) -> List<Outcome> {
-  existing = inventory.of(job)
-  draft_rows(job, existing, survey.of(job, existing, _ => :dark)).map(row => row.outcome)
+  inventory = Inventory.of(job)
+  draft_rows(job, inventory, Survey.of(job, inventory, _ => :dark)).map(row => row.outcome)
 }
 
 test "a single fusion has its place, and the color at each end" {

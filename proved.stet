@@ -1,6 +1,10 @@
-// A function that takes a lookup is only proved for the lookups that the package passes it. This
-// file passes one that nothing is known about. It also passes one that stands for any records at
-// all, and that fails where they have no answer.
+// The claims that can't stand on `plan` itself, since they need a particular lookup or several
+// calls:
+// - that `plan` gives a sheet, and never panics or hangs, whatever the records say
+// - that a second visit to the same job finds no work to do
+// - that a list of existing splices reads back from its JSON
+//
+// Users don't import this file. It's only here to be proved.
 
 part proofs/proved
 
@@ -19,12 +23,14 @@ import ./sheet { new_splice }
 
 pub data NoRecord {}
 
-// Nothing calls this. It has the plan's claims proved for an unknown lookup, as `stet add` does.
+// A function that takes a lookup is only proved for the lookups that the package passes it. So this
+// one, which nothing calls, has the plan's claims proved for an unknown lookup, as `stet add` does.
 pub fn plan_with(job: Job, status_of: readonly fn(Fiber) -> Status fails NoRecord) -> Sheet
     fails NoRecord {
   breakout.plan(job, status_of)
 }
 
+// This lookup stands for any records at all, and fails where they have no answer.
 pub fn plan_from(job: Job, records: Map<Fiber, Status>) -> Sheet {
   // The `must` lines in breakout.stet can't cover the code that calls a lookup until it has one.
   claim never panics

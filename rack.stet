@@ -8,6 +8,10 @@ import ./slots { Slots }
 // What takes up one position: a whole ribbon, by its number, or one fiber.
 pub type Splice = mass(Int) | single(RibbonFiber)
 
+// Names the splices that get room together: a ribbon's one mass fusion, or all of its single
+// fusions. The number is the ribbon's.
+pub type Batch = mass_fusion_of(Int) | single_fusions_of(Int)
+
 // `places` has the new splices. `free` counts the empty positions of all the trays, which may be
 // more than an Int holds. `rooms` counts each tray's, since a list of numbers is quicker to scan.
 type Rack { trays: List<Slots>, rooms: List<Size>, places: Map<Splice, Place>, free: i128 }
@@ -77,13 +81,13 @@ pub fn place_all(
 }
 
 // Returns the indexes of the trays that already hold a ribbon's single fusions, by their batch.
-fn home_trays(trays: [Tray], existing: [ExistingSplice]) -> Map<(Bool, Int), List<Int>> {
+fn home_trays(trays: [Tray], existing: [ExistingSplice]) -> Map<Batch, List<Int>> {
   proved require every splice in existing { splice.place.is_in(trays) }
   claim every _, indexes in result {
     every tray in indexes { 0 <= tray < trays.size }
   }
 
-  var homes = Map<(Bool, Int), List<Int>>()
+  var homes = Map<Batch, List<Int>>()
   for splice in existing {
     if splice.kind is :single(route) {
       homes.get_or_insert(batch_of(:single(route.from)), []).push(splice.place.tray - 1)
@@ -93,7 +97,7 @@ fn home_trays(trays: [Tray], existing: [ExistingSplice]) -> Map<(Bool, Int), Lis
   homes
 }
 
-fn batches_in_order(splices: Set<Splice>) -> Map<(Bool, Int), List<Splice>> {
+fn batches_in_order(splices: Set<Splice>) -> Map<Batch, List<Splice>> {
   claim every splice in splices {
     result.get(batch_of(splice)) is some(batch) and batch.has(splice)
   }
@@ -130,11 +134,10 @@ fn work_order(splice: Splice) -> (Int, Int, Int) {
   }
 }
 
-// The splices that get room together are a ribbon's one mass fusion, or all of its single fusions.
-pub fn batch_of(splice: Splice) -> (Bool, Int) {
+pub fn batch_of(splice: Splice) -> Batch {
   match splice {
-    :mass(ribbon) => (true, ribbon)
-    :single(fiber) => (false, fiber.ribbon)
+    :mass(ribbon) => :mass_fusion_of(ribbon)
+    :single(fiber) => :single_fusions_of(fiber.ribbon)
   }
 }
 
@@ -162,7 +165,7 @@ fn Rack.put_all(edit self, batch: [Splice], homes: [Int]) {
   proved require batch.size <= @free and batch.all_distinct(splice => splice)
   proved require every splice in batch { not @places.has(splice) }
   proved require every home in homes { 0 <= home < @trays.size }
-  claim @follows(old self) and @free == old @free - batch.size
+  claim @adds_to(old self) and @free == old @free - batch.size
   claim every other: Splice {
     @places.has(other) == (batch.has(other) or (old @places).has(other))
   }
@@ -206,7 +209,7 @@ fn Rack.choose_tray(self, wanted: Size) -> Size? {
 fn Rack.put(edit self, splice: Splice, tray: Size) {
   proved require tray < @trays.size and @rooms[tray] > 0
   proved require not @places.has(splice)
-  claim @follows(old self) and @free == old @free - 1
+  claim @adds_to(old self) and @free == old @free - 1
   claim every other: Splice {
     @places.has(other) == (other == splice or (old @places).has(other))
   }
@@ -232,7 +235,7 @@ spec fn Rack.stands_in(self, trays: [Tray], existing: [ExistingSplice]) -> Bool 
 }
 
 // Whether this rack is an earlier one, with more splices in positions that were free.
-spec fn Rack.follows(self, earlier: Rack) -> Bool {
+spec fn Rack.adds_to(self, earlier: Rack) -> Bool {
   @trays.size == earlier.trays.size
     and (every at, tray in @trays { tray.capacity == earlier.trays[at].capacity })
     and @free + @places.size == earlier.free + earlier.places.size
@@ -246,6 +249,6 @@ spec fn Rack.follows(self, earlier: Rack) -> Bool {
 
 pub spec fn capacity_of(trays: [Tray]) -> Int { trays.sum(tray => tray.capacity) }
 
-pub spec fn batch_size(splices: Set<Splice>, batch: (Bool, Int)) -> Int {
+pub spec fn batch_size(splices: Set<Splice>, batch: Batch) -> Int {
   splices.keys().count(splice => batch_of(splice) == batch)
 }

@@ -29,12 +29,12 @@ pub spec fn follows_the_survey(survey: Survey, rows: [Row]) -> Bool {
 // A missing, live or spliced fiber is reported ahead of a clash, or a lack of room.
 pub spec fn reports_obstacles_first(
   job: Job,
-  existing: Inventory,
+  inventory: Inventory,
   survey: Survey,
   rows: [Row],
 ) -> Bool {
   every row in rows {
-    if first_obstacle(job, existing, survey, row.number - 1) is some(obstacle) {
+    if first_obstacle(job, inventory, survey, row.number - 1) is some(obstacle) {
       row.outcome is :already_spliced(_)
         or (row.outcome is :unplannable(reason) and reason == obstacle)
     }

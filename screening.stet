@@ -34,9 +34,9 @@ Reason is Shown {
 
 // Returns the reason for each route that's refused, and none for each that's cleared. A route
 // that's already spliced is never cleared, since its fibers are taken.
-pub fn screen(job: Job, existing: Inventory, survey: Survey) -> List<Reason?> {
-  proved require existing.describes(job, job.existing.size)
-  proved require survey.covers(job, existing.broken_out)
+pub fn screen(job: Job, inventory: Inventory, survey: Survey) -> List<Reason?> {
+  proved require inventory.describes(job, job.existing.size)
+  proved require survey.covers(job, inventory.broken_out)
   claim result.size == job.routes.size
 
   claim every at, route in job.routes {
@@ -45,8 +45,8 @@ pub fn screen(job: Job, existing: Inventory, survey: Survey) -> List<Reason?> {
         and job.has(:in_tube(route.to))
         and survey.at_risk(route.from) is none
         and not survey.tube_ends.has(route.to)
-        and not existing.holders.has(:in_ribbon(route.from))
-        and not existing.holders.has(:in_tube(route.to))
+        and not inventory.holders.has(:in_ribbon(route.from))
+        and not inventory.holders.has(:in_tube(route.to))
       some(reason) => reason.applies_to(job, at)
     }
   }
@@ -58,7 +58,7 @@ pub fn screen(job: Job, existing: Inventory, survey: Survey) -> List<Reason?> {
   }
 
   claim every at, refusal in result {
-    if first_obstacle(job, existing, survey, at) is some(obstacle) { refusal == obstacle }
+    if first_obstacle(job, inventory, survey, at) is some(obstacle) { refusal == obstacle }
   }
 
   // No two routes that are cleared have a fiber in common.
@@ -84,7 +84,7 @@ pub fn screen(job: Job, existing: Inventory, survey: Survey) -> List<Reason?> {
   tube_ends = job.routes.map(route => Fiber.in_tube(route.to))
   tube_clashes = find_clashes(job.routes, tube_ends, strays)
   List.filled_by(job.routes.size, at => {
-    find_obstacle(job, existing, survey, at) else ribbon_clashes[at] else tube_clashes[at]
+    find_obstacle(job, inventory, survey, at) else ribbon_clashes[at] else tube_clashes[at]
   })
 }
 
@@ -95,10 +95,10 @@ fn lacks_a_fiber(job: Job, route: Route) -> Bool {
 }
 
 // Returns what would stop a route even if it were the only one.
-fn find_obstacle(job: Job, existing: Inventory, survey: Survey, at: Size) -> Reason? {
-  proved require existing.describes(job, job.existing.size)
-  proved require survey.covers(job, existing.broken_out) and at < job.routes.size
-  claim result == first_obstacle(job, existing, survey, at)
+fn find_obstacle(job: Job, inventory: Inventory, survey: Survey, at: Size) -> Reason? {
+  proved require inventory.describes(job, job.existing.size)
+  proved require survey.covers(job, inventory.broken_out) and at < job.routes.size
+  claim result == first_obstacle(job, inventory, survey, at)
 
   route = job.routes[at]
   from = Fiber.in_ribbon(route.from)
@@ -111,8 +111,8 @@ fn find_obstacle(job: Job, existing: Inventory, survey: Survey, at: Size) -> Rea
 
   if survey.find_at_risk(route.from) is some(live) { return :live(live) }
   if survey.tube_ends.get(route.to) is some(live) { return :live(live) }
-  if existing.place_of_fiber(job, from) is some(place) { return :spliced_fiber(from, place) }
-  if existing.place_of_fiber(job, to) is some(place) { return :spliced_fiber(to, place) }
+  if inventory.place_of_fiber(job, from) is some(place) { return :spliced_fiber(from, place) }
+  if inventory.place_of_fiber(job, to) is some(place) { return :spliced_fiber(to, place) }
   none
 }
 
@@ -213,7 +213,7 @@ pub spec fn Reason.applies_to(self, job: Job, at: Int) -> Bool {
 }
 
 // Returns the first missing, live or spliced fiber that stops the route at an index.
-pub spec fn first_obstacle(job: Job, existing: Inventory, survey: Survey, at: Int) -> Reason? {
+pub spec fn first_obstacle(job: Job, inventory: Inventory, survey: Survey, at: Int) -> Reason? {
   route = try job.routes.get(at)
   if not job.has(:in_ribbon(route.from)) {
     :no_such_fiber(:in_ribbon(route.from))
@@ -225,9 +225,9 @@ pub spec fn first_obstacle(job: Job, existing: Inventory, survey: Survey, at: In
     :live(live)
   } else if survey.tube_ends.get(route.to) is some(live) {
     :live(live)
-  } else if existing.holders.get(:in_ribbon(route.from)) is some(holder) {
+  } else if inventory.holders.get(:in_ribbon(route.from)) is some(holder) {
     :spliced_fiber(:in_ribbon(route.from), (try job.existing.get(holder)).place)
-  } else if existing.holders.get(:in_tube(route.to)) is some(holder) {
+  } else if inventory.holders.get(:in_tube(route.to)) is some(holder) {
     :spliced_fiber(:in_tube(route.to), (try job.existing.get(holder)).place)
   } else {
     none

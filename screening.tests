@@ -1,13 +1,11 @@
-import ./inventory
 import ./records { live_in_ribbon, live_in_tube, status_in }
 import ./samples { job_of, route }
-import ./survey
 
 // Screens some routes between two ribbons and two tubes, of four fibers each.
 fn refusals(routes: [Route], live: [LiveFiber] = []) -> List<Reason?> {
   job = job_of([4, 4], [4, 4], [], routes)
-  existing = inventory.of(job)
-  screen(job, existing, survey.of(job, existing, fiber => status_in(live, fiber)))
+  inventory = Inventory.of(job)
+  screen(job, inventory, Survey.of(job, inventory, fiber => status_in(live, fiber)))
 }
 
 test "a route needs a fiber at each end" {

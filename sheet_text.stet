@@ -14,6 +14,9 @@ Sheet is Shown {
   }
 }
 
+// A table replaces or leaves out the characters that could break a line or reorder it. The "NO
+// WORK" line may have a cable's name in it, so it goes through a table of one cell. That keeps it
+// to one line, with the same words as the reason that its routes get.
 fn as_in_a_table(words: Str) -> Text { unicode.format_table([[words]], []).trim_end() }
 
 fn Sheet.body(self) -> Text {

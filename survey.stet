@@ -27,11 +27,14 @@ pub data Survey {
 
 // Finds the live fibers. Records may only name a circuit at the tube's end of an existing splice,
 // so the ribbon fiber at its other end counts as live too.
-pub fn of<E>(job: Job, existing: Inventory, lookup: readonly fn(Fiber) -> Status fails E) -> Survey
-    fails E {
-  proved require (existing.wrong is none) == list_is_right(job)
+pub fn Survey.of<E>(
+  job: Job,
+  inventory: Inventory,
+  lookup: readonly fn(Fiber) -> Status fails E,
+) -> Survey fails E {
+  proved require (inventory.wrong is none) == list_is_right(job)
   claim if succeeds {
-    result.covers(job, existing.broken_out)
+    result.covers(job, inventory.broken_out)
   } else {
     any fiber: Fiber { job.has(fiber) and not (lookup(fiber) returns _) }
   }
@@ -64,9 +67,9 @@ pub fn of<E>(job: Job, existing: Inventory, lookup: readonly fn(Fiber) -> Status
     }
   }
 
-  made = existing.made_routes(job)
+  made = inventory.made_routes(job)
   ends = Set.of(job.routes.map(route => route.to) + made.map(route => route.to))
-  var found = ask(job, existing.broken_out, ends, lookup)
+  var found = ask(job, inventory.broken_out, ends, lookup)
   spec asked = found
 
   // What the lookup said of each splice's tube end. This keeps the proof short for `stet add`.
@@ -77,19 +80,19 @@ pub fn of<E>(job: Job, existing: Inventory, lookup: readonly fn(Fiber) -> Status
     }
   }
 
-  found.follow(made)
-  proof still_covers(found, asked, made, job, existing.broken_out)
+  found.pass_on_circuits(made)
+  proof still_covers(found, asked, made, job, inventory.broken_out)
   found
 }
 
 // Passes each live tube fiber's circuit on to the ribbon fiber that's spliced to it.
-fn Survey.follow(edit self, made: [Route]) {
+fn Survey.pass_on_circuits(edit self, made: [Route]) {
   proved require every route in made { 1 <= route.from.ribbon <= @ribbons.size }
-  claim @follows(old self, made)
+  claim @has_passed_on(old self, made)
 
   for at, route in made {
     // The splices so far have been followed, and a later one can only make more fibers live.
-    invariant @follows(old self, made[..at])
+    invariant @has_passed_on(old self, made[..at])
 
     live = @tube_ends.get(route.to) else continue
     @ribbons[route.from.ribbon - 1].add_live(route.from, live.circuit)
@@ -335,7 +338,7 @@ pub spec fn counts_as_live<E>(
 }
 
 // Whether this is an earlier survey, with its live tube fibers followed along these routes.
-spec fn Survey.follows(self, asked: Survey, made: [Route]) -> Bool {
+spec fn Survey.has_passed_on(self, asked: Survey, made: [Route]) -> Bool {
   identical(@tube_ends, asked.tube_ends)
     and @ribbons.size == asked.ribbons.size
     and (every at, found in @ribbons { found.has_shape_of(asked.ribbons[at]) })
@@ -360,7 +363,7 @@ spec fn Survey.follows(self, asked: Survey, made: [Route]) -> Bool {
 }
 
 proof fn still_covers(found: Survey, asked: Survey, made: [Route], job: Job, broken_out: Set<Int>) {
-  require asked.covers(job, broken_out), found.follows(asked, made)
+  require asked.covers(job, broken_out), found.has_passed_on(asked, made)
   require every route in made { job.has(:in_ribbon(route.from)) }
   claim found.covers(job, broken_out)
 

@@ -4,7 +4,7 @@ import ./records {
 import ./samples { fused, job_of, mass_fused, route, something_else }
 
 fn survey_of<E>(job: Job, lookup: readonly fn(Fiber) -> Status fails E) -> Survey fails E {
-  of(job, inventory.of(job), lookup)
+  Survey.of(job, Inventory.of(job), lookup)
 }
 
 test "it finds each ribbon's first live fiber, and each route's live tube fiber" {

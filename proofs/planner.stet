@@ -1,7 +1,7 @@
 part of planner
 
 // Whether each cleared route's row shows the place that its splice was given.
-spec fn follows(
+spec fn shows_the_places(
   rows: [Row],
   cleared: Set<Route>,
   whole: Set<Int>,
@@ -27,7 +27,7 @@ proof fn mass_rows_are_whole(
   whole: Set<Int>,
   places: Map<Splice, Place>,
 ) {
-  require follows(rows, cleared, whole, places)
+  require shows_the_places(rows, cleared, whole, places)
   require every route in cleared {
     any row in rows { row.route == route and was_cleared(row) }
   }
@@ -48,7 +48,7 @@ proof fn ribbons_fit_as_one(
   places: Map<Splice, Place>,
   splices: Set<Splice>,
 ) {
-  require follows(rows, cleared, whole, places)
+  require shows_the_places(rows, cleared, whole, places)
   require every route in cleared { splices.has(splice_of(route, whole)) }
   require every one in splices {
     every other in splices {
@@ -68,7 +68,7 @@ proof fn shortages_show(
   places: Map<Splice, Place>,
   splices: Set<Splice>,
 ) {
-  require follows(rows, cleared, whole, places)
+  require shows_the_places(rows, cleared, whole, places)
   require every route in cleared {
     any row in rows { row.route == route and was_cleared(row) }
   }
@@ -109,7 +109,7 @@ proof fn rows_take_the_places(
   whole: Set<Int>,
   places: Map<Splice, Place>,
 ) {
-  require follows(rows, cleared, whole, places)
+  require shows_the_places(rows, cleared, whole, places)
   require every route in cleared {
     any row in rows { row.route == route and was_cleared(row) }
   }
@@ -144,7 +144,7 @@ proof fn rows_take_no_more(
   whole: Set<Int>,
   places: Map<Splice, Place>,
 ) {
-  require follows(rows, cleared, whole, places)
+  require shows_the_places(rows, cleared, whole, places)
   require rows.all_distinct(row => row.number), rules.splices_no_fiber_twice(rows)
   claim rows.count(rules.takes_a_position) <= places.size
 
@@ -174,7 +174,7 @@ proof fn batch_is_needed(
   splices: Set<Splice>,
   route: Route,
 ) {
-  require follows(rows, cleared, whole, places)
+  require shows_the_places(rows, cleared, whole, places)
   require every other in cleared {
     any row in rows { row.route == other and was_cleared(row) }
   }

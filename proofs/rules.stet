@@ -131,9 +131,9 @@ pub proof fn ribbons_keep_their_kind(job: Job, rows: [Row]) {
 }
 
 // The inventory's index finds the same spliced fibers as the job's own list does.
-pub proof fn faults_come_in_order(job: Job, existing: Inventory, survey: Survey, rows: [Row]) {
-  require existing.describes(job, job.existing.size), lists_each_route_once(job, rows)
-  require reports_obstacles_first(job, existing, survey, rows)
+pub proof fn faults_come_in_order(job: Job, inventory: Inventory, survey: Survey, rows: [Row]) {
+  require inventory.describes(job, job.existing.size), lists_each_route_once(job, rows)
+  require reports_obstacles_first(job, inventory, survey, rows)
   require finds_the_routes_that_are_made(job, rows)
   claim every row in rows { has_its_first_fault(job, survey, row) }
 }
