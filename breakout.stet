@@ -10,11 +10,12 @@ must terminate
 import ./color
 import ./inventory { Inventory, is_broken_out, is_made, is_mass_fused, is_spliced, list_is_right }
 import ./job
+import ./liveness { counts_as_dark, counts_as_live }
 import ./planner
 import ./rules
 import ./screening
 import ./sheet
-import ./survey { Survey, counts_as_dark, counts_as_live }
+import ./survey { Survey }
 
 // What a planner describes.
 pub type Job = job.Job
@@ -33,7 +34,7 @@ pub type Hue = color.Hue
 
 // What the lookup is asked, and what it answers.
 pub type Fiber = job.Fiber
-pub type Status = survey.Status
+pub type Status = liveness.Status
 
 // What a plan says.
 pub type Sheet = sheet.Sheet
@@ -43,7 +44,7 @@ pub type Outcome = sheet.Outcome
 pub type Joint = sheet.Joint
 pub type Fusion = sheet.Fusion
 pub type Reason = screening.Reason
-pub type LiveFiber = survey.LiveFiber
+pub type LiveFiber = liveness.LiveFiber
 pub type WrongEntry = inventory.WrongEntry
 pub type Fault = inventory.Fault
 
@@ -246,7 +247,7 @@ pub fn plan<E>(job: Job, status_of: readonly fn(Fiber) -> Status fails E) -> She
 
     prove every row in rows {
       if job.has(:in_tube(row.route.to)) {
-        survey.tube_ends.has(row.route.to) != (status_of(:in_tube(row.route.to)) returns :dark)
+        survey.tube_circuits.has(row.route.to) != (status_of(:in_tube(row.route.to)) returns :dark)
       }
     }
   }

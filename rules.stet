@@ -18,9 +18,8 @@ pub spec fn follows_the_survey(survey: Survey, rows: [Row]) -> Bool {
     match row.outcome {
       :spliced(_) => survey.ribbons.get(row.route.from.ribbon - 1) is some(:dark | :loose(_))
         and survey.at_risk(row.route.from) is none
-        and not survey.tube_ends.has(row.route.to)
-      :unplannable(:live(live)) =>
-        survey.at_risk(row.route.from) == live or survey.tube_ends.get(row.route.to) == live
+        and not survey.tube_circuits.has(row.route.to)
+      :unplannable(:live(live)) => survey.would_cut(row.route, live)
       :already_spliced(_) | :unplannable(_) => true
     }
   }
@@ -54,7 +53,7 @@ pub spec fn has_its_first_fault(job: Job, survey: Survey, row: Row) -> Bool {
     row.outcome is :unplannable(:no_such_fiber(:in_tube(_)))
   } else if survey.at_risk(from) is some(live) {
     row.outcome == :unplannable(:live(live))
-  } else if survey.tube_ends.has(to) {
+  } else if survey.tube_circuits.has(to) {
     row.outcome is :unplannable(:live(_))
   } else if is_spliced(job, :in_ribbon(from)) {
     row.outcome is :unplannable(:spliced_fiber(:in_ribbon(_), _))

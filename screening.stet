@@ -2,8 +2,9 @@
 
 import ./inventory { Inventory, WrongEntry, is_broken_out, takes }
 import ./job { Fiber, Job, Place, Route }
+import ./liveness { LiveFiber }
 import ./quoting { quoted }
-import ./survey { LiveFiber, Survey }
+import ./survey { Survey }
 
 // Why a route is unplannable.
 pub type Reason =
@@ -44,7 +45,7 @@ pub fn screen(job: Job, inventory: Inventory, survey: Survey) -> List<Reason?> {
       none => job.has(:in_ribbon(route.from))
         and job.has(:in_tube(route.to))
         and survey.at_risk(route.from) is none
-        and not survey.tube_ends.has(route.to)
+        and not survey.tube_circuits.has(route.to)
         and not inventory.holders.has(:in_ribbon(route.from))
         and not inventory.holders.has(:in_tube(route.to))
       some(reason) => reason.applies_to(job, at)
@@ -52,9 +53,7 @@ pub fn screen(job: Job, inventory: Inventory, survey: Survey) -> List<Reason?> {
   }
 
   claim every at, route in job.routes {
-    if result[at] is some(:live(live)) {
-      survey.at_risk(route.from) == live or survey.tube_ends.get(route.to) == live
-    }
+    if result[at] is some(:live(live)) { survey.would_cut(route, live) }
   }
 
   claim every at, refusal in result {
@@ -110,7 +109,10 @@ fn find_obstacle(job: Job, inventory: Inventory, survey: Survey, at: Size) -> Re
   }
 
   if survey.find_at_risk(route.from) is some(live) { return :live(live) }
-  if survey.tube_ends.get(route.to) is some(live) { return :live(live) }
+  if survey.tube_circuits.get(route.to) is some(circuit) {
+    return :live(LiveFiber { fiber: to, circuit })
+  }
+
   if inventory.place_of_fiber(job, from) is some(place) { return :spliced_fiber(from, place) }
   if inventory.place_of_fiber(job, to) is some(place) { return :spliced_fiber(to, place) }
   none
@@ -223,8 +225,8 @@ pub spec fn first_obstacle(job: Job, inventory: Inventory, survey: Survey, at: I
     :no_such_fiber(:in_tube(route.to))
   } else if survey.at_risk(route.from) is some(live) {
     :live(live)
-  } else if survey.tube_ends.get(route.to) is some(live) {
-    :live(live)
+  } else if survey.tube_circuits.get(route.to) is some(circuit) {
+    :live(LiveFiber { fiber: :in_tube(route.to), circuit })
   } else if inventory.holders.get(:in_ribbon(route.from)) is some(holder) {
     :spliced_fiber(:in_ribbon(route.from), (try job.existing.get(holder)).place)
   } else if inventory.holders.get(:in_tube(route.to)) is some(holder) {

@@ -7,9 +7,9 @@ import unicode
 import ./color { Color }
 import ./inventory { WrongEntry }
 import ./job { ExistingSplice, MassFusion, Place, Route }
+import ./liveness { LiveFiber }
 import ./screening { Reason }
 import ./spans
-import ./survey { LiveFiber }
 
 pub data Sheet {
   ribbons: List<Handling>,  // One for each of the job's ribbons, in the same order.

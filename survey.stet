@@ -2,17 +2,9 @@
 // the rest of the plan is made from these answers, so it's consistent even if the records change
 // meanwhile.
 
-import ./inventory { Inventory, is_made, list_is_right }
+import ./inventory { Inventory, list_is_right }
 import ./job { Fiber, Job, RibbonFiber, Route, TubeFiber }
-
-// A live fiber has the name of its circuit.
-pub type Status = dark | live(Text)
-
-pub data LiveFiber { fiber: Fiber, circuit: Text }
-
-LiveFiber is Shown {
-  fn text(self) -> Text { "{@fiber} carries circuit {@circuit}" }
-}
+import ./liveness { LiveFiber, Status, counts_as_dark, counts_as_live, gives_circuit }
 
 // What was found in one ribbon.
 pub type Finding =
@@ -22,7 +14,9 @@ pub type Finding =
 
 pub data Survey {
   ribbons: List<Finding>,
-  tube_ends: Map<TubeFiber, LiveFiber>,  // The live tube fibers that have a route or a splice.
+
+  // The circuit of each live tube fiber that has a route or an existing splice.
+  tube_circuits: Map<TubeFiber, Text>,
 }
 
 // Finds the live fibers. Records may only name a circuit at the tube's end of an existing splice,
@@ -54,14 +48,12 @@ pub fn Survey.of<E>(
   }
 
   claim if succeeds {
-    every _, live in result.tube_ends {
-      lookup(live.fiber) returns :live(circuit) and circuit == live.circuit
-    }
+    every end, circuit in result.tube_circuits { gives_circuit(lookup, :in_tube(end), circuit) }
   }
 
   claim if succeeds {
     every route in job.routes {
-      if job.has(:in_tube(route.to)) and not result.tube_ends.has(route.to) {
+      if job.has(:in_tube(route.to)) and not result.tube_circuits.has(route.to) {
         lookup(:in_tube(route.to)) returns :dark
       }
     }
@@ -74,8 +66,8 @@ pub fn Survey.of<E>(
 
   // What the lookup said of each splice's tube end. This keeps the proof short for `stet add`.
   prove every route in made {
-    match asked.tube_ends.get(route.to) {
-      some(far) => lookup(:in_tube(route.to)) returns :live(circuit) and circuit == far.circuit
+    match asked.tube_circuits.get(route.to) {
+      some(circuit) => gives_circuit(lookup, :in_tube(route.to), circuit)
       none => ends.has(route.to) and lookup(:in_tube(route.to)) returns :dark
     }
   }
@@ -94,8 +86,8 @@ fn Survey.pass_on_circuits(edit self, made: [Route]) {
     // The splices so far have been followed, and a later one can only make more fibers live.
     invariant @has_passed_on(old self, made[..at])
 
-    live = @tube_ends.get(route.to) else continue
-    @ribbons[route.from.ribbon - 1].add_live(route.from, live.circuit)
+    circuit = @tube_circuits.get(route.to) else continue
+    @ribbons[route.from.ribbon - 1].add_live(route.from, circuit)
   }
 }
 
@@ -137,7 +129,7 @@ fn ask<E>(
   claim if succeeds {
     every end: RibbonFiber {
       if job.has(:in_ribbon(end)) and result.at_risk(end) is some(live) {
-        lookup(live.fiber) returns :live(circuit) and circuit == live.circuit
+        gives_circuit(lookup, live.fiber, live.circuit)
       }
     }
   }
@@ -151,20 +143,18 @@ fn ask<E>(
   }
 
   claim if succeeds {
-    every _, live in result.tube_ends {
-      lookup(live.fiber) returns :live(circuit) and circuit == live.circuit
-    }
+    every end, circuit in result.tube_circuits { gives_circuit(lookup, :in_tube(end), circuit) }
   }
 
   claim if succeeds {
     every end in ends {
-      if job.has(:in_tube(end)) and not result.tube_ends.has(end) {
+      if job.has(:in_tube(end)) and not result.tube_circuits.has(end) {
         lookup(:in_tube(end)) returns :dark
       }
     }
   }
 
-  var ribbons = List<Finding>(), tube_ends = Map<TubeFiber, LiveFiber>()
+  var ribbons = List<Finding>(), tube_circuits = Map<TubeFiber, Text>()
   for at, ribbon in job.ribbons {
     // The prover can guess these invariants, but slowly, and each user's `stet add` would wait.
     invariant ribbons.size == at
@@ -173,13 +163,11 @@ fn ask<E>(
     // What the lookup said of each ribbon's first live fiber, and of those before it.
     invariant every found in ribbons {
       if found is :live(live) and live.fiber is :in_ribbon(end) {
-        lookup(live.fiber) returns :live(circuit)
-          and circuit == live.circuit
-          and every earlier: RibbonFiber {
-            if earlier.ribbon == end.ribbon and 1 <= earlier.position < end.position {
-              lookup(:in_ribbon(earlier)) returns :dark
-            }
+        gives_circuit(lookup, live.fiber, live.circuit) and every earlier: RibbonFiber {
+          if earlier.ribbon == end.ribbon and 1 <= earlier.position < end.position {
+            lookup(:in_ribbon(earlier)) returns :dark
           }
+        }
       }
     }
 
@@ -190,7 +178,7 @@ fn ask<E>(
           :dark => lookup(:in_ribbon(end)) returns :dark
           :live(_) => true
           :loose(fibers) => match fibers[end.position - 1] {
-            some(live) => lookup(live.fiber) returns :live(circuit) and circuit == live.circuit
+            some(live) => gives_circuit(lookup, live.fiber, live.circuit)
             none => lookup(:in_ribbon(end)) returns :dark
           }
         }
@@ -211,24 +199,22 @@ fn ask<E>(
 
   for end in ends {
     // What it said of each tube fiber that's live.
-    invariant every asked, live in tube_ends {
-      live.fiber == :in_tube(asked)
-        and lookup(live.fiber) returns :live(circuit)
-        and circuit == live.circuit
+    invariant every asked, circuit in tube_circuits {
+      gives_circuit(lookup, :in_tube(asked), circuit)
     }
 
     invariant every asked in ends {
-      if not _rest.has(asked) and job.has(:in_tube(asked)) and not tube_ends.has(asked) {
+      if not _rest.has(asked) and job.has(:in_tube(asked)) and not tube_circuits.has(asked) {
         lookup(:in_tube(asked)) returns :dark
       }
     }
 
     fiber = Fiber.in_tube(end)
     if job.color_of(fiber) is none { continue }
-    if if_live(fiber, lookup) is some(live) { tube_ends[end] = live }
+    if lookup(fiber) is :live(circuit) { tube_circuits[end] = circuit }
   }
 
-  Survey { ribbons, tube_ends }
+  Survey { ribbons, tube_circuits }
 }
 
 pub fn Survey.find_at_risk(self, end: RibbonFiber) -> LiveFiber? {
@@ -253,7 +239,7 @@ fn each_live<E>(
     every end: RibbonFiber {
       if end.ribbon == ribbon and 1 <= end.position <= size {
         match result[end.position - 1] {
-          some(live) => lookup(live.fiber) returns :live(circuit) and circuit == live.circuit
+          some(live) => gives_circuit(lookup, live.fiber, live.circuit)
           none => lookup(:in_ribbon(end)) returns :dark
         }
       }
@@ -285,8 +271,7 @@ fn first_live<E>(
     live.fiber is :in_ribbon(end)
       and end.ribbon == ribbon
       and 1 <= end.position <= size
-      and lookup(live.fiber) returns :live(circuit)
-      and circuit == live.circuit
+      and gives_circuit(lookup, live.fiber, live.circuit)
       and every earlier: RibbonFiber {
         if earlier.ribbon == ribbon and 1 <= earlier.position < end.position {
           lookup(:in_ribbon(earlier)) returns :dark
@@ -308,44 +293,15 @@ fn if_live<E>(fiber: Fiber, lookup: readonly fn(Fiber) -> Status fails E) -> Liv
   }
 }
 
-// Whether the lookup calls a ribbon fiber dark, and also any tube fiber that's spliced to it.
-pub spec fn counts_as_dark<E>(
-  job: Job,
-  lookup: readonly fn(Fiber) -> Status fails E,
-  end: RibbonFiber,
-) -> Bool {
-  lookup(:in_ribbon(end)) returns :dark and every route: Route {
-    if list_is_right(job) and is_made(job, route) and route.from == end {
-      lookup(:in_tube(route.to)) returns :dark
-    }
-  }
-}
-
-// Whether the lookup gives a fiber this circuit, or calls it dark and gives the circuit to a tube
-// fiber that's spliced to it.
-pub spec fn counts_as_live<E>(
-  job: Job,
-  lookup: readonly fn(Fiber) -> Status fails E,
-  live: LiveFiber,
-) -> Bool {
-  (lookup(live.fiber) returns :live(circuit) and circuit == live.circuit)
-    or (lookup(live.fiber) returns :dark and list_is_right(job) and any route: Route {
-      is_made(job, route)
-        and live.fiber == :in_ribbon(route.from)
-        and lookup(:in_tube(route.to)) returns :live(circuit)
-        and circuit == live.circuit
-    })
-}
-
 // Whether this is an earlier survey, with its live tube fibers followed along these routes.
 spec fn Survey.has_passed_on(self, asked: Survey, made: [Route]) -> Bool {
-  identical(@tube_ends, asked.tube_ends)
+  identical(@tube_circuits, asked.tube_circuits)
     and @ribbons.size == asked.ribbons.size
     and (every at, found in @ribbons { found.has_shape_of(asked.ribbons[at]) })
     and (every end: RibbonFiber {
       if @calls_dark(end) {
         asked.calls_dark(end)
-          and every route in made { route.from != end or not @tube_ends.has(route.to) }
+          and every route in made { route.from != end or not @tube_circuits.has(route.to) }
       }
     })
     and every end: RibbonFiber {
@@ -355,8 +311,8 @@ spec fn Survey.has_passed_on(self, asked: Survey, made: [Route]) -> Bool {
             and (route.from == end or @ribbons[end.ribbon - 1] is :live(_))
             and live.fiber == :in_ribbon(route.from)
             and asked.calls_dark(route.from)
-            and @tube_ends.get(route.to) is some(far)
-            and far.circuit == live.circuit
+            and @tube_circuits.get(route.to) is some(circuit)
+            and circuit == live.circuit
         }
       }
     }
@@ -402,11 +358,18 @@ pub spec fn Survey.at_risk(self, end: RibbonFiber) -> LiveFiber? {
   }
 }
 
+// Whether this is a live fiber that would be cut to make a route, at one end or the other.
+pub spec fn Survey.would_cut(self, route: Route, live: LiveFiber) -> Bool {
+  @at_risk(route.from) == live
+    or (live.fiber == :in_tube(route.to)
+      and @tube_circuits.get(route.to) is some(circuit)
+      and circuit == live.circuit)
+}
+
 // Whether there's an entry of the right kind for each ribbon, and every entry names its own fibers.
 pub spec fn Survey.covers(self, job: Job, broken_out: Set<Int>) -> Bool {
   @ribbons.size == job.ribbons.size
-    and (every at, found in @ribbons { found.suits(job, broken_out, at + 1) })
-    and every end, live in @tube_ends { live.fiber == :in_tube(end) }
+    and every at, found in @ribbons { found.suits(job, broken_out, at + 1) }
 }
 
 spec fn Finding.suits(self, job: Job, broken_out: Set<Int>, ribbon: Int) -> Bool {

@@ -10,12 +10,11 @@ fn survey_of<E>(job: Job, lookup: readonly fn(Fiber) -> Status fails E) -> Surve
 test "it finds each ribbon's first live fiber, and each route's live tube fiber" {
   job = job_of([4, 4], [4], [], [route((1, 1), (1, 1)), route((1, 2), (1, 3))])
   first = live_in_ribbon(2, 3, "C-1")
-  in_tube = live_in_tube(1, 3, "C-3")
-  live = [first, live_in_ribbon(2, 4, "C-2"), in_tube]
+  live = [first, live_in_ribbon(2, 4, "C-2"), live_in_tube(1, 3, "C-3")]
 
   found = survey_of(job, fiber => status_in(live, fiber))
   expect found.ribbons == [:dark, :live(first)]
-  expect found.tube_ends == Map.of_pairs([(job.routes[1].to, in_tube)])
+  expect found.tube_circuits == Map.of_pairs([(job.routes[1].to, "C-3")])
 }
 
 test "it never asks about a fiber that doesn't exist" {
@@ -26,7 +25,7 @@ test "it never asks about a fiber that doesn't exist" {
     :dark
   })
 
-  expect found.tube_ends.is_empty()
+  expect found.tube_circuits.is_empty()
 }
 
 test "it asks about each ribbon up to its first live fiber, and each route's tube fiber once"
