@@ -78,9 +78,9 @@ pub fn about_tube_fibers<E>(
       }
     }
 
-    fiber = Fiber.in_tube(end)
-    if job.color_of(fiber) is none { continue }
-    if lookup(fiber) is :live(circuit) { circuits[end] = circuit }
+    if job.has_tube_fiber(end) and lookup(:in_tube(end)) is :live(circuit) {
+      circuits[end] = circuit
+    }
   }
 
   circuits

@@ -2,7 +2,7 @@
 
 import ./fusion { has_matching_tube }
 import ./job { ExistingSplice, Fiber, Job, Place, Route, Tube }
-import ./quoting { quoted }
+import ./missing
 
 // The number is the entry's place in the job's list of existing splices.
 pub data WrongEntry { number: Int, fault: Fault }
@@ -26,8 +26,8 @@ Fault is Shown {
     match self {
       :no_such_tray(tray) => "there's no tray {tray}"
       :no_such_position(place) => "there's no tray {place.tray} position {place.position}"
-      :no_such_cable(name) => "there's no cable named {quoted(name)}"
-      :no_such_fiber(fiber) => "there's no {fiber}"
+      :no_such_cable(name) => missing.cable_words(name)
+      :no_such_fiber(fiber) => missing.fiber_words(fiber)
       :ribbon_of_one => "a mass fusion needs a ribbon of two or more fibers"
       :tube_doesnt_match => "a mass fusion needs a tube of its ribbon's size that can be ribbonized"
       :shares_position(number) => "it shares its position with entry {number}"
@@ -195,12 +195,10 @@ fn own_fault(job: Job, splice: ExistingSplice) -> Fault? {
     :other => return none
   }
 
-  from = Fiber.in_ribbon(route.from)
-  to = Fiber.in_tube(route.to)
-  if job.color_of(from) is none { return :no_such_fiber(from) }
-  if job.color_of(to) is none {
-    cable = route.to.cable
-    return if job.cables.has(cable) { :no_such_fiber(to) } else { :no_such_cable(cable) }
+  match missing.in_route(job, route) {
+    some(:cable(name)) => return :no_such_cable(name)
+    some(:fiber(fiber)) => return :no_such_fiber(fiber)
+    none => {}
   }
 
   if splice.kind is not :mass(_) { return none }

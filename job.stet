@@ -87,20 +87,26 @@ internal fn Job.tube_of(self, fiber: TubeFiber) -> Tube? {
   if 1 <= fiber.tube <= tubes.size { tubes[fiber.tube - 1] } else { none }
 }
 
+internal fn Job.has_ribbon_fiber(self, end: RibbonFiber) -> Bool {
+  claim result == @has(:in_ribbon(end))
+
+  1 <= end.ribbon <= @ribbons.size and 1 <= end.position <= @ribbons[end.ribbon - 1].fibers.size
+}
+
+internal fn Job.has_tube_fiber(self, end: TubeFiber) -> Bool {
+  claim result == @has(:in_tube(end))
+
+  @tube_of(end) is some(tube) and 1 <= end.position <= tube.fiber_count
+}
+
 // Returns none if the job has no such fiber.
 pub fn Job.color_of(self, fiber: Fiber) -> Color? {
   claim (result is not none) == @has(fiber)
 
   match fiber {
-    :in_ribbon(RibbonFiber { ribbon, position }) => {
-      if not (1 <= ribbon <= @ribbons.size) { return none }
-      colors = @ribbons[ribbon - 1].fibers
-      if 1 <= position <= colors.size { colors[position - 1] } else { none }
-    }
-    :in_tube(end) => {
-      tube = try @tube_of(end)
-      if 1 <= end.position <= tube.fiber_count { Color.standard(end.position) } else { none }
-    }
+    :in_ribbon(end) if @has_ribbon_fiber(end) => @ribbons[end.ribbon - 1].fibers[end.position - 1]
+    :in_tube(end) if @has_tube_fiber(end) => Color.standard(end.position)
+    else => none
   }
 }
 

@@ -3,7 +3,7 @@
 import ./inventory { Inventory, WrongEntry, is_broken_out, takes }
 import ./job { Fiber, Job, Place, Route }
 import ./liveness { LiveFiber }
-import ./quoting { quoted }
+import ./missing
 import ./survey { Survey }
 
 // Why a route is unplannable.
@@ -21,8 +21,8 @@ Reason is Shown {
   fn text(self) -> Text {
     match self {
       :wrong_entry(wrong) => "{wrong}"
-      :no_such_cable(name) => "there's no cable named {quoted(name)}"
-      :no_such_fiber(fiber) => "there's no {fiber}"
+      :no_such_cable(name) => missing.cable_words(name)
+      :no_such_fiber(fiber) => missing.fiber_words(fiber)
       :live(live) => "{live}"
       :spliced_fiber(fiber, place) =>
         "{fiber} is already spliced at tray {place.tray} position {place.position}"
@@ -77,20 +77,17 @@ pub fn screen(job: Job, inventory: Inventory, survey: Survey) -> List<Reason?> {
     }
   }
 
-  strays = job.routes.map(route => lacks_a_fiber(job, route))
+  var refusals = List.filled_by(job.routes.size, at => find_obstacle(job, inventory, survey, at))
+  strays = refusals.map(refusal => refusal is some(:no_such_cable(_) | :no_such_fiber(_)))
   ribbon_ends = job.routes.map(route => Fiber.in_ribbon(route.from))
   ribbon_clashes = find_clashes(job.routes, ribbon_ends, strays)
   tube_ends = job.routes.map(route => Fiber.in_tube(route.to))
   tube_clashes = find_clashes(job.routes, tube_ends, strays)
-  List.filled_by(job.routes.size, at => {
-    find_obstacle(job, inventory, survey, at) else ribbon_clashes[at] else tube_clashes[at]
-  })
-}
+  for at in 0..refusals.size {
+    if refusals[at] is none { refusals[at] = ribbon_clashes[at] else tube_clashes[at] }
+  }
 
-fn lacks_a_fiber(job: Job, route: Route) -> Bool {
-  claim result == is_stray(job, route)
-
-  job.color_of(:in_ribbon(route.from)) is none or job.color_of(:in_tube(route.to)) is none
+  refusals
 }
 
 // Returns what would stop a route even if it were the only one.
@@ -100,14 +97,14 @@ fn find_obstacle(job: Job, inventory: Inventory, survey: Survey, at: Size) -> Re
   claim result == first_obstacle(job, inventory, survey, at)
 
   route = job.routes[at]
-  from = Fiber.in_ribbon(route.from)
-  to = Fiber.in_tube(route.to)
-  if job.color_of(from) is none { return :no_such_fiber(from) }
-  if job.color_of(to) is none {
-    cable = route.to.cable
-    return if job.cables.has(cable) { :no_such_fiber(to) } else { :no_such_cable(cable) }
+  match missing.in_route(job, route) {
+    some(:cable(name)) => return :no_such_cable(name)
+    some(:fiber(fiber)) => return :no_such_fiber(fiber)
+    none => {}
   }
 
+  from = Fiber.in_ribbon(route.from)
+  to = Fiber.in_tube(route.to)
   if survey.find_at_risk(route.from) is some(live) { return :live(live) }
   if survey.tube_circuits.get(route.to) is some(circuit) {
     return :live(LiveFiber { fiber: to, circuit })
