@@ -68,11 +68,9 @@ pub fn Inventory.of(job: Job) -> Inventory {
       return stopped_at(at, :shares_position(earlier + 1))
     }
 
-    fibers = fibers_of(job, splice)
-    for fiber in fibers {
-      if inventory.holders.get(fiber) is some(earlier) {
-        return stopped_at(at, :shares_fiber(earlier + 1, fiber))
-      }
+    routes = routes_of(job, splice)
+    if inventory.first_taken(routes) is some((earlier, fiber)) {
+      return stopped_at(at, :shares_fiber(earlier + 1, fiber))
     }
 
     // So this entry shares no fiber with an earlier one.
@@ -81,30 +79,58 @@ pub fn Inventory.of(job: Job) -> Inventory {
     }
 
     occupants[splice.place] = at
-    inventory.add(job, at, fibers)
+    inventory.add(job, at, routes)
   }
 
   inventory
 }
 
-// Adds the entry at an index, which takes these fibers.
-fn Inventory.add(edit self, job: Job, at: Size, fibers: [Fiber]) {
+// Finds the first end of these routes that an entry already takes, and returns that entry's index
+// too.
+fn Inventory.first_taken(self, routes: [Route]) -> (Size, Fiber)? {
+  claim match result {
+    some((at, fiber)) => is_an_end(routes, fiber) and @holders.get(fiber) == at
+    none => every fiber: Fiber {
+      if is_an_end(routes, fiber) { not @holders.has(fiber) }
+    }
+  }
+
+  for route in routes {
+    from = Fiber.in_ribbon(route.from)
+    if @holders.get(from) is some(at) { return (at, from) }
+
+    to = Fiber.in_tube(route.to)
+    if @holders.get(to) is some(at) { return (at, to) }
+  }
+
+  none
+}
+
+// Adds the entry at an index, which makes these routes.
+fn Inventory.add(edit self, job: Job, at: Size, routes: [Route]) {
   proved require at < job.existing.size and @describes(job, at)
-  proved require every fiber: Fiber { fibers.has(fiber) == takes(job, job.existing[at], fiber) }
-  proved require every fiber in fibers { not @holders.has(fiber) }
+  proved require every fiber: Fiber {
+    is_an_end(routes, fiber) == takes(job, job.existing[at], fiber)
+  }
+
+  proved require every fiber: Fiber {
+    if is_an_end(routes, fiber) { not @holders.has(fiber) }
+  }
+
   claim @wrong == old @wrong and @describes(job, at + 1)
 
   spec before = @holders
-  for done, fiber in fibers {
-    invariant every other: Fiber {
-      if fibers[..done].has(other) {
-        @holders.get(other) == at
+  for done, route in routes {
+    invariant every fiber: Fiber {
+      if is_an_end(routes[..done], fiber) {
+        @holders.get(fiber) == at
       } else {
-        @holders.get(other) == before.get(other)
+        @holders.get(fiber) == before.get(fiber)
       }
     }
 
-    @holders[fiber] = at
+    @holders[:in_ribbon(route.from)] = at
+    @holders[:in_tube(route.to)] = at
   }
 
   match job.existing[at].kind {
@@ -155,9 +181,12 @@ pub fn Inventory.made_routes(self, job: Job) -> List<Route> {
   job.existing.flat_map(splice => routes_of(job, splice))
 }
 
+// Returns the routes that an entry makes, if it has no fault of its own. Their ends are the fibers
+// that it takes.
 fn routes_of(job: Job, splice: ExistingSplice) -> List<Route> {
   proved require is_possible(job, splice)
   claim every route: Route { result.has(route) == makes(job, splice, route) }
+  claim every fiber: Fiber { is_an_end(result, fiber) == takes(job, splice, fiber) }
 
   match splice.kind {
     :single(route) => [route]
@@ -166,6 +195,15 @@ fn routes_of(job: Job, splice: ExistingSplice) -> List<Route> {
       routes = List.filled_by(size, at => fusion.route_at(at + 1))
       prove every route: Route {
         if makes(job, splice, route) { routes[route.from.position - 1] == route }
+      }
+
+      prove every fiber: Fiber {
+        if takes(job, splice, fiber) {
+          match fiber {
+            :in_ribbon(end) => routes[end.position - 1].from == end
+            :in_tube(end) => routes[end.position - 1].to == end
+          }
+        }
       }
 
       routes
@@ -209,34 +247,12 @@ fn own_fault(job: Job, splice: ExistingSplice) -> Fault? {
   none
 }
 
-// Returns the fibers that an entry takes, if it has no fault of its own.
-fn fibers_of(job: Job, splice: ExistingSplice) -> List<Fiber> {
-  proved require is_possible(job, splice)
-  claim every fiber: Fiber { result.has(fiber) == takes(job, splice, fiber) }
+pub spec fn has_end(route: Route, fiber: Fiber) -> Bool {
+  fiber == :in_ribbon(route.from) or fiber == :in_tube(route.to)
+}
 
-  match splice.kind {
-    :single(route) => [:in_ribbon(route.from), :in_tube(route.to)]
-    :mass(fusion) => {
-      size = job.ribbons[fusion.ribbon - 1].fibers.size
-      var fibers = List<Fiber>()
-      for position in 1..size + 1 {
-        invariant every fiber: Fiber {
-          fibers.has(fiber)
-            == (takes(job, splice, fiber) and match fiber {
-              :in_ribbon(end) => end.position < position
-              :in_tube(end) => end.position < position
-            })
-        }
-
-        route = fusion.route_at(position)
-        fibers.push(:in_ribbon(route.from))
-        fibers.push(:in_tube(route.to))
-      }
-
-      fibers
-    }
-    :other => []
-  }
+spec fn is_an_end(routes: [Route], fiber: Fiber) -> Bool {
+  any route in routes { has_end(route, fiber) }
 }
 
 pub spec fn takes(job: Job, splice: ExistingSplice, fiber: Fiber) -> Bool {

@@ -15,7 +15,7 @@ import ./breakout {
 }
 import ./fusion { at_position }
 import ./inventory {
-  are_apart, is_broken_out, is_possible, is_right, is_spliced, list_is_right, makes, takes,
+  are_apart, has_end, is_broken_out, is_possible, is_right, is_spliced, list_is_right, makes, takes,
 }
 import ./rules { takes_a_position, was_cleared }
 import ./screening { is_stray, share_a_fiber }

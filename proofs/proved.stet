@@ -93,10 +93,6 @@ proof fn entries_have_their_own_places(job: Job, rows: [Row]) {
   places_stay_distinct(rows)
 }
 
-spec fn has_end(route: Route, fiber: Fiber) -> Bool {
-  fiber == :in_ribbon(route.from) or fiber == :in_tube(route.to)
-}
-
 spec fn is_taken_at(rows: [Row], fiber: Fiber, place: Place) -> Bool {
   any row in rows {
     has_end(row.route, fiber) and row.outcome is :spliced(joint) and joint.place == place
