@@ -232,7 +232,7 @@ pub fn plan<E>(job: Job, status_of: readonly fn(Fiber) -> Status fails E) -> She
   // Each route has its first fault by the survey, and the survey agrees with the ribbons' marks and
   // with the lookup, at both ends of a route.
   proof {
-    if inventory.wrong is none { rules.faults_come_in_order(job, inventory, survey, rows) }
+    if inventory.wrong is none { planner.faults_come_in_order(job, inventory, survey, rows) }
     prove every end: RibbonFiber {
       if job.has(:in_ribbon(end)) {
         if ribbons[end.ribbon - 1] is :live(live) {

@@ -1,13 +1,13 @@
 // Makes the parts of a sheet from a job and its survey.
 
-part proofs/planner
+part proofs/planner, proofs/planner_rules
 
 import ./fusion
-import ./inventory { Inventory, WrongEntry, list_is_right }
+import ./inventory { Inventory, WrongEntry, is_made, is_spliced, list_is_right }
 import ./job { Job, Place, Route }
 import ./rack { Splice }
 import ./rules { was_cleared }
-import ./screening { Reason }
+import ./screening { Reason, first_obstacle }
 import ./sheet { Handling, Joint, Outcome, Row }
 import ./survey { Survey }
 
@@ -15,36 +15,14 @@ import ./survey { Survey }
 pub fn plan_rows(job: Job, inventory: Inventory, survey: Survey) -> List<Row> {
   proved require list_is_right(job) and inventory.describes(job, job.existing.size)
   proved require survey.covers(job, inventory.broken_out)
-  claim rules.follows_the_survey(survey, result)
-  claim rules.reports_obstacles_first(job, inventory, survey, result)
-  claim rules.finds_the_routes_that_are_made(job, result)
-  claim rules.spares_existing_splices(job, result)
-  claim rules.lists_each_route_once(job, result)
-  claim rules.fits_the_trays(job, result)
-  claim rules.positions_left_free(job, result) >= 0
-  claim rules.mass_fuses_only_whole_ribbons(job, result)
-  claim rules.breaks_out_only_when_needed(job, result)
-  claim rules.splices_no_fiber_twice(result)
-  claim rules.refuses_every_clash(job, result)
-  claim rules.has_true_colors(job, result)
-  claim rules.has_true_reasons(job, result)
-  claim rules.refuses_room_only_when_short(job, result)
-  claim rules.gives_room_to_all_or_none(result)
+  claim keeps_the_rules(job, inventory, survey, result)
   claim rules.is_in_tray_order(result)
 
   var rows = draft_rows(job, inventory, survey)
   spec draft = rows
 
-  rows.sort_by(sheet_order)
-
-  // The sort gives the order, and the other rules carry over from the draft.
-  proof {
-    prove rules.is_in_tray_order(rows)
-    permutation_has_same_items(rows, draft)
-    fusions_ignore_order(job, rows, draft)
-    room_ignores_order(job, rows, draft)
-  }
-
+  sort_for_the_sheet(edit rows)
+  proof rules_ignore_order(job, inventory, survey, rows, draft)
   rows
 }
 
@@ -60,7 +38,7 @@ pub fn refuse_all(job: Job, wrong: WrongEntry) -> List<Row> {
 
 // Returns what the rows call for doing with each ribbon.
 pub fn plan_ribbons(inventory: Inventory, survey: Survey, rows: [Row]) -> List<Handling> {
-  proved require rules.follows_the_survey(survey, rows)
+  proved require follows_the_survey(survey, rows)
   proved require every row in rows {
     if row.outcome is :spliced(joint) {
       not inventory.mass_fused.has(row.route.from.ribbon)
@@ -102,6 +80,12 @@ pub fn plan_ribbons(inventory: Inventory, survey: Survey, rows: [Row]) -> List<H
   ribbons
 }
 
+fn sort_for_the_sheet(edit rows: List<Row>) {
+  claim is_permutation(rows, old rows) and rules.is_in_tray_order(rows)
+
+  rows.sort_by(sheet_order)
+}
+
 fn sheet_order(row: Row) -> (Int, Int, Int, Int) {
   match row.outcome {
     :spliced(joint) => (0, joint.place.tray, joint.place.position, row.route.from.position)
@@ -114,21 +98,7 @@ fn sheet_order(row: Row) -> (Int, Int, Int, Int) {
 fn draft_rows(job: Job, inventory: Inventory, survey: Survey) -> List<Row> {
   proved require list_is_right(job) and inventory.describes(job, job.existing.size)
   proved require survey.covers(job, inventory.broken_out)
-  claim rules.follows_the_survey(survey, result)
-  claim rules.reports_obstacles_first(job, inventory, survey, result)
-  claim rules.finds_the_routes_that_are_made(job, result)
-  claim rules.spares_existing_splices(job, result)
-  claim rules.lists_each_route_once(job, result)
-  claim rules.fits_the_trays(job, result)
-  claim rules.positions_left_free(job, result) >= 0
-  claim rules.mass_fuses_only_whole_ribbons(job, result)
-  claim rules.breaks_out_only_when_needed(job, result)
-  claim rules.splices_no_fiber_twice(result)
-  claim rules.refuses_every_clash(job, result)
-  claim rules.has_true_colors(job, result)
-  claim rules.has_true_reasons(job, result)
-  claim rules.refuses_room_only_when_short(job, result)
-  claim rules.gives_room_to_all_or_none(result)
+  claim keeps_the_rules(job, inventory, survey, result)
 
   refusals = screening.screen(job, inventory, survey)
   cleared = cleared_routes(job.routes, refusals)
@@ -148,6 +118,9 @@ fn draft_rows(job: Job, inventory: Inventory, survey: Survey) -> List<Row> {
 
     Row { number: at + 1, route, outcome }
   })
+
+  // Left to the one claim above, this would make the proof too long for `stet add`.
+  prove rules.lists_each_route_once(job, rows)
 
   proof mass_rows_are_whole(job, rows, cleared, whole, places)
   proof shortages_show(job, rows, cleared, whole, places, splices)

@@ -1,68 +1,14 @@
-// The rules that a sheet has to follow. They're only used by claims.
+// The promises that `plan` makes about a sheet, and the terms that they're written in. They're only
+// used by claims. The steps that just the proofs need are in proofs/.
 
 part proofs/rules
 
 import ./fusion { at_position, has_matching_tube }
-import ./inventory {
-  Inventory, is_broken_out, is_made, is_mass_fused, is_spliced, list_is_right, makes, takes,
-}
+import ./inventory { is_broken_out, is_made, is_mass_fused, list_is_right, makes, takes }
 import ./job { Job, Route }
 import ./rack { capacity_of }
-import ./screening { first_obstacle, is_stray, share_a_fiber }
+import ./screening { is_stray, share_a_fiber }
 import ./sheet { Fusion, Handling, Joint, Row }
-import ./survey { Survey }
-
-// Nothing that the survey found live is spliced, and nothing else is called live.
-pub spec fn follows_the_survey(survey: Survey, rows: [Row]) -> Bool {
-  every row in rows {
-    match row.outcome {
-      :spliced(_) => survey.ribbons.get(row.route.from.ribbon - 1) is some(:dark | :loose(_))
-        and survey.at_risk(row.route.from) is none
-        and not survey.tube_circuits.has(row.route.to)
-      :unplannable(:live(live)) => survey.would_cut(row.route, live)
-      :already_spliced(_) | :unplannable(_) => true
-    }
-  }
-}
-
-// A missing, live or spliced fiber is reported ahead of a clash, or a lack of room.
-pub spec fn reports_obstacles_first(
-  job: Job,
-  inventory: Inventory,
-  survey: Survey,
-  rows: [Row],
-) -> Bool {
-  every row in rows {
-    if first_obstacle(job, inventory, survey, row.number - 1) is some(obstacle) {
-      row.outcome is :already_spliced(_)
-        or (row.outcome is :unplannable(reason) and reason == obstacle)
-    }
-  }
-}
-
-// The order of a route's faults, as `plan` claims it, but with the survey in place of the lookup.
-pub spec fn has_its_first_fault(job: Job, survey: Survey, row: Row) -> Bool {
-  Route { from, to } = row.route
-  if is_made(job, row.route) {
-    row.outcome is :already_spliced(_)
-  } else if not job.has(:in_ribbon(from)) {
-    row.outcome is :unplannable(:no_such_fiber(:in_ribbon(_)))
-  } else if not job.cables.has(to.cable) {
-    row.outcome is :unplannable(:no_such_cable(_))
-  } else if not job.has(:in_tube(to)) {
-    row.outcome is :unplannable(:no_such_fiber(:in_tube(_)))
-  } else if survey.at_risk(from) is some(live) {
-    row.outcome == :unplannable(:live(live))
-  } else if survey.tube_circuits.has(to) {
-    row.outcome is :unplannable(:live(_))
-  } else if is_spliced(job, :in_ribbon(from)) {
-    row.outcome is :unplannable(:spliced_fiber(:in_ribbon(_), _))
-  } else if is_spliced(job, :in_tube(to)) {
-    row.outcome is :unplannable(:spliced_fiber(:in_tube(_), _))
-  } else {
-    true
-  }
-}
 
 // A route is called already spliced just when an existing splice makes it, and has that one's
 // place.
@@ -273,16 +219,6 @@ pub spec fn sums_up_the_rows(ribbons: [Handling], rows: [Row]) -> Bool {
       :leave_whole | :already_mass_fused | :live(_) => every row in rows {
         row.outcome is not :spliced(_) or row.route.from.ribbon != at + 1
       }
-    }
-  }
-}
-
-// A mass-fused ribbon gets no new splice, and one that's broken out only gets single fusions.
-pub spec fn respects_earlier_work(job: Job, rows: [Row]) -> Bool {
-  every row in rows {
-    if row.outcome is :spliced(joint) {
-      not is_mass_fused(job.existing, row.route.from.ribbon)
-        and (joint.fusion is :single or not is_broken_out(job.existing, row.route.from.ribbon))
     }
   }
 }

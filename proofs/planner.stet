@@ -202,6 +202,24 @@ proof fn batch_is_needed(
   }
 }
 
+proof fn rules_ignore_order(
+  job: Job,
+  inventory: Inventory,
+  survey: Survey,
+  rows: [Row],
+  draft: [Row],
+) {
+  require is_permutation(rows, draft), keeps_the_rules(job, inventory, survey, draft)
+  claim keeps_the_rules(job, inventory, survey, rows)
+
+  permutation_has_same_items(rows, draft)
+  fusions_ignore_order(job, rows, draft)
+  room_ignores_order(job, rows, draft)
+  prove rules.lists_each_route_once(job, rows)
+  prove rules.fits_the_trays(job, rows)
+  prove rules.splices_no_fiber_twice(rows)
+}
+
 // The order of the rows has no bearing on which ribbons should be mass-fused.
 proof fn fusions_ignore_order(job: Job, rows: [Row], draft: [Row]) {
   require every row in rows { draft.has(row) }

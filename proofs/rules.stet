@@ -109,6 +109,16 @@ pub proof fn mass_rows_add_up(job: Job, ribbons: [Handling], rows: [Row]) {
   counts_ribbons(job, ribbons, rows, ribbons.size)
 }
 
+// A mass-fused ribbon gets no new splice, and one that's broken out only gets single fusions.
+pub spec fn respects_earlier_work(job: Job, rows: [Row]) -> Bool {
+  every row in rows {
+    if row.outcome is :spliced(joint) {
+      not is_mass_fused(job.existing, row.route.from.ribbon)
+        and (joint.fusion is :single or not is_broken_out(job.existing, row.route.from.ribbon))
+    }
+  }
+}
+
 // A mass fusion takes every fiber of its ribbon, so no other splice, old or new, can have one.
 pub proof fn ribbons_keep_their_kind(job: Job, rows: [Row]) {
   require list_is_right(job), spares_existing_splices(job, rows)
@@ -128,14 +138,6 @@ pub proof fn ribbons_keep_their_kind(job: Job, rows: [Row]) {
       prove 1 <= old_route.from.position <= job.ribbon_size(row.route.from.ribbon)
     }
   }
-}
-
-// The inventory's index finds the same spliced fibers as the job's own list does.
-pub proof fn faults_come_in_order(job: Job, inventory: Inventory, survey: Survey, rows: [Row]) {
-  require inventory.describes(job, job.existing.size), lists_each_route_once(job, rows)
-  require reports_obstacles_first(job, inventory, survey, rows)
-  require finds_the_routes_that_are_made(job, rows)
-  claim every row in rows { has_its_first_fault(job, survey, row) }
 }
 
 // If each row that passes one test has a namesake that passes another, there are at least as many.
