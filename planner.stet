@@ -122,10 +122,13 @@ fn draft_rows(job: Job, inventory: Inventory, survey: Survey) -> List<Row> {
   // Left to the one claim above, this would make the proof too long for `stet add`.
   prove rules.lists_each_route_once(job, rows)
 
-  proof mass_rows_are_whole(job, rows, cleared, whole, places)
-  proof shortages_show(job, rows, cleared, whole, places, splices)
-  proof rows_take_no_more(rows, cleared, whole, places)
-  proof ribbons_fit_as_one(rows, cleared, whole, places, splices)
+  proof {
+    draft = Draft { rows, cleared, whole, splices, places }
+    mass_rows_are_whole(job, draft)
+    shortages_show(job, draft)
+    rows_take_no_more(job, draft)
+    ribbons_fit_as_one(job, draft)
+  }
 
   rows
 }
