@@ -182,6 +182,7 @@ pub fn plan<E>(job: Job, status_of: readonly fn(Fiber) -> Status fails E) -> She
     }
   }
 
+  // The promises that follow have their full wording in rules.stet, under these names.
   claim if succeeds and list_is_right(job) {
     rules.finds_the_routes_that_are_made(job, result.rows)
   }
