@@ -13,35 +13,7 @@ stet prove
 stet prove deps
 
 echo "A return visit prints its sheet."
-cat > src/main.stet <<'END'
-import splicing/breakout {
-  ExistingSplice, Job, Place, Ribbon, RibbonFiber, Route, Tray, Tube, TubeFiber,
-}
-
-fn straight(position: Int) -> Route {
-  Route {
-    from: RibbonFiber { ribbon: 1, position },
-    to: TubeFiber { cable: "East", tube: 1, position },
-  }
-}
-
-fn main() {
-  job = Job {
-    ribbons: [Ribbon.standard(2)],
-    cables: Map.of_pairs([("East", List.filled(1, Tube { fiber_count: 2 }))]),
-    trays: [Tray { capacity: 12 }],
-    routes: [straight(1), straight(2)],
-    existing: [ExistingSplice { place: Place { tray: 1, position: 1 }, kind: :single(straight(1)) }],
-  }
-
-  sheet = breakout.plan(job, fiber => match fiber {
-    :in_ribbon(RibbonFiber { ribbon: 1, position: 1 }) => :live("HOSP-114")
-    else => :dark
-  })
-
-  Console.print("{sheet}")
-}
-END
+readme_block stet 2 > src/main.stet
 expect_sheet 2
 
 echo "The package replaces a copy from before return visits."

@@ -24,6 +24,10 @@ expect_add_passes "$scratch/copy"
 echo "The first example prints its sheet."
 expect_sheet 1
 
+echo "So does the return visit."
+readme_block stet 2 > src/main.stet
+expect_sheet 2
+
 echo "A list is saved and loaded as README.md shows, even if it's wrong or empty."
 readme_block stet 3 > src/main.stet
 cat >> src/main.stet <<'END'
