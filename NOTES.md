@@ -16,31 +16,24 @@
 13. Adding the package to a project as README.md says passes, with no claim reported as unproved, even on a machine that has never proved it.
 
 ## Other rules
-- A missing cable's name is quoted as it is, apart from the characters that are shown by their codes, in four or more upper-case hex digits. So a quotation mark in it isn't escaped. An existing splice's fault has the same words, and no other name on the sheet is shown that way.
-- A mass fusion saves all the single fusions that it replaces, so 12 for a ribbon of 12.
-- A matching tube has exactly the ribbon's fiber count, and can be ribbonized. So two ribbons of 12 that fill a tube of 24 are broken out.
-- A live tube fiber is never cut, so its route is unplannable. The tube's dark fibers can still be spliced.
-- A route that names a missing fiber, at either end, is reported for that fiber. It clashes with no route, and is never named as the other route of a clash. The others are planned as if it weren't listed, and keep their numbers.
-- If two different routes whose fibers all exist name one fiber, both are refused, even if one of them is refused for a live fiber. A route that's only repeated is planned once.
-- An entry in the list of existing splices is wrong if it names a tray, position or fiber that the job lacks, shares a position or fiber with an earlier entry, or is a mass fusion without a matching tube and a ribbon of two or more fibers. Every route is then unplannable, even one that names a missing fiber, with the first wrong entry's number and what's wrong with it. None of the list is believed, so every ribbon is "leave whole", or DO NOT CUT for its first live fiber. The "NO WORK" line writes a cable's name as the tables do, so a line break in one can't split it.
-- An entry with several faults gets the first of: a missing tray, a missing position, a missing ribbon fiber, a missing tube fiber, a mass fusion of one fiber, a tube that doesn't match, a shared position, and a shared fiber. A mass fusion whose ribbon or tube is missing is reported for fiber 1 of it, unless the whole cable is missing.
-- A route that an existing splice makes is already spliced, even if it's live, listed twice or in a clash. It needs no room, and saves nothing.
-- Any other route that needs a spliced fiber is unplannable, as "ribbon 1 fiber 3 is already spliced at tray 1 position 4". If both ends are spliced, the ribbon fiber is named. It still clashes with other routes.
-- A ribbon with an existing single fusion is marked "already broken out", whether or not it gets new splices, followed by DO NOT CUT and each of its live fibers, in order, if it has any. Its dark spares can be spliced, and a route from a live fiber is refused for that fiber's own circuit.
-- A ribbon with an existing mass fusion is marked "already mass-fused", or DO NOT CUT for its first live fiber if it has one.
-- A route with several faults gets the first of: a wrong list of existing splices, a missing ribbon fiber, a missing tube fiber, a live ribbon or loose fiber, a live tube fiber, a spliced ribbon fiber, a spliced tube fiber, a clash with another route or a repeat of one, and no tray room.
-- A route that clashes with several others may name any one of them. One that both clashes and repeats may be reported as either.
-- A ribbon of one fiber gets a single fusion.
-- A ribbon needs one position if it's to be mass-fused. Otherwise it needs one for each of its routes that isn't already spliced, or refused for a missing, live or spliced fiber, a clash or a repeat. It's broken out for those routes even if its others are refused.
-- Mass fusions get their positions first, by ribbon number, and then the other ribbons, by ribbon number. A ribbon's single fusions get theirs in order of fiber.
-- If all the trays together have fewer free positions than a ribbon needs, it takes none, and is left whole unless it's already broken out. Each route that it needed room for is unplannable, as "the trays have too little room for its ribbon", and its refused routes keep their own reasons. Later ribbons are still tried.
-- A mass fusion goes in the first tray that has room. A tray's room is its free positions, and new splices take the lowest of them, including gaps between existing splices.
+### The lookup
+- It's asked about each ribbon's fibers up to the first that it calls live, or all of them if the ribbon is already broken out, even if the ribbon has no route. It's asked about each route's tube fiber, even if the route's ribbon fiber is missing, the route is already spliced or the list is wrong. If the list is right, it's also asked about every tube fiber that an existing splice takes.
+
+### Clashes and faults
+- A route whose fibers all exist clashes with others even if it's refused for a live or spliced fiber.
+- A route that clashes with several others may name any one of them. One that's only repeated is planned once, and one that both clashes and repeats may be reported as either.
+- An entry with several faults gets the first of: a missing tray, a missing position, a missing ribbon fiber, a missing cable or tube fiber, a mass fusion of one fiber, a tube that doesn't match, a shared position, and a shared fiber. A mass fusion whose ribbon or tube is missing is reported for fiber 1 of it, unless the whole cable is missing.
+
+### Trays
+- Mass fusions get their positions by ribbon number, and a ribbon's single fusions get theirs in order of fiber.
 - A ribbon that's already broken out goes in the lowest-numbered tray that holds one of its existing splices and has room for all of its new ones.
-- Otherwise a broken-out ribbon goes in the first tray that has room for all of its splices. If none has, it fills the tray with most room, or the first of those that tie, and what's left is placed in the same way.
-- The rows are the new work, then the routes that are already spliced, and then the unplannable ones. A mass fusion's rows are in order of fiber, and the last two groups are in order of route number.
-- A mass fusion's line gives its route numbers from the lowest up, whichever fibers they take. So four routes that are listed from fiber 4 down to fiber 1 print as "1-4".
-- A mass fusion's line has the colors of each end's first and last fibers, even if they're the same, or the ribbon's colors aren't the standard ones.
+- Otherwise a ribbon goes in the first tray that has room for all of its splices, whether that's one mass fusion or several single ones. If none has, it fills the tray with most room, or the first of those that tie, and what's left is placed in the same way. A tray's room is its free positions, including gaps between existing splices.
+
+### The sheet
+- A mass fusion's rows, and the live fibers in a mark, are in order of fiber. The routes that are already spliced are in order of number, and so are the unplannable ones.
+- A spliced fiber is reported as in "ribbon 1 fiber 3 is already spliced at tray 1 position 4", and a lack of room as "the trays have too little room for its ribbon".
+- A mass fusion's line gives its route numbers from the lowest up, whichever fibers they take. So four routes that are listed from fiber 4 down to fiber 1 print as "1-4". It has two colors for each end, even if they're the same.
 - If a program drops or reorders a mass fusion's rows and then prints the sheet, rows only share a line while each has the next fiber at both ends.
-- The next visit's list is the old entries as given, even if they're wrong, and then each new splice in tray order, with one entry for a mass fusion.
 - A tube's colors repeat after 12 fibers, with one more stripe each time around.
-- The lookup is asked about each ribbon's fibers up to the first that it calls live, or all of them if it's already broken out, even if the ribbon has no route. It's asked about each route's tube fiber, even if the route's ribbon fiber is missing, the route is already spliced or the list is wrong. If the list is right, it's also asked about every tube fiber that an existing splice takes. No fiber is asked about twice.
+- A missing cable's name is quoted in the same way for a route and for an existing splice. Each code has four or more upper-case hex digits, and a quotation mark in the name isn't escaped.
+- The "NO WORK" line writes a cable's name as the tables do, so a line break in one can't split it.
