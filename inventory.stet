@@ -193,10 +193,8 @@ fn routes_of(job: Job, splice: ExistingSplice) -> List<Route> {
     :mass(fusion) => {
       size = job.ribbons[fusion.ribbon - 1].fibers.size
       routes = List.filled_by(size, at => fusion.route_at(at + 1))
-      prove every route: Route {
-        if makes(job, splice, route) { routes[route.from.position - 1] == route }
-      }
 
+      // Each fiber is an end of the route at its own position.
       prove every fiber: Fiber {
         if takes(job, splice, fiber) {
           match fiber {

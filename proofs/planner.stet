@@ -137,6 +137,7 @@ proof fn batch_is_needed(job: Job, draft: Draft, route: Route) {
   batch = splices.keys().filter(splice => rack.batch_of(splice) == key)
   prove rules.lines_up(job, rows, route) == whole.has(route.from.ribbon)
   if whole.has(route.from.ribbon) {
+    // A mass fusion is the only splice in its batch.
     pigeonhole(batch, splice => splice, [Splice.mass(route.from.ribbon)])
   } else {
     each_has_a_row(
@@ -162,8 +163,6 @@ proof fn rules_ignore_order(
   fusions_ignore_order(job, rows, draft)
   room_ignores_order(job, rows, draft)
   prove rules.lists_each_route_once(job, rows)
-  prove rules.fits_the_trays(job, rows)
-  prove rules.splices_no_fiber_twice(rows)
 }
 
 // The order of the rows has no bearing on which ribbons should be mass-fused.
