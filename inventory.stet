@@ -68,69 +68,47 @@ pub fn Inventory.of(job: Job) -> Inventory {
       return stopped_at(at, :shares_position(earlier + 1))
     }
 
-    routes = routes_of(job, splice)
-    if inventory.first_taken(routes) is some((earlier, fiber)) {
+    if inventory.add(job, at, routes_of(job, splice)) is some((earlier, fiber)) {
       return stopped_at(at, :shares_fiber(earlier + 1, fiber))
     }
 
-    // So this entry shares no fiber with an earlier one.
-    prove every fiber: Fiber {
-      if takes(job, splice, fiber) { not inventory.holders.has(fiber) }
-    }
-
     occupants[splice.place] = at
-    inventory.add(job, at, routes)
   }
 
   inventory
 }
 
-// Finds the first end of these routes that an entry already takes, and returns that entry's index
-// too.
-fn Inventory.first_taken(self, routes: [Route]) -> (Size, Fiber)? {
-  claim match result {
-    some((at, fiber)) => is_an_end(routes, fiber) and @holders.get(fiber) == at
-    none => every fiber: Fiber {
-      if is_an_end(routes, fiber) { not @holders.has(fiber) }
-    }
-  }
-
-  for route in routes {
-    from = Fiber.in_ribbon(route.from)
-    if @holders.get(from) is some(at) { return (at, from) }
-
-    to = Fiber.in_tube(route.to)
-    if @holders.get(to) is some(at) { return (at, to) }
-  }
-
-  none
-}
-
-// Adds the entry at an index, which makes these routes.
-fn Inventory.add(edit self, job: Job, at: Size, routes: [Route]) {
+// Adds the entry at an index, which makes these routes. If an earlier entry takes one of their
+// ends, it stops partway, and returns that entry's index and the fiber.
+fn Inventory.add(edit self, job: Job, at: Size, routes: [Route]) -> (Size, Fiber)? {
   proved require at < job.existing.size and @describes(job, at)
   proved require every fiber: Fiber {
     is_an_end(routes, fiber) == takes(job, job.existing[at], fiber)
   }
 
-  proved require every fiber: Fiber {
-    if is_an_end(routes, fiber) { not @holders.has(fiber) }
+  claim if result is some((earlier, fiber)) {
+    earlier < at
+      and takes(job, job.existing[earlier], fiber)
+      and takes(job, job.existing[at], fiber)
   }
 
-  claim @wrong == old @wrong and @describes(job, at + 1)
+  claim if result is none { @wrong == old @wrong and @describes(job, at + 1) }
 
   spec before = @holders
   for done, route in routes {
     invariant every fiber: Fiber {
       if is_an_end(routes[..done], fiber) {
-        @holders.get(fiber) == at
+        @holders.get(fiber) == at and not before.has(fiber)
       } else {
         @holders.get(fiber) == before.get(fiber)
       }
     }
 
-    @holders[:in_ribbon(route.from)] = at
-    @holders[:in_tube(route.to)] = at
+    from_holder = @holders.get_or_insert(:in_ribbon(route.from), at)
+    if from_holder != at { return (from_holder, :in_ribbon(route.from)) }
+
+    to_holder = @holders.get_or_insert(:in_tube(route.to), at)
+    if to_holder != at { return (to_holder, :in_tube(route.to)) }
   }
 
   match job.existing[at].kind {
@@ -138,6 +116,8 @@ fn Inventory.add(edit self, job: Job, at: Size, routes: [Route]) {
     :mass(fusion) => @mass_fused.add(fusion.ribbon)
     :other => {}
   }
+
+  none
 }
 
 // Returns the place of the existing splice that takes a fiber.
