@@ -64,15 +64,13 @@ pub fn Inventory.of(job: Job) -> Inventory {
     }
 
     if own_fault(job, splice) is some(fault) { return stopped_at(at, fault) }
-    if occupants.get(splice.place) is some(earlier) {
-      return stopped_at(at, :shares_position(earlier + 1))
-    }
+
+    occupant = occupants.get_or_insert(splice.place, at)
+    if occupant != at { return stopped_at(at, :shares_position(occupant + 1)) }
 
     if inventory.add(job, at, routes_of(job, splice)) is some((earlier, fiber)) {
       return stopped_at(at, :shares_fiber(earlier + 1, fiber))
     }
-
-    occupants[splice.place] = at
   }
 
   inventory
