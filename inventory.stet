@@ -54,6 +54,7 @@ pub fn Inventory.of(job: Job) -> Inventory {
 
   var inventory = Inventory {}, occupants = Map<Place, Size>()
   for at, splice in job.existing {
+    // The entries so far are right, and both indexes have just those.
     invariant inventory.wrong is none and inventory.describes(job, at)
     invariant every earlier in 0..at {
       is_right(job, earlier) and occupants.has(job.existing[earlier].place)
