@@ -186,7 +186,7 @@ An entry is wrong if it names a tray, position, cable or fiber that the job lack
 ## What's proved
 Stet's prover has checked these for every job. They hold for every sheet that `plan` returns, as data. Its printed text is only tested, except where this says otherwise.
 
-The proofs take your records not to change during the call. They can't know whether those records and your list of existing splices are true to the closure, or still will be on the day of the work.
+The proofs take your records not to change during the call. They can't know whether those records and your list of existing splices are true to the cabinet, or still will be on the day of the work.
 
 ### Live fibers
 - Both ends of every new splice are dark.
